@@ -1,0 +1,50 @@
+const polish: [u8] = embed "../sample/polish.rules"
+
+fn key_by(source: Str, name: Str) -> Text { parse(source).key(name).utf8_lossy() }
+
+test "case, outer spaces and the way an accent was typed never matter" {
+  expect key_by("", " ŻÓŁW ") == "żółw"
+  expect key_by("ó -> u", "Go\u{301}ra") == "gura"
+  expect key_by("O\u{301} -> U", "Góra") == "gura"
+}
+
+test "the longest pattern wins, and then the earliest rule" {
+  expect key_by("s -> 1\nsz -> 2\nsz -> 3", "szsa") == "21a"
+}
+
+test "what a rule writes isn't rewritten" {
+  expect key_by("a -> aa\naa -> b\nb -> c", "ab") == "aac"
+}
+
+test "a mark ties a pattern to the start or the end of each word" {
+  expect key_by("^a -> 1\na$ -> 2", "aaa") == "1a2"
+  expect key_by("ska$ -> ski\n^von$ ->", "von Skalska - Vonska") == "skalski vonski"
+}
+
+test "comments, blank lines and a Windows editor's marks are skipped" {
+  expect key_by("\u{feff}w -> v # German\r\n\r\n# x -> y\r\n", "wx") == "vx"
+}
+
+test "a mistake is reported with its line" {
+  expect parse("a -> b\n\nsz s") fails BadRule { line_number: 3, mistake: :no_arrow }
+  expect parse(each("-> a", "a, -> b", "^$ -> a")) fails BadRule { mistake: :empty_pattern, .. }
+  expect parse(each("a b -> c", "a -> b$", "a -> b -> c")) fails BadRule {
+    mistake: :stray_mark,
+    ..,
+  }
+
+  expect parse("a -> {"b".repeat(101)}") fails BadRule { mistake: :too_long, .. }
+}
+
+test "the sample rules match a family, and not its neighbors" {
+  rules = parse(polish.utf8_lossy())
+  expect rules.key(each("Kowalska", "Kovalsky", "Kowalscy")) == rules.key("Kowalski")
+  expect rules.key(each("Schymanski", "Szymańska")) == rules.key("Szymański")
+  expect rules.key("Nowakówna") == rules.key("Novak")
+  expect rules.key("Kowalczyk") != rules.key("Kowalski")
+}
+
+test "any rules that parse give any name a key" (source: Text, name: Text) {
+  rules = parse(source) catch _ { return }
+  expect rules.key(name) == rules.key(" {name} ")
+}
