@@ -1,0 +1,25 @@
+// The records and the edits that the daemon, its helpers and its clients all speak of.
+import json { Json }
+import unicode
+
+pub type Id = Text where is_label(it), "must be 1 to 1,000 bytes, and not blank"
+pub type Name = Text where is_label(it), "must be 1 to 1,000 bytes, and not blank"
+
+fn is_label(text: Str) -> Bool { text.size <= 1000 and not unicode.trim(text).is_empty() }
+
+// `details` is the rest of the transcription, which is kept but not searched.
+pub data Grave is Json { id: Id, surname: Name, details: Text }
+
+// A `put` adds a grave, or replaces the whole record that has its id.
+pub type Edit = put(Grave) | remove(Id)
+pub Edit is Json
+
+pub fn Edit.id(self) -> Str {
+  match self {
+    :put(grave) => grave.id
+    :remove(id) => id
+  }
+}
+
+// How far a copy of the graves has come: the edits that it reflects, and the records that it holds.
+pub data Mark is Json { position: Int, records: Int }

@@ -1,0 +1,63 @@
+// A few ids, names and rules for generated tests, so that their steps often meet.
+import ./graves { Edit, Grave, Id, Name }
+
+pub table Plot | id: Id {
+  first        | "a"
+  second       | "b"
+  third        | "c"
+  fourth       | "d"
+}
+
+pub table Surname | text: Name {
+  kowalski        | "Kowalski"
+  shouted         | "KOWALSKI"
+  kowalska        | "Kowalska"
+  kovalski        | "Kovalski"
+  nowak           | "Nowak"
+}
+
+pub table RuleSet | source: Str {
+  exact           | ""
+  gender          | "ska$ -> ski"
+  german          | "w -> v"
+  both            | "ska$ -> ski\nw -> v"
+}
+
+pub type SampleEdit = put(Plot, Surname) | remove(Plot)
+
+pub fn SampleEdit.to_edit(self) -> Edit {
+  match self {
+    :put(plot, surname) => put(plot.id, surname.text)
+    :remove(plot) => :remove(plot.id)
+  }
+}
+
+pub fn grave(id: Id, surname: Name) -> Grave { Grave { id, surname, details: "" } }
+
+pub fn put(id: Id, surname: Name) -> Edit { :put(grave(id, surname)) }
+
+// The plain way to match, which knows nothing of the program's rules.
+pub fn RuleSet.matches(self, a: Str, b: Str) -> Bool { @simplify(a) == @simplify(b) }
+
+fn RuleSet.simplify(self, name: Str) -> Text {
+  var simple = name.lower_ascii()
+  if self is :gender | :both { simple = simple.replace("ska", "ski") }
+  if self is :german | :both { simple = simple.replace("w", "v") }
+  simple
+}
+
+// The plain way to keep graves: a list that's scanned.
+pub type Cemetery { pub readonly graves: List<Grave> = [] }
+
+pub fn Cemetery.new() -> Cemetery { Cemetery {} }
+
+pub fn Cemetery.apply(edit self, change: Edit) {
+  match change {
+    :put(new) => @graves = @graves.filter(each => each.id != new.id) + [new]
+    :remove(id) => @graves.retain(each => each.id != id)
+  }
+}
+
+pub fn Cemetery.search(self, rules: RuleSet, name: Str) -> List<Grave> {
+  @graves.filter(each => rules.matches(each.surname, name)).sorted_by(each => each.id[..])
+}
