@@ -34,8 +34,11 @@ pub BadRule is Shown {
 // that its accents were typed.
 pub fn plain_form(name: Str) -> Text { unicode.nfc(unicode.lower(unicode.trim(name))) }
 
+// With no rules, a name only matches its own spelling.
+pub fn Rules.new() -> Rules { Rules { by_pattern: Map(), longest_pattern: 0 } }
+
 pub fn parse(source: Str) -> Rules {
-  var rules = Rules { by_pattern: Map(), longest_pattern: 0 }
+  var rules = Rules.new()
   for index, line in source.trim_prefix("\u{feff}").lines() {
     (text, _) = line.cut('#')
     if text.is_blank() { continue }
