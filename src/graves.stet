@@ -1,4 +1,5 @@
 // The records and the edits that the daemon, its helpers and its clients all speak of.
+import bytes { Bytes }
 import json { Json }
 import unicode
 
@@ -13,6 +14,7 @@ pub data Grave is Json { id: Id, surname: Name, details: Text }
 // A `put` adds a grave, or replaces the whole record that has its id.
 pub type Edit = put(Grave) | remove(Id)
 pub Edit is Json
+pub Edit is Bytes
 
 pub fn Edit.id(self) -> Str {
   match self {

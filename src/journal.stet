@@ -1,0 +1,37 @@
+// The journal, which has every change that was ever accepted. It's never compacted.
+import bytes
+import server/wal
+import ./register { Entry, Register }
+
+// After `:unknown` the entry isn't in force, but a restart before the next append may replay it.
+pub type Appended = saved | failed | unknown
+
+pub port Journal {
+  append(entry: Entry) keeps -> Appended
+}
+
+pub type JournalFiles { log: wal.BlockingLog }
+
+// Replays the journal in `folder`, and locks it against other daemons.
+pub fn open(folder: Path) -> (JournalFiles, Register) {
+  var register = Register.new()
+  log = wal.open_blocking(folder, "journal", record => {
+    register.apply(bytes.try_decode<Entry>(record) else return false)
+    true
+  })
+
+  (JournalFiles { log }, register)
+}
+
+pub JournalFiles is Journal {
+  fn append(edit self, entry: Entry) -> Appended {
+    // If this doesn't mend an earlier fault, the append fails and says why.
+    _ = @log.repair()
+    @log.append(bytes.encode(entry)) catch e {
+      Log.line("can't write the journal: {e}")
+      return if e.had_no_effect() { :failed } else { :unknown }
+    }
+
+    :saved
+  }
+}

@@ -1,0 +1,52 @@
+// What the journal adds up to. The daemon keeps this in memory, and it's the truth that each helper
+// is held to.
+import bytes { Bytes }
+import ./graves { Edit, Grave, Id, Mark }
+
+// One record of the journal, which takes effect whole or not at all.
+pub type Entry = correct(List<Edit>)
+pub Entry is Bytes { is_saved = true }
+
+pub type Register {
+  // The graves are shared with snapshots, so that taking one copies no text.
+  pub readonly graves: Map<Id, Frozen<Grave>> = Map(),
+  pub readonly position: Int = 0,
+  pub readonly rules: Text = "",
+}
+
+pub fn Register.new() -> Register { Register {} }
+
+pub fn Register.mark(self) -> Mark { Mark { position: @position, records: @graves.size } }
+
+// Returns why an entry shouldn't be written, since it names something that isn't there.
+pub fn Register.objection(self, entry: Entry) -> Text? {
+  match entry {
+    :correct(edits) => "there's no grave {try @first_missing(edits)}"
+  }
+}
+
+// Returns the first id that would be removed when there's no such grave.
+fn Register.first_missing(self, edits: [Edit]) -> Text? {
+  var exists_by_then = Map<Text, Bool>()
+  for change in edits {
+    if change is :remove(id) and not (exists_by_then.get(id) else @graves.has(id)) { return id }
+    exists_by_then[change.id()] = change is :put(_)
+  }
+
+  none
+}
+
+pub fn Register.apply(edit self, entry: Entry) {
+  match entry {
+    :correct(edits) => for change in edits { @correct(change) }
+  }
+}
+
+fn Register.correct(edit self, change: Edit) {
+  match change {
+    :put(grave) => @graves[grave.id] = Frozen.of(grave)
+    :remove(id) => @graves.swap_remove(id)
+  }
+
+  @position += 1
+}
