@@ -1,0 +1,92 @@
+// A coordinator with real helpers in memory, each of which only works when a test lets it.
+import tasks
+import ./coordinator { Coordinator }
+import ./graves { Edit, Name }
+import ./helper { Helper, Order }
+import ./journal { Appended, Journal }
+import ./link { ClientId, HelperId }
+import ./protocol { Correct, Request, Response, Search }
+import ./register { Entry, Register }
+
+pub type FakeJournal { pub entries: List<Entry> = [], pub outcome: Appended = :saved }
+
+pub FakeJournal is Journal {
+  fn append(edit self, entry: Entry) -> Appended {
+    if @outcome is :saved { @entries.push(entry) }
+    @outcome
+  }
+}
+
+pub data Child { helper: Helper, input: Deque<Order> = Deque() }
+
+pub data Bench {
+  coordinator: Coordinator,
+  children: Map<Int, Child> = Map(),
+  // Each request comes from a client of its own, whose id is its place here.
+  responses: List<Response?> = [],
+}
+
+pub fn Bench.new(take register: Register = Register.new()) -> Bench {
+  var bench = Bench { coordinator: Coordinator.new(register, patience: 1m) }
+  bench.act()
+  bench
+}
+
+pub fn Bench.act(edit self) {
+  for action in @coordinator.take_actions() {
+    match action {
+      :respond(client, response) => {
+        expect @responses[Int(client)] is none  // No request is answered twice.
+        @responses[Int(client)] = response
+      }
+      :start(id) => @children[Int(id)] = Child { helper: Helper.new() }
+      :send(id, order) => @children[Int(id)].input.push_back(order)
+      :kill(id) => @children.swap_remove(Int(id))
+    }
+  }
+}
+
+// Returns the request's place in `responses`.
+pub fn Bench.ask(edit self, request: Request) -> Int {
+  @responses.push(none)
+  @coordinator.on_request(ClientId(@responses.size - 1), request)
+  @act()
+  @responses.size - 1
+}
+
+pub fn Bench.correct(edit self, edits: List<Edit>) -> Int { @ask(:correct(Correct { edits })) }
+pub fn Bench.search(edit self, name: Name) -> Int { @ask(:search(Search { name })) }
+
+// Lets a helper answer one order, and returns whether it had one.
+pub fn Bench.step(edit self, id: Int) -> Bool {
+  edit child = @children.get(id) else return false
+  order = child.input.pop_front() else return false
+  reply = child.helper.obey(order) catch e { panic("the helper refused an order: {e}") }
+  @coordinator.on_reply(HelperId(id), reply)
+  @act()
+  true
+}
+
+pub fn Bench.drain(edit self, id: Int) {
+  while @step(id) {}
+}
+
+pub fn Bench.settle(edit self) {
+  while @children.keys().any(id => @step(id)) {}
+}
+
+pub fn Bench.crash(edit self, id: Int) {
+  @coordinator.on_failure(HelperId(id), "crashed")
+  @act()
+}
+
+pub fn Bench.wait(edit self, time: Duration) {
+  _ = tasks.sleep(time)
+  @act()
+}
+
+// Returns the ids that a search found, or none if it hasn't been answered with any list.
+pub fn Bench.found(self, request: Int) -> Text? {
+  some(:found(found)) = @responses[request] else return none
+  found.graves.map(grave => grave.id[..]).join(" ")
+}

@@ -1,0 +1,149 @@
+// Every decision that the daemon makes. It's told of requests and of what helpers do, writes the
+// journal, and lists the actions to take. It knows nothing of sockets or processes.
+import system
+import ./helper { Order, Reply }
+import ./journal { Journal }
+import ./link { Asker, ClientId, HelperId, Link }
+import ./protocol { Found, Request, Response, Status, problem }
+import ./register { Entry, Register }
+
+const restart_delay = 1s
+
+// A search is given up on once this many helpers have died while it waited.
+const max_search_failures = 3
+
+pub type Action =
+  | respond(ClientId, Response)
+  | start(HelperId)
+  | send(HelperId, Order)
+  | kill(HelperId)
+
+pub type Coordinator {
+  register: Register,
+  // How long a helper may owe a reply before it counts as hung.
+  patience: Duration,
+  // The helper that searches go to. It's sent every edit, so it answers each search after the edits
+  // that came before it.
+  serving: Link,
+  helper_count: Int = 1,
+  actions: List<Action> = [],
+}
+
+pub fn Coordinator.new(take register: Register, patience: Duration) -> Coordinator {
+  serving = Link.new(HelperId(1), register, register.rules, Clock.monotonic())
+  Coordinator { register, patience, serving }
+}
+
+// Each request gets one `:respond`, now or later.
+pub fn Coordinator.on_request(edit self, client: ClientId, request: Request) {
+  match request {
+    :correct(correct) => @write(client, :correct(correct.edits))
+    :search(search) => @serving.order(:search(search.name), @register, Asker { client })
+    :show(show) => @respond(client, @show(show.id))
+    :status => @respond(client, :status(@status()))
+  }
+}
+
+fn Coordinator.respond(edit self, client: ClientId, take response: Response) {
+  @actions.push(:respond(client, response))
+}
+
+fn Coordinator.show(self, id: Str) -> Response {
+  grave = @register.graves.get(id) else return problem(:not_found, "there's no grave {id}")
+  :found(Found { position: @register.position, graves: [grave.value] })
+}
+
+fn Coordinator.status(self) -> Status {
+  Status { position: @register.position, records: @register.graves.size }
+}
+
+fn Coordinator.write(edit self, client: ClientId, entry: Entry) {
+  response = @commit(entry)
+  @respond(client, response)
+}
+
+// The one way that the register changes: first the journal, then memory, and then the helpers.
+fn Coordinator.commit(edit self, entry: Entry) -> Response {
+  if @register.objection(entry) is some(reason) { return problem(:not_found, reason) }
+  match Journal.append(entry) {
+    :saved => {}
+    :failed => return problem(:unavailable, "the journal can't be written")
+    :unknown => return problem(:outcome_unknown, "the journal may or may not have been written")
+  }
+
+  @register.apply(entry)
+  if entry is :correct(edits) { @serving.order(:apply(edits), @register) }
+  :saved(@register.mark())
+}
+
+// A helper that has been killed may still be heard from, and is ignored.
+pub fn Coordinator.on_reply(edit self, helper: HelperId, take reply: Reply) {
+  edit link = @link(helper) else return
+  job = link.receive(reply, Clock.monotonic()) catch fault {
+    return @on_failure(helper, fault.message)
+  }
+
+  match take reply.answer {
+    :done => {}
+    :found(graves) => if job.asker is some(asker) {
+      @respond(asker.client, :found(Found { position: reply.mark.position, graves }))
+    }
+  }
+}
+
+fn Coordinator.link(self, helper: HelperId) -> edit Link? {
+  if helper == @serving.id { @serving } else { none }
+}
+
+// The helper has exited, hung or said something wrong. `what` says which, as in "hung".
+pub fn Coordinator.on_failure(edit self, helper: HelperId, what: Str) {
+  if @link(helper) is none { return }
+  Log.line("helper {Int(helper)} {system.unquoted_line(what)}")
+  @actions.push(:kill(helper))
+  fresh = @new_link(@register.rules, restart_delay)
+  @search_again(replace(edit @serving, fresh))
+}
+
+fn Coordinator.new_link(edit self, rules: Str, delay: Duration) -> Link {
+  @helper_count += 1
+  Link.new(HelperId(@helper_count), @register, rules, Clock.monotonic() + delay)
+}
+
+// Passes the searches that a dead helper owed to the one that's serving.
+fn Coordinator.search_again(edit self, dead: Link) {
+  for job in dead.jobs {
+    asker = job.asker else continue
+    failures = asker.failures + 1
+    if failures < max_search_failures {
+      @serving.order(job.order, @register, Asker { ..asker, failures })
+    } else {
+      @respond(asker.client, problem(:unavailable, "the search helper keeps failing"))
+    }
+  }
+}
+
+fn Coordinator.helpers(self) -> List<HelperId> { [@serving.id] }
+
+// Does whatever has come due, and returns all the actions since the last call, in order.
+pub fn Coordinator.take_actions(edit self) -> List<Action> {
+  now = Clock.monotonic()
+  for helper in @helpers() {
+    if @link(helper)?.hung_at(@patience) is some(time) and now >= time {
+      @on_failure(helper, "didn't reply for {@patience}")
+    }
+  }
+
+  var actions = replace(edit @actions, [])
+  for helper in @helpers() {
+    edit link = @link(helper) else panic("each of the helpers has a link")
+    if link.start_if_due(now) { actions.push(:start(helper)) }
+    while link.next_order(now) is some(order) { actions.push(:send(helper, order)) }
+  }
+
+  actions
+}
+
+// Returns when to call `take_actions` again, if nothing happens before then.
+pub fn Coordinator.deadline(self) -> MonotonicTime? {
+  @helpers().filter_map(helper => @link(helper)?.deadline(@patience)).min()
+}

@@ -1,0 +1,26 @@
+// What's said on the socket. Each request is a line of JSON, and gets one line in response.
+import json { Json }
+import ./graves { Edit, Grave, Id, Mark, Name }
+
+pub const max_request_bytes = 4 << 20
+
+pub type Request = correct(Correct) | search(Search) | show(Show) | status
+pub Request is Json { tag = :member("op") }
+
+pub data Correct { edits: List<Edit> }
+pub data Search { name: Name }
+pub data Show { id: Id }
+
+pub type Response = saved(Mark) | found(Found) | status(Status) | error(Problem)
+pub Response is Json { tag = :member("reply") }
+
+// The graves as they were after the edit at `position`.
+pub data Found { position: Int, graves: List<Grave> }
+
+pub data Status { position: Int, records: Int }
+
+// A request that gets an error has changed nothing, unless its code is `outcome_unknown`.
+pub data Problem { code: Code, message: Text }
+pub type Code = invalid | not_found | unavailable | outcome_unknown
+
+pub fn problem(code: Code, message: Str) -> Response { :error(Problem { code, message }) }
