@@ -72,7 +72,10 @@ fn Coordinator.commit(edit self, entry: Entry) -> Response {
   }
 
   @register.apply(entry)
-  if entry is :correct(edits) { @serving.order(:apply(edits), @register) }
+  match entry {
+    :correct(edits) => @serving.order(:apply(edits), @register)
+  }
+
   :saved(@register.mark())
 }
 

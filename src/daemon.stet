@@ -1,0 +1,114 @@
+// The event loop, which joins the coordinator to the socket, the journal and the helper processes.
+import children
+import exec
+import io
+import json
+import sockets
+import streams
+import system
+import tasks
+import ./clients { Clients }
+import ./coordinator { Action, Coordinator }
+import ./helper { Reply }
+import ./journal { Journal }
+import ./link { HelperId }
+
+type Daemon {
+  coordinator: Coordinator,
+  clients: Clients,
+  helpers: children.Children<HelperId>,
+  output: Map<HelperId, streams.LineReader> = Map(),
+}
+
+// Serves until a signal asks it to stop.
+pub fn run(folder: Path, patience: Duration) {
+  io.make_private_folders(folder)
+
+  // The journal's lock comes first, so that a second daemon never touches the socket.
+  var (files, register) = journal.open(folder)
+  Log.line("serving {register.graves.size} graves at position {register.position}")
+  var daemon = Daemon {
+    clients: Clients.listen("{folder}/socket"),
+    coordinator: Coordinator.new(take register, patience),
+    // The coordinator only has a few orders out at a time, which bounds what's queued here.
+    helpers: children.Children<HelperId>.new(system.no_limit),
+  }
+
+  with Journal = edit files {
+    _ = sockets.until_signal([:int, :term, :hup], 15s, () => {
+      while not tasks.is_canceled() { daemon.run_round() }
+      daemon.helpers.stop_all()
+    })
+  }
+}
+
+fn Daemon.run_round(edit self) {
+  for action in take @coordinator.take_actions() { @perform(action) }
+
+  time_left = @coordinator.deadline().map(time => max(time - Clock.monotonic(), 0s)) else forever
+  tasks.cancel_when_with(edit @helpers, () => @clients.wait(time_left), (edit all) => all.wait())
+  if tasks.is_canceled() { return }
+
+  while @helpers.next() is some(event) { @on_helper_event(event) }
+  for (client, request) in @clients.take_requests() { @coordinator.on_request(client, request) }
+}
+
+fn Daemon.perform(edit self, action: Action) {
+  match action {
+    :respond(client, response) => @clients.respond(client, response)
+    :start(helper) => @start(helper)
+    // A helper that takes no more input is about to be reported as exited or hung.
+    :send(helper, order) => _ = @helpers.send(helper, "{json.encode(order)}\n")
+    :kill(helper) => @helpers.stop(helper)
+  }
+}
+
+fn Daemon.start(edit self, helper: HelperId) {
+  options = exec.Start {
+    input: :pipe,
+    output: :pipe,
+    error: :inherit,
+    group: :new_group,  // The terminal's Ctrl-C is for the daemon alone.
+    input_permit: exec.any_input(),
+  }
+
+  // This runs the daemon's own code, even if its file has since been replaced by an upgrade.
+  if not @helpers.add(helper, exec.start("/proc/self/exe helper", options)) {
+    panic("each helper is started once")
+  }
+
+  @output[helper] = streams.LineReader.new(system.no_limit)
+  if @helpers.child(helper) is some(child) {
+    Log.line("helper {Int(helper)} is process {Exec.pid(child)}")
+  }
+}
+
+fn Daemon.on_helper_event(edit self, take event: children.Event<HelperId>) {
+  match take event {
+    :output(helper, bytes) => @read_replies(helper, bytes) catch e {
+      @coordinator.on_failure(helper, "sent a reply that can't be read: {e}")
+    }
+    :exited(helper, result) => {
+      _ = @output.swap_remove(helper)
+      @coordinator.on_failure(helper, describe(result.status))
+    }
+    :error(_, _) | :writable(_) => {}
+  }
+}
+
+fn Daemon.read_replies(edit self, helper: HelperId, take bytes: List<u8>) {
+  edit lines = @output[helper]
+  while lines.next_from_buffer(edit bytes, false) {
+    @coordinator.on_reply(helper, json.decode<Reply>(lines.line()))
+  }
+}
+
+fn describe(status: exec.ExitStatus) -> Text {
+  match status {
+    :exited(code) => "exited with code {code}"
+    :killed(signal) => "was killed by signal {signal}"
+    :not_runnable => "couldn't be started"
+    :failed(cause) => "couldn't be started: {cause}"
+    :timed_out | :needs_terminal | :too_large | :canceled => "was stopped"
+  }
+}

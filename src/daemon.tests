@@ -1,0 +1,85 @@
+// These run the real daemon and its helper processes on a simulated machine.
+import net
+import streams
+import system
+import server/scenarios { main_host, run_command }
+import ./main
+
+fn with_daemon(scene: fn()) {
+  scenarios.run(main.main, autostart: false, other_programs: _ => main.main(), () => {
+    main_host().start_service("serve")
+    scene()
+  })
+}
+
+// Sends all the requests at once on one connection, and returns the lines that come back.
+fn talk(requests: [Str]) -> List<Text> {
+  var responses = List<Text>()
+  main_host().run_function(() => {
+    exchange(requests, edit responses) catch _ {}  // The caller sees that responses are missing.
+  })
+
+  responses
+}
+
+fn exchange(requests: [Str], edit responses: List<Text>) {
+  connection = net.connect_at("graves/socket")
+  connection.add(requests.join("\n"))
+  _ = Net.shutdown(connection)
+  var lines = streams.LineReader.new(system.no_limit)
+  while connection.next_line(edit lines) { responses.push(lines.line().utf8_lossy()) }
+}
+
+const put_nowak = `{"op":"correct","edits":[{"put":{"id":"a","surname":"Nowak","details":""}}]}`
+const gave_up = `{"reply":"error","code":"unavailable","message":"the search helper keeps failing"}`
+const find_nowak = `{"op":"search","name":"NOWAK"}`
+
+const nowak_found =
+  `{"reply":"found","position":1,"graves":[{"id":"a","surname":"Nowak","details":""}]}`
+
+test "requests that are sent together are answered in order" with scenarios {
+  with_daemon(() => {
+    expect talk([find_nowak, put_nowak, find_nowak, `{"op":"show","id":"a"}`]) == [
+      `{"reply":"found","position":0,"graves":[]}`,
+      `{"reply":"saved","position":1,"records":1}`,
+      nowak_found,
+      nowak_found,
+    ]
+  })
+}
+
+test "a bad request gets an error, and the connection carries on" with scenarios {
+  with_daemon(() => {
+    bad: Str = each("", "nonsense", `{"op":"dig"}`, `{"op":"search","name":" "}`, `{"op":"search"}`)
+    [refusal, saved] = talk([bad, put_nowak]) else panic("each request has a response")
+    expect refusal.starts_with(`{"reply":"error","code":"invalid"`)
+    expect saved.starts_with(`{"reply":"saved"`)
+  })
+}
+
+test "an acknowledged correction outlasts a power cut" with scenarios {
+  with_daemon(() => {
+    expect talk([put_nowak]).size == 1
+    main_host().power_loss()
+    main_host().start()
+    expect talk([find_nowak]) == [nowak_found]
+  })
+}
+
+test "whatever fails, a correction that was acknowledged is found" with scenarios {
+  with_daemon(() => {
+    responses = simulate(() => talk([put_nowak, find_nowak]))
+    if responses.first() == `{"reply":"saved","position":1,"records":1}` {
+      // If three helpers in a row are killed, the search is refused. It's never out of date.
+      if responses.get(1) is some(found) { expect found == nowak_found or found == gave_up }
+      expect talk([find_nowak]) == [nowak_found]
+    }
+  })
+}
+
+test "a second daemon leaves the first one alone" with scenarios {
+  with_daemon(() => {
+    expect run_command("serve").exit_code == 1
+    expect talk([put_nowak, find_nowak]).last() == nowak_found
+  })
+}
