@@ -21,14 +21,14 @@ type Daemon {
 }
 
 // Serves until a signal asks it to stop.
-pub fn run(folder: Path, patience: Duration) {
+pub fn run(socket: Path, folder: Path, patience: Duration) {
   io.make_private_folders(folder)
 
   // The journal's lock comes first, so that a second daemon never touches the socket.
   var (files, register) = journal.open(folder)
   Log.line("serving {register.graves.size} graves at position {register.position}")
   var daemon = Daemon {
-    clients: Clients.listen("{folder}/socket"),
+    clients: Clients.listen(socket),
     coordinator: Coordinator.new(take register, patience),
     // The coordinator only has a few orders out at a time, which bounds what's queued here.
     helpers: children.Children<HelperId>.new(system.no_limit),

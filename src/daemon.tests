@@ -23,7 +23,7 @@ fn talk(requests: [Str]) -> List<Text> {
 }
 
 fn exchange(requests: [Str], edit responses: List<Text>) {
-  connection = net.connect_at("graves/socket")
+  connection = net.connect_at("./reindex.sock")
   connection.add(requests.join("\n"))
   _ = Net.shutdown(connection)
   var lines = streams.LineReader.new(system.no_limit)

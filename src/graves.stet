@@ -1,5 +1,6 @@
 // The records and the edits that the daemon, its helpers and its clients all speak of.
 import bytes { Bytes }
+import csv
 import json { Json }
 import unicode
 
@@ -10,6 +11,9 @@ fn is_label(text: Str) -> Bool { text.size <= 1000 and not unicode.trim(text).is
 
 // `details` is the rest of the transcription, which is kept but not searched.
 pub data Grave is Json { id: Id, surname: Name, details: Text }
+pub Grave is csv.Csv
+
+pub fn Grave.text_bytes(self) -> Int { @id.size + @surname.size + @details.size }
 
 // A `put` adds a grave, or replaces the whole record that has its id.
 pub type Edit = put(Grave) | remove(Id)

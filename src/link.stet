@@ -39,7 +39,7 @@ pub fn Link.new(id: HelperId, register: Register, rules: Str, starts_at: Monoton
   var batch = List<Frozen<Grave>>(), batch_bytes = 0
   for _, grave in register.graves {
     batch.push(grave)
-    batch_bytes += grave.id.size + grave.surname.size + grave.details.size
+    batch_bytes += grave.value.text_bytes()
     mark.records += 1
     if batch_bytes >= max_load_bytes or mark.records == register.graves.size {
       link.push(Job { order: :load(replace(edit batch, [])), mark })

@@ -1,35 +1,70 @@
 import cli
 import io
+import ./client { Connection }
 import ./daemon
+import ./graves { Grave, Id, Name }
 import ./helper
+import ./protocol { Correct, Request, Search, Show }
 
 // Searches gravestones by surname, and changes the spelling rules without stopping.
 data Options {
-  dir: cli.File?,  // the folder with the daemon's journal and socket (default: graves)
+  socket: cli.File?,  // the daemon's socket (default: reindex.sock)
   command: Command,
 }
 
-Options is cli.Cli { dir as "-d --dir FOLDER", command as "COMMAND" }
+Options is cli.Cli { socket as "-s --socket PATH", command as "COMMAND" }
 
 type Command =
   | serve(Serve)  // run the daemon
-  | helper        // be a search helper (only the daemon runs this)
+  | put(id: Id, surname: Name, details: Text)  // add a grave, or replace its record
+  | remove(id: Id)  // remove a grave
+  | load(file: cli.File)  // put each row of a CSV file with the columns id, surname and details
+  | show(id: Id)  // print one grave
+  | search(name: Name)  // print the graves whose surnames match
+  | status  // say how things stand
+  | helper  // be a search helper (only the daemon runs this)
 
-data Serve is cli.Cli {
+data Serve {
+  dir: cli.File?,           // the folder for the journal (default: graves)
   patience: Patience = 1m,  // how long a helper may be silent before it's killed
 }
 
+Serve is cli.Cli { dir as "--dir FOLDER" }
+
 type Patience = Duration where it > 0s
 
-fn main() -> u8 {
-  Options { dir, command } = cli.read<Options>("reindex") catch e { return cli.report(e) }
-  folder: Path = if dir is some(given) { given.path() } else { "graves" }
-  match command {
-    :serve(options) => daemon.run(folder, options.patience) catch e {
-      return io.report(1, "reindex: {e}")
-    }
-    :helper => helper.run() catch e { return io.report(1, "reindex helper: {e}") }
-  }
+fn ask(socket: Path, request: Request) -> u8 {
+  var connection = Connection.open(socket)
+  client.print(connection.ask(request))
+}
 
-  0
+fn run(socket: Path, command: Command) -> u8 {
+  match command {
+    :serve(options) => {
+      folder: Path = if options.dir is some(given) { given.path() } else { "graves" }
+      daemon.run(socket, folder, options.patience)
+      0
+    }
+    :put(id, surname, details) => {
+      ask(socket, :correct(Correct { edits: [:put(Grave { id, surname, details })] }))
+    }
+    :remove(id) => ask(socket, :correct(Correct { edits: [:remove(id)] }))
+    :load(file) => {
+      var connection = Connection.open(socket)
+      client.print(connection.load_csv(file.path()))
+    }
+    :show(id) => ask(socket, :show(Show { id }))
+    :search(name) => ask(socket, :search(Search { name }))
+    :status => ask(socket, :status)
+    :helper => {
+      helper.run()
+      0
+    }
+  }
+}
+
+fn main() -> u8 {
+  options = cli.read<Options>("reindex") catch e { return cli.report(e) }
+  socket: Path = if options.socket is some(given) { given.path() } else { "./reindex.sock" }
+  run(socket, options.command) catch e { io.report(1, "reindex: {e}") }
 }

@@ -1,4 +1,45 @@
-import server/scenarios { run_command }
+import server/scenarios { CommandResult, main_host, run_command, write_file }
+
+fn with_daemon(scene: fn()) {
+  scenarios.run(main, autostart: false, other_programs: _ => main(), () => {
+    main_host().start_service("serve")
+    scene()
+  })
+}
+
+// Runs a command that has to succeed.
+fn output(arguments: Str) -> Text {
+  ran = run_command(arguments)
+  expect ran.exit_code == 0 and ran.stderr == ""
+  ran.stdout
+}
+
+test "a grave is added, corrected and removed" with scenarios {
+  with_daemon(() => {
+    expect output("put A-1 Novak 'Jan, 1901'") == "saved: position 1, records 1\n"
+    _ = output("put A-1 Nowak 'Jan, 1907'")
+    expect output("search Novak") == ""
+    expect output(each("search nowak", "show A-1")) == "A-1\tNowak\tJan, 1907\n"
+    expect output("remove A-1") == "saved: position 3, records 0\n"
+    expect run_command("show A-1")
+      == CommandResult { exit_code: 1, stderr: "reindex: there's no grave A-1\n" }
+  })
+}
+
+test "a CSV file is loaded, unless any row is wrong" with scenarios {
+  with_daemon(() => {
+    rows = "id,surname,details\na,Lis,\"two\nlines\"\nb,Lis,\n"
+    write_file("bad.csv", "{rows}c, ,\n")
+    expect run_command("load bad.csv").exit_code == 1
+    write_file("good.csv", rows)
+    expect output("load good.csv") == "saved: position 2, records 2\n"
+    expect output("search Lis") == "a\tLis\ttwo\u{fffd}lines\nb\tLis\t\n"
+  })
+}
+
+test "a command fails if there's no daemon" with scenarios {
+  scenarios.run(main, autostart: false, () => { expect run_command("status").exit_code == 1 })
+}
 
 test "a helper replies to each order, with how far it has come" with scenarios {
   scenarios.run(main, autostart: false, () => {

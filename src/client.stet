@@ -1,0 +1,67 @@
+// The command line's end of the socket.
+import csv
+import error
+import io
+import json
+import net
+import printf
+import streams
+import system
+import ./graves { Edit, Grave }
+import ./protocol { Correct, Request, Response }
+
+// A CSV file is sent in pieces of about this size, so that searches are answered between them.
+const load_batch_bytes = 64 << 10
+
+pub type Connection { socket: net.Conn, lines: streams.LineReader }
+
+pub fn Connection.open(socket: Path) -> Connection {
+  Connection { socket: net.connect_at(socket), lines: streams.LineReader.new(system.no_limit) }
+}
+
+pub fn Connection.ask(edit self, request: Request) -> Response {
+  @socket.add("{json.encode(request)}\n")
+  if not @socket.next_line(edit @lines) {
+    fail error.other("the daemon stopped before it answered, so this may or may not have been done")
+  }
+
+  json.decode<Response>(@lines.line())
+}
+
+// Reads the whole file first, so that one with a mistake in it changes nothing. Returns the
+// response to the last piece that was sent.
+pub fn Connection.load_csv(edit self, file: Path) -> Response {
+  rows = csv.decode<Grave>(io.read_text(file), ',')
+  var edits = List<Edit>(), size = 0
+  for grave in take rows {
+    if size >= load_batch_bytes {
+      response = @ask(:correct(Correct { edits: replace(edit edits, []) }))
+      if response is not :saved(_) { return response }
+      size = 0
+    }
+
+    size += grave.text_bytes()
+    edits.push(:put(grave))
+  }
+
+  @ask(:correct(Correct { edits }))
+}
+
+// Prints a response for a person, and returns the exit code.
+pub fn print(response: Response) -> u8 {
+  match response {
+    :saved(mark) => print_line("saved: position {mark.position}, records {mark.records}")
+    :found(found) => for grave in found.graves {
+      Console.print([grave.id[..], grave.surname[..], grave.details[..]].map(safe).join("\t"))
+    }
+    :status(status) => print_line("position {status.position}, records {status.records}")
+    :error(problem) => return io.report(1, "reindex: {system.unquoted_line(problem.message)}")
+  }
+
+  0
+}
+
+fn print_line(line: Str) { Console.print(safe(line)) }
+
+// What other people have typed mustn't control the terminal.
+fn safe(text: Str) -> Text { printf.replace_control_chars(text) }
