@@ -7,8 +7,8 @@ import net
 import printf
 import streams
 import system
-import ./graves { Edit, Grave }
-import ./protocol { Correct, Request, Response }
+import ./graves { Edit, Expectation, Grave }
+import ./protocol { Correct, Request, Response, Status }
 
 // A CSV file is sent in pieces of about this size, so that searches are answered between them.
 const load_batch_bytes = 64 << 10
@@ -54,11 +54,21 @@ pub fn print(response: Response) -> u8 {
     :found(found) => for grave in found.graves {
       Console.print([grave.id[..], grave.surname[..], grave.details[..]].map(safe).join("\t"))
     }
-    :status(status) => print_line("position {status.position}, records {status.records}")
+    :status(status) => print_status(status)
     :error(problem) => return io.report(1, "reindex: {system.unquoted_line(problem.message)}")
   }
 
   0
+}
+
+fn print_status(status: Status) {
+  print_line("position {status.position}, records {status.records}")
+  for saved in status.saved_searches { print_line(describe(saved)) }
+}
+
+fn describe(saved: Expectation) -> Text {
+  kind = if saved.required { "required" } else { "optional" }
+  "{kind} search for {saved.search.name} (grave {saved.search.grave})"
 }
 
 fn print_line(line: Str) { Console.print(safe(line)) }

@@ -1,6 +1,7 @@
 // Every decision that the daemon makes. It's told of requests and of what helpers do, writes the
 // journal, and lists the actions to take. It knows nothing of sockets or processes.
 import system
+import ./graves { Expectation }
 import ./helper { Order, Reply }
 import ./journal { Journal }
 import ./link { Asker, ClientId, HelperId, Link }
@@ -40,6 +41,8 @@ pub fn Coordinator.on_request(edit self, client: ClientId, request: Request) {
     :correct(correct) => @write(client, :correct(correct.edits))
     :search(search) => @serving.order(:search(search.name), @register, Asker { client })
     :show(show) => @respond(client, @show(show.id))
+    :save_search(saved) => @write(client, :save_search(saved.search, saved.required))
+    :forget_search(search) => @write(client, :forget_search(search))
     :status => @respond(client, :status(@status()))
   }
 }
@@ -54,7 +57,11 @@ fn Coordinator.show(self, id: Str) -> Response {
 }
 
 fn Coordinator.status(self) -> Status {
-  Status { position: @register.position, records: @register.graves.size }
+  Status {
+    position: @register.position,
+    records: @register.graves.size,
+    saved_searches: @register.searches.map((search, required) => Expectation { search, required }),
+  }
 }
 
 fn Coordinator.write(edit self, client: ClientId, entry: Entry) {
@@ -72,10 +79,7 @@ fn Coordinator.commit(edit self, entry: Entry) -> Response {
   }
 
   @register.apply(entry)
-  match entry {
-    :correct(edits) => @serving.order(:apply(edits), @register)
-  }
-
+  if entry is :correct(edits) { @serving.order(:apply(edits), @register) }
   :saved(@register.mark())
 }
 

@@ -29,3 +29,10 @@ pub fn Edit.id(self) -> Str {
 
 // How far a copy of the graves has come: the edits that it reflects, and the records that it holds.
 pub data Mark is Json { position: Int, records: Int }
+
+// A search for `name` that ought to find this grave.
+pub data SavedSearch is Json { name: Name, grave: Id }
+pub SavedSearch is Bytes
+
+// New rules are refused if they fail a required search. Failing any other is only reported.
+pub data Expectation is Json { search: SavedSearch, required: Bool }

@@ -2,7 +2,7 @@ import cli
 import io
 import ./client { Connection }
 import ./daemon
-import ./graves { Grave, Id, Name }
+import ./graves { Expectation, Grave, Id, Name, SavedSearch }
 import ./helper
 import ./protocol { Correct, Request, Search, Show }
 
@@ -21,6 +21,8 @@ type Command =
   | load(file: cli.File)  // put each row of a CSV file with the columns id, surname and details
   | show(id: Id)  // print one grave
   | search(name: Name)  // print the graves whose surnames match
+  | save_search(name: Name, id: Id, SaveSearch)  // have new rules checked for finding ID by NAME
+  | forget_search(name: Name, id: Id)  // stop checking that
   | status  // say how things stand
   | helper  // be a search helper (only the daemon runs this)
 
@@ -30,6 +32,10 @@ data Serve {
 }
 
 Serve is cli.Cli { dir as "--dir FOLDER" }
+
+data SaveSearch is cli.Cli {
+  optional: Bool,  // only report it if new rules don't find the grave
+}
 
 type Patience = Duration where it > 0s
 
@@ -55,6 +61,11 @@ fn run(socket: Path, command: Command) -> u8 {
     }
     :show(id) => ask(socket, :show(Show { id }))
     :search(name) => ask(socket, :search(Search { name }))
+    :save_search(name, grave, options) => {
+      search = SavedSearch { name, grave }
+      ask(socket, :save_search(Expectation { search, required: not options.optional }))
+    }
+    :forget_search(name, grave) => ask(socket, :forget_search(SavedSearch { name, grave }))
     :status => ask(socket, :status)
     :helper => {
       helper.run()

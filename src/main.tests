@@ -37,6 +37,25 @@ test "a CSV file is loaded, unless any row is wrong" with scenarios {
   })
 }
 
+test "saved searches are listed, replaced and forgotten, and outlast a power cut" with scenarios {
+  with_daemon(() => {
+    expect run_command("save-search Nowak a").stderr == "reindex: there's no grave a\n"
+    _ = output("put a Nowak ''")
+    for name in ["Nowak", "Novak", "Lis"] { _ = output("save-search {name} a") }
+    _ = output("save-search Novak a --optional")
+    _ = output("forget-search Lis a")
+    expect run_command("forget-search Lis a").exit_code == 1
+
+    main_host().power_loss()
+    main_host().start()
+    expect output("status").lines() == [
+      "position 1, records 1",
+      "required search for Nowak (grave a)",
+      "optional search for Novak (grave a)",
+    ]
+  })
+}
+
 test "a command fails if there's no daemon" with scenarios {
   scenarios.run(main, autostart: false, () => { expect run_command("status").exit_code == 1 })
 }

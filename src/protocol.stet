@@ -1,10 +1,17 @@
 // What's said on the socket. Each request is a line of JSON, and gets one line in response.
 import json { Json }
-import ./graves { Edit, Grave, Id, Mark, Name }
+import ./graves { Edit, Expectation, Grave, Id, Mark, Name, SavedSearch }
 
 pub const max_request_bytes = 4 << 20
 
-pub type Request = correct(Correct) | search(Search) | show(Show) | status
+pub type Request =
+  | correct(Correct)
+  | search(Search)
+  | show(Show)
+  | save_search(Expectation)
+  | forget_search(SavedSearch)
+  | status
+
 pub Request is Json { tag = :member("op") }
 
 pub data Correct { edits: List<Edit> }
@@ -17,7 +24,7 @@ pub Response is Json { tag = :member("reply") }
 // The graves as they were after the edit at `position`.
 pub data Found { position: Int, graves: List<Grave> }
 
-pub data Status { position: Int, records: Int }
+pub data Status { position: Int, records: Int, saved_searches: List<Expectation> }
 
 // A request that gets an error has changed nothing, unless its code is `outcome_unknown`.
 pub data Problem { code: Code, message: Text }

@@ -1,10 +1,14 @@
 // What the journal adds up to. The daemon keeps this in memory, and it's the truth that each helper
 // is held to.
 import bytes { Bytes }
-import ./graves { Edit, Grave, Id, Mark }
+import ./graves { Edit, Grave, Id, Mark, SavedSearch }
 
 // One record of the journal, which takes effect whole or not at all.
-pub type Entry = correct(List<Edit>)
+pub type Entry =
+  | correct(List<Edit>)
+  | save_search(search: SavedSearch, required: Bool)
+  | forget_search(SavedSearch)
+
 pub Entry is Bytes { is_saved = true }
 
 pub type Register {
@@ -12,6 +16,8 @@ pub type Register {
   pub readonly graves: Map<Id, Frozen<Grave>> = Map(),
   pub readonly position: Int = 0,
   pub readonly rules: Text = "",
+  // Each saved search, and whether it's required.
+  pub readonly searches: Map<SavedSearch, Bool> = Map(),
 }
 
 pub fn Register.new() -> Register { Register {} }
@@ -22,6 +28,9 @@ pub fn Register.mark(self) -> Mark { Mark { position: @position, records: @grave
 pub fn Register.objection(self, entry: Entry) -> Text? {
   match entry {
     :correct(edits) => "there's no grave {try @first_missing(edits)}"
+    :save_search(search, _) if not @graves.has(search.grave) => "there's no grave {search.grave}"
+    :forget_search(search) if not @searches.has(search) => "there's no such saved search"
+    :save_search(_, _) | :forget_search(_) => none
   }
 }
 
@@ -39,6 +48,8 @@ fn Register.first_missing(self, edits: [Edit]) -> Text? {
 pub fn Register.apply(edit self, entry: Entry) {
   match entry {
     :correct(edits) => for change in edits { @correct(change) }
+    :save_search(search, required) => @searches[search] = required
+    :forget_search(search) => @searches.swap_remove(search)
   }
 }
 
