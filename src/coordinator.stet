@@ -91,7 +91,7 @@ pub fn Coordinator.on_reply(edit self, helper: HelperId, take reply: Reply) {
   }
 
   match take reply.answer {
-    :done => {}
+    :done | :audited(_) => {}
     :found(graves) => if job.asker is some(asker) {
       @respond(asker.client, :found(Found { position: reply.mark.position, graves }))
     }

@@ -2,7 +2,7 @@
 // order from each line of its input, and writes one reply to each, in the same order.
 import io
 import json { Json }
-import ./graves { Edit, Grave, Mark, Name }
+import ./graves { Edit, Grave, Mark, Name, SavedSearch }
 import ./index { Index }
 import ./rules
 
@@ -11,8 +11,9 @@ pub type Order =
   | load(List<Frozen<Grave>>)
   | apply(List<Edit>)
   | search(Name)
+  | audit(List<SavedSearch>)
 
-pub type Answer = done | found(List<Grave>)
+pub type Answer = done | found(List<Grave>) | audited(Map<SavedSearch, Bool>)
 
 // `mark` is how far the index has come once the order is carried out.
 pub data Reply { mark: Mark, answer: Answer }
@@ -31,6 +32,9 @@ pub fn Helper.obey(edit self, order: Order) -> Reply {
     :load(graves) => for grave in graves { @index.load(grave.value) }
     :apply(edits) => for change in edits { @index.apply(change) }
     :search(name) => answer = :found(@index.search(name))
+    :audit(searches) => {
+      answer = :audited(Map.of(searches, each => (each, @index.finds(each.name, each.grave))))
+    }
   }
 
   Reply { mark: @index.mark(), answer }

@@ -43,3 +43,8 @@ pub fn Index.search(self, name: Str) -> List<Grave> {
   ids = @ids_by_key.get(@rules.key(name)) else return []
   ids.keys().sorted().map(id => @graves[id])
 }
+
+// Returns whether a search for `name` would find this grave.
+pub fn Index.finds(self, name: Str, id: Id) -> Bool {
+  @ids_by_key.get(@rules.key(name)) is some(ids) and ids.has(id)
+}
