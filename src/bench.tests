@@ -1,11 +1,11 @@
 // A coordinator with real helpers in memory, each of which only works when a test lets it.
 import tasks
 import ./coordinator { Coordinator }
-import ./graves { Edit, Name }
+import ./graves { Edit, Expectation, Id, Name, SavedSearch }
 import ./helper { Helper, Order }
 import ./journal { Appended, Journal }
 import ./link { ClientId, HelperId }
-import ./protocol { Correct, Request, Response, Search }
+import ./protocol { Correct, NewRules, Request, Response, Search }
 import ./register { Entry, Register }
 
 pub type FakeJournal { pub entries: List<Entry> = [], pub outcome: Appended = :saved }
@@ -56,6 +56,11 @@ pub fn Bench.ask(edit self, request: Request) -> Int {
 
 pub fn Bench.correct(edit self, edits: List<Edit>) -> Int { @ask(:correct(Correct { edits })) }
 pub fn Bench.search(edit self, name: Name) -> Int { @ask(:search(Search { name })) }
+pub fn Bench.rebuild(edit self, rules: Str) -> Int { @ask(:rebuild(NewRules { rules })) }
+
+pub fn Bench.save_search(edit self, name: Name, grave: Id, required: Bool) -> Int {
+  @ask(:save_search(Expectation { search: SavedSearch { name, grave }, required }))
+}
 
 // Lets a helper answer one order, and returns whether it had one.
 pub fn Bench.step(edit self, id: Int) -> Bool {

@@ -54,6 +54,16 @@ pub fn print(response: Response) -> u8 {
     :found(found) => for grave in found.graves {
       Console.print([grave.id[..], grave.surname[..], grave.details[..]].map(safe).join("\t"))
     }
+    :switched(switched) => {
+      print_line("switched: position {switched.mark.position}, records {switched.mark.records}")
+      print_missed(switched.missed)
+    }
+    :refused(refused) => {
+      print_line("refused: the old helper stays")
+      print_missed(refused.missed)
+      return 1
+    }
+    :canceled => print_line("canceled: the old helper stays")
     :status(status) => print_status(status)
     :error(problem) => return io.report(1, "reindex: {system.unquoted_line(problem.message)}")
   }
@@ -63,7 +73,12 @@ pub fn print(response: Response) -> u8 {
 
 fn print_status(status: Status) {
   print_line("position {status.position}, records {status.records}")
+  if status.is_rebuilding { print_line("a rebuild is under way") }
   for saved in status.saved_searches { print_line(describe(saved)) }
+}
+
+fn print_missed(missed: [Expectation]) {
+  for saved in missed { print_line("missed: {describe(saved)}") }
 }
 
 fn describe(saved: Expectation) -> Text {

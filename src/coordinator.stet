@@ -1,12 +1,16 @@
 // Every decision that the daemon makes. It's told of requests and of what helpers do, writes the
 // journal, and lists the actions to take. It knows nothing of sockets or processes.
+part rebuild
+
 import system
+import ./gate { Audit }
 import ./graves { Expectation }
 import ./helper { Order, Reply }
 import ./journal { Journal }
 import ./link { Asker, ClientId, HelperId, Link }
-import ./protocol { Found, Request, Response, Status, problem }
+import ./protocol { Found, Refused, Request, Response, Status, Switched, problem }
 import ./register { Entry, Register }
+import ./rules
 
 const restart_delay = 1s
 
@@ -26,6 +30,7 @@ pub type Coordinator {
   // The helper that searches go to. It's sent every edit, so it answers each search after the edits
   // that came before it.
   serving: Link,
+  rebuild: Rebuild? = none,
   helper_count: Int = 1,
   actions: List<Action> = [],
 }
@@ -43,6 +48,8 @@ pub fn Coordinator.on_request(edit self, client: ClientId, request: Request) {
     :show(show) => @respond(client, @show(show.id))
     :save_search(saved) => @write(client, :save_search(saved.search, saved.required))
     :forget_search(search) => @write(client, :forget_search(search))
+    :rebuild(new) => @begin_rebuild(client, new.rules)
+    :cancel => @cancel_rebuild(client)
     :status => @respond(client, :status(@status()))
   }
 }
@@ -60,6 +67,7 @@ fn Coordinator.status(self) -> Status {
   Status {
     position: @register.position,
     records: @register.graves.size,
+    is_rebuilding: @rebuild is not none,
     saved_searches: @register.searches.map((search, required) => Expectation { search, required }),
   }
 }
@@ -79,7 +87,11 @@ fn Coordinator.commit(edit self, entry: Entry) -> Response {
   }
 
   @register.apply(entry)
-  if entry is :correct(edits) { @serving.order(:apply(edits), @register) }
+  if entry is :correct(edits) {
+    @serving.order(:apply(edits), @register)
+    if edit @rebuild is some(rebuild) { rebuild.link.order(:apply(edits), @register) }
+  }
+
   :saved(@register.mark())
 }
 
@@ -91,7 +103,8 @@ pub fn Coordinator.on_reply(edit self, helper: HelperId, take reply: Reply) {
   }
 
   match take reply.answer {
-    :done | :audited(_) => {}
+    :done => {}
+    :audited(found) => if helper != @serving.id { @on_audit(Audit { mark: reply.mark, found }) }
     :found(graves) => if job.asker is some(asker) {
       @respond(asker.client, :found(Found { position: reply.mark.position, graves }))
     }
@@ -99,37 +112,43 @@ pub fn Coordinator.on_reply(edit self, helper: HelperId, take reply: Reply) {
 }
 
 fn Coordinator.link(self, helper: HelperId) -> edit Link? {
-  if helper == @serving.id { @serving } else { none }
+  if helper == @serving.id { return @serving }
+  if edit @rebuild is some(rebuild) and helper == rebuild.link.id { rebuild.link } else { none }
 }
 
 // The helper has exited, hung or said something wrong. `what` says which, as in "hung".
 pub fn Coordinator.on_failure(edit self, helper: HelperId, what: Str) {
   if @link(helper) is none { return }
   Log.line("helper {Int(helper)} {system.unquoted_line(what)}")
-  @actions.push(:kill(helper))
-  fresh = @new_link(@register.rules, restart_delay)
-  @search_again(replace(edit @serving, fresh))
+  if helper == @serving.id {
+    @restart_serving()
+  } else {
+    @end_rebuild(problem(:unavailable, "the new helper {what}, so the old one stays"))
+  }
 }
 
-fn Coordinator.new_link(edit self, rules: Str, delay: Duration) -> Link {
-  @helper_count += 1
-  Link.new(HelperId(@helper_count), @register, rules, Clock.monotonic() + delay)
-}
-
-// Passes the searches that a dead helper owed to the one that's serving.
-fn Coordinator.search_again(edit self, dead: Link) {
-  for job in dead.jobs {
-    asker = job.asker else continue
+fn Coordinator.restart_serving(edit self) {
+  @actions.push(:kill(@serving.id))
+  searches = @serving.take_searches()
+  @serving = @new_link(@register.rules, restart_delay)
+  for (order, asker) in searches {
     failures = asker.failures + 1
     if failures < max_search_failures {
-      @serving.order(job.order, @register, Asker { ..asker, failures })
+      @serving.order(order, @register, Asker { ..asker, failures })
     } else {
       @respond(asker.client, problem(:unavailable, "the search helper keeps failing"))
     }
   }
 }
 
-fn Coordinator.helpers(self) -> List<HelperId> { [@serving.id] }
+fn Coordinator.new_link(edit self, source: Str, delay: Duration) -> Link {
+  @helper_count += 1
+  Link.new(HelperId(@helper_count), @register, source, Clock.monotonic() + delay)
+}
+
+fn Coordinator.helpers(self) -> List<HelperId> {
+  if @rebuild is some(rebuild) { [@serving.id, rebuild.link.id] } else { [@serving.id] }
+}
 
 // Does whatever has come due, and returns all the actions since the last call, in order.
 pub fn Coordinator.take_actions(edit self) -> List<Action> {

@@ -82,6 +82,16 @@ pub fn Link.receive(edit self, reply: Reply, now: MonotonicTime) -> Job {
   @jobs.pop_front() else panic("a job that was sent is in the queue")
 }
 
+// Returns the searches that haven't been answered, for another helper to answer instead.
+pub fn Link.take_searches(edit self) -> List<(Order, Asker)> {
+  var searches = List<(Order, Asker)>()
+  for at in 0..@jobs.size {
+    if @jobs[at].asker.take() is some(asker) { searches.push((@jobs[at].order, asker)) }
+  }
+
+  searches
+}
+
 // Returns when the helper will count as hung, if it owes a reply.
 pub fn Link.hung_at(self, patience: Duration) -> MonotonicTime? {
   if @sent > 0 and @process is :quiet_since(time) { time + patience } else { none }

@@ -4,7 +4,7 @@ import ./client { Connection }
 import ./daemon
 import ./graves { Expectation, Grave, Id, Name, SavedSearch }
 import ./helper
-import ./protocol { Correct, Request, Search, Show }
+import ./protocol { Correct, NewRules, Request, Search, Show }
 
 // Searches gravestones by surname, and changes the spelling rules without stopping.
 data Options {
@@ -23,6 +23,8 @@ type Command =
   | search(name: Name)  // print the graves whose surnames match
   | save_search(name: Name, id: Id, SaveSearch)  // have new rules checked for finding ID by NAME
   | forget_search(name: Name, id: Id)  // stop checking that
+  | rebuild(rules: cli.File)  // index under new rules, and switch over if they pass
+  | cancel  // give up the rebuild that's under way
   | status  // say how things stand
   | helper  // be a search helper (only the daemon runs this)
 
@@ -66,6 +68,8 @@ fn run(socket: Path, command: Command) -> u8 {
       ask(socket, :save_search(Expectation { search, required: not options.optional }))
     }
     :forget_search(name, grave) => ask(socket, :forget_search(SavedSearch { name, grave }))
+    :rebuild(file) => ask(socket, :rebuild(NewRules { rules: io.read_text(file.path()) }))
+    :cancel => ask(socket, :cancel)
     :status => ask(socket, :status)
     :helper => {
       helper.run()

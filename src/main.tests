@@ -56,6 +56,25 @@ test "saved searches are listed, replaced and forgotten, and outlast a power cut
   })
 }
 
+test "rules that pass outlast a power cut, and rules that are refused don't" with scenarios {
+  with_daemon(() => {
+    _ = output("put a Nowak ''")
+    _ = output("save-search Novak a")
+    write_file("good.rules", "w -> v")
+    expect output("rebuild good.rules").starts_with("switched: position 1, records 1\n")
+
+    write_file("bad.rules", "w -> f")
+    expect run_command("rebuild bad.rules") == CommandResult {
+      exit_code: 1,
+      stdout: "refused: the old helper stays\nmissed: required search for Novak (grave a)\n",
+    }
+
+    main_host().power_loss()
+    main_host().start()
+    expect output("search Novak") == "a\tNowak\t\n" and output("search Nofak") == ""
+  })
+}
+
 test "a command fails if there's no daemon" with scenarios {
   scenarios.run(main, autostart: false, () => { expect run_command("status").exit_code == 1 })
 }

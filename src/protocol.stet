@@ -10,6 +10,8 @@ pub type Request =
   | show(Show)
   | save_search(Expectation)
   | forget_search(SavedSearch)
+  | rebuild(NewRules)
+  | cancel
   | status
 
 pub Request is Json { tag = :member("op") }
@@ -17,17 +19,35 @@ pub Request is Json { tag = :member("op") }
 pub data Correct { edits: List<Edit> }
 pub data Search { name: Name }
 pub data Show { id: Id }
+pub data NewRules { rules: Text }
 
-pub type Response = saved(Mark) | found(Found) | status(Status) | error(Problem)
+pub type Response =
+  | saved(Mark)
+  | found(Found)
+  | switched(Switched)
+  | refused(Refused)
+  | canceled
+  | status(Status)
+  | error(Problem)
+
 pub Response is Json { tag = :member("reply") }
 
 // The graves as they were after the edit at `position`.
 pub data Found { position: Int, graves: List<Grave> }
 
-pub data Status { position: Int, records: Int, saved_searches: List<Expectation> }
+// `missed` has the saved searches that don't find their graves under the new rules.
+pub data Switched { mark: Mark, missed: List<Expectation> }
+pub data Refused { missed: List<Expectation> }
+
+pub data Status {
+  position: Int,
+  records: Int,
+  is_rebuilding: Bool,
+  saved_searches: List<Expectation>,
+}
 
 // A request that gets an error has changed nothing, unless its code is `outcome_unknown`.
 pub data Problem { code: Code, message: Text }
-pub type Code = invalid | not_found | unavailable | outcome_unknown
+pub type Code = invalid | not_found | busy | canceled | unavailable | outcome_unknown
 
 pub fn problem(code: Code, message: Str) -> Response { :error(Problem { code, message }) }

@@ -8,6 +8,7 @@ pub type Entry =
   | correct(List<Edit>)
   | save_search(search: SavedSearch, required: Bool)
   | forget_search(SavedSearch)
+  | adopt_rules(Text)
 
 pub Entry is Bytes { is_saved = true }
 
@@ -30,7 +31,7 @@ pub fn Register.objection(self, entry: Entry) -> Text? {
     :correct(edits) => "there's no grave {try @first_missing(edits)}"
     :save_search(search, _) if not @graves.has(search.grave) => "there's no grave {search.grave}"
     :forget_search(search) if not @searches.has(search) => "there's no such saved search"
-    :save_search(_, _) | :forget_search(_) => none
+    :save_search(_, _) | :forget_search(_) | :adopt_rules(_) => none
   }
 }
 
@@ -50,6 +51,7 @@ pub fn Register.apply(edit self, entry: Entry) {
     :correct(edits) => for change in edits { @correct(change) }
     :save_search(search, required) => @searches[search] = required
     :forget_search(search) => @searches.swap_remove(search)
+    :adopt_rules(rules) => @rules = rules
   }
 }
 

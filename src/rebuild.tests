@@ -1,0 +1,113 @@
+import ./bench { Bench, FakeJournal }
+import ./graves { Expectation, Mark, SavedSearch }
+import ./protocol { Refused, problem }
+import ./samples { put }
+
+with Journal = FakeJournal {}
+
+// Helper 1 serves, with no rules, and has the grave a of a Nowak.
+fn serving() -> Bench {
+  var bench = Bench.new()
+  _ = bench.correct([put("a", "Nowak")])
+  bench.settle()
+  bench
+}
+
+fn expect_old_helper_stays(edit bench: Bench) {
+  search = bench.search("Novak")
+  bench.settle()
+  expect bench.found(search) == "" and bench.children.keys() == [1]
+  expect not Journal.entries.any(entry => entry is :adopt_rules(_))
+}
+
+test "the old helper answers during a rebuild, and the new one has the edits made meanwhile" {
+  var bench = serving()
+  rebuild = bench.rebuild("w -> v")
+  _ = bench.correct([put("b", "Novak"), put("c", "Nowak"), :remove("a")])
+  during = bench.search("Nowak")
+  bench.drain(1)
+  expect bench.found(during) == "c" and bench.responses[rebuild] is none
+
+  bench.settle()
+  expect bench.responses[rebuild] is some(:switched(switched))
+    and switched.mark == Mark { position: 4, records: 2 }
+  after = bench.search("Nowak")
+  bench.settle()
+  expect bench.found(after) == "b c" and bench.children.keys() == [2]
+}
+
+test "a search that the old helper still owes is answered by the new one" {
+  var bench = serving()
+  search = bench.search("Novak")
+  _ = bench.rebuild("w -> v")
+  bench.drain(2)
+  expect bench.found(search) == "a"
+  bench.settle()
+}
+
+test "a correction after the first audit can still cost a required search its grave" {
+  var bench = serving()
+  _ = bench.save_search("Novak", "a", required: true)
+  rebuild = bench.rebuild("w -> v")
+  _ = bench.correct([put("a", "Lis")])
+  bench.settle()
+  missed = Expectation { search: SavedSearch { name: "Novak", grave: "a" }, required: true }
+  expect bench.responses[rebuild] == :refused(Refused { missed: [missed] })
+  expect_old_helper_stays(edit bench)
+}
+
+test "a new helper that dies, hangs, loses records or loses an edit doesn't take over" {
+  var bench = serving()
+  rebuild = bench.rebuild("w -> v")
+  _ = bench.correct([put("a", "Nowak")])
+  bench.drain(1)
+  match each(0..4) {
+    0 => bench.crash(2)
+    1 => bench.wait(1m)
+    2 => bench.children[2].input[1] = :load([])
+    else => bench.children[2].input[3] = :apply([])
+  }
+
+  bench.settle()
+  expect bench.responses[rebuild] is some(:error(failure)) and failure.code == :unavailable
+  expect_old_helper_stays(edit bench)
+}
+
+test "the old helper stays if the new rules can't be journaled" {
+  var bench = serving()
+  rebuild = bench.rebuild("w -> v")
+  Journal.outcome = :failed
+  bench.settle()
+  expect bench.responses[rebuild] == problem(:unavailable, "the journal can't be written")
+  expect_old_helper_stays(edit bench)
+}
+
+test "there's one rebuild at a time, and it can be canceled" {
+  var bench = serving()
+  first = bench.rebuild("w -> v")
+  second = bench.rebuild("")
+  expect bench.responses[second] == problem(:busy, "a rebuild is under way")
+  cancel = bench.ask(:cancel)
+  expect bench.responses[cancel] == :canceled
+  expect bench.responses[first] is some(:error(failure)) and failure.code == :canceled
+  expect_old_helper_stays(edit bench)
+}
+
+test "rules with a mistake start no helper" {
+  var bench = serving()
+  rebuild = bench.rebuild("w -> v\nw")
+  expect bench.responses[rebuild]
+    == problem(:invalid, "line 2 of the rules: expected PATTERN -> REPLACEMENT")
+  expect_old_helper_stays(edit bench)
+}
+
+test "a helper that's restarted after a switch has the new rules" {
+  var bench = serving()
+  _ = bench.rebuild("w -> v")
+  bench.settle()
+  bench.crash(2)
+  search = bench.search("Novak")
+  bench.wait(1s)
+  bench.settle()
+  expect bench.found(search) == "a"
+}
