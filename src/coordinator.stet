@@ -31,6 +31,8 @@ pub type Coordinator {
   // that came before it.
   serving: Link,
   rebuild: Rebuild? = none,
+  // Writes that wait for an audit. They haven't been journaled or acknowledged.
+  held: List<(ClientId, Entry)> = [],
   helper_count: Int = 1,
   actions: List<Action> = [],
 }
@@ -73,6 +75,7 @@ fn Coordinator.status(self) -> Status {
 }
 
 fn Coordinator.write(edit self, client: ClientId, entry: Entry) {
+  if @rebuild?.holds_until is not none { return @held.push((client, entry)) }
   response = @commit(entry)
   @respond(client, response)
 }
@@ -159,6 +162,7 @@ pub fn Coordinator.take_actions(edit self) -> List<Action> {
     }
   }
 
+  @release_writes(now)
   var actions = replace(edit @actions, [])
   for helper in @helpers() {
     edit link = @link(helper) else panic("each of the helpers has a link")
@@ -171,5 +175,7 @@ pub fn Coordinator.take_actions(edit self) -> List<Action> {
 
 // Returns when to call `take_actions` again, if nothing happens before then.
 pub fn Coordinator.deadline(self) -> MonotonicTime? {
-  @helpers().filter_map(helper => @link(helper)?.deadline(@patience)).min()
+  var times = @helpers().filter_map(helper => @link(helper)?.deadline(@patience))
+  if @rebuild?.holds_until is some(time) { times.push(time) }
+  times.min()
 }

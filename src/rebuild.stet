@@ -2,7 +2,11 @@
 // it's made, and an audit. Audits are repeated until one shows the journal as it is at that moment.
 part of coordinator
 
-type Rebuild { client: ClientId, rules: Text, link: Link }
+// Under a steady stream of corrections, every audit would be outdated when it came back. So writes
+// wait for each audit after the first, but only this long, in case the new helper is slow or stuck.
+const max_hold = 1s
+
+type Rebuild { client: ClientId, rules: Text, link: Link, holds_until: MonotonicTime? = none }
 
 fn Coordinator.begin_rebuild(edit self, client: ClientId, source: Str) {
   if @rebuild is not none {
@@ -28,7 +32,10 @@ fn Coordinator.cancel_rebuild(edit self, client: ClientId) {
 fn Coordinator.on_audit(edit self, audit: Audit) {
   edit rebuild = @rebuild else panic("only a rebuild has a second helper")
   match gate.judge(@register, audit) {
-    :outdated => rebuild.link.order(:audit(@register.searches.keys()), @register)
+    :outdated => {
+      rebuild.link.order(:audit(@register.searches.keys()), @register)
+      rebuild.holds_until = Clock.monotonic() + max_hold
+    }
     :refuse => @end_rebuild(:refused(Refused { missed: gate.misses(@register, audit) }))
     :take_over => @switch_over(audit)
   }
@@ -53,4 +60,14 @@ fn Coordinator.end_rebuild(edit self, take outcome: Response) {
   rebuild = @rebuild.take() else panic("only a rebuild that has begun can end")
   @actions.push(:kill(rebuild.link.id))
   @respond(rebuild.client, outcome)
+}
+
+// Makes the writes that were held, in order, once the audit is over or has had its time.
+fn Coordinator.release_writes(edit self, now: MonotonicTime) {
+  if edit @rebuild is some(rebuild) and rebuild.holds_until is some(time) {
+    if now < time { return }
+    rebuild.holds_until = none
+  }
+
+  for (client, entry) in replace(edit @held, []) { @write(client, entry) }
 }

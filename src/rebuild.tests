@@ -111,3 +111,36 @@ test "a helper that's restarted after a switch has the new rules" {
   bench.settle()
   expect bench.found(search) == "a"
 }
+
+test "a steady stream of corrections doesn't put the switch off for ever" {
+  var bench = serving()
+  rebuild = bench.rebuild("w -> v")
+  corrections = List.filled_by(10, n => {
+    _ = bench.step(2)
+    bench.correct([put("b{n}", "Nowak")])
+  })
+
+  expect bench.responses[rebuild] is some(:switched(_))
+  expect corrections.all(each => bench.responses[each] is some(:saved(_)))
+  search = bench.search("Novak")
+  bench.settle()
+  expect bench.found(search) == "a b0 b1 b2 b3 b4 b5 b6 b7 b8 b9"
+}
+
+test "a new helper that stalls in its last audit holds corrections for a second, and no search" {
+  var bench = serving()
+  rebuild = bench.rebuild("w -> v")
+  _ = bench.correct([put("b", "Nowak")])
+  for _ in 0..3 { expect bench.step(2) }  // It gets as far as its first audit.
+
+  held = bench.correct([put("c", "Nowak")])
+  search = bench.search("Nowak")
+  bench.drain(1)
+  expect bench.responses[held] is none and bench.found(search) == "a b"
+  expect bench.coordinator.deadline() == Clock.monotonic() + 1s
+
+  bench.wait(1s)
+  expect bench.responses[held] == :saved(Mark { position: 3, records: 3 })
+  bench.settle()
+  expect bench.responses[rebuild] is some(:switched(switched)) and switched.mark.position == 3
+}
