@@ -1,0 +1,68 @@
+import ./graves { Grave }
+import ./rules
+import ./samples { Cemetery, RuleSet, SampleEdit, Surname, grave }
+
+const nothing = Matches { graves: 0, examples: [] }
+
+fn index_of(source: Str, names: [Name]) -> Index {
+  var index = Index.new(rules.parse(source), 0)
+  for at, name in names { index.load(grave("{at}", name)) }
+  index
+}
+
+test "one name can both gain and lose, and a name that's untouched is left out" {
+  index = index_of("w -> v", ["Kowalski", "Kovalski", "KOVALSKI", "Kowalska", "Lis"])
+  kowalski = Matches { graves: 1, examples: ["kowalski"] }
+  expect compare(index, rules.parse("ska$ -> ski"), []) == [
+    Change { name: "kovalski", gained: nothing, lost: kowalski },
+    Change { name: "kowalska", gained: kowalski, lost: nothing },
+    Change {
+      name: "kowalski",
+      gained: Matches { graves: 1, examples: ["kowalska"] },
+      lost: Matches { graves: 2, examples: ["kovalski"] },
+    },
+  ]
+}
+
+test "every grave is counted, but only five names are given" {
+  names = List.filled_by(20, n => Name("{if n < 10 { "a" } else { "b" }}{n % 10}"))
+  no_digits = "0, 1, 2, 3, 4, 5, 6, 7, 8, 9 ->"
+  changes = compare(index_of(no_digits, names), rules.parse("{no_digits}\nb -> a"), [])
+  expect changes.size == 20
+  expect changes[7].gained == Matches { graves: 10, examples: ["b0", "b1", "b2", "b3", "b4"] }
+}
+
+fn only_in(these: [Grave], those: [Grave]) -> Matches {
+  extra = these.filter(each => not those.has(each))
+  names = Set.of(extra.map(each => each.surname.lower_ascii()))
+  Matches { graves: extra.size, examples: names.keys().sorted() }
+}
+
+test "the report is what searching for each name under both rules shows" (
+  before: RuleSet,
+  after: RuleSet,
+  edits: List<SampleEdit>,
+  saved: Surname,
+) {
+  var index = Index.new(rules.parse(before.source), 0), model = Cemetery.new()
+  for sample in edits {
+    index.apply(sample.to_edit())
+    model.apply(sample.to_edit())
+  }
+
+  var names = Set.of(model.graves.map(each => each.surname.lower_ascii()))
+  names.add(saved.text.lower_ascii())
+  var expected = List<Change>()
+  for name in names.keys().sorted() {
+    (was, now) = (model.search(before, name), model.search(after, name))
+    if was != now {
+      expected.push(Change { name, gained: only_in(now, was), lost: only_in(was, now) })
+    }
+  }
+
+  expect compare(index, rules.parse(after.source), [saved.text]) == expected
+}
+
+test "a name's plain form has the same key as the name" (name: Text) {
+  expect Rules.new().key(rules.plain_form(name)) == Rules.new().key(name)
+}
