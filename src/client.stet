@@ -7,6 +7,7 @@ import net
 import printf
 import streams
 import system
+import ./changes { Change, Matches }
 import ./graves { Edit, Expectation, Grave }
 import ./protocol { Correct, Request, Response, Status }
 
@@ -57,6 +58,7 @@ pub fn print(response: Response) -> u8 {
     :switched(switched) => {
       print_line("switched: position {switched.mark.position}, records {switched.mark.records}")
       print_missed(switched.missed)
+      print_changes(switched.changes)
     }
     :refused(refused) => {
       print_line("refused: the old helper stays")
@@ -79,6 +81,22 @@ fn print_status(status: Status) {
 
 fn print_missed(missed: [Expectation]) {
   for saved in missed { print_line("missed: {describe(saved)}") }
+}
+
+fn print_changes(changes: List<Change>?) {
+  all = changes else return print_line("the old helper failed before it could list what changed")
+  if all.is_empty() { print_line("no name gained or lost a match") }
+  for change in all {
+    print_matches(change.name, "gained", change.gained)
+    print_matches(change.name, "lost", change.lost)
+  }
+}
+
+fn print_matches(name: Str, verb: Str, matches: Matches) {
+  if matches.graves == 0 { return }
+  print_line(
+    "{name} {verb} {matches.graves.with_noun("grave", "graves")}: {matches.examples.join(", ")}"
+  )
 }
 
 fn describe(saved: Expectation) -> Text {

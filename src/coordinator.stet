@@ -3,6 +3,7 @@
 part rebuild
 
 import system
+import ./changes { Change }
 import ./gate { Audit }
 import ./graves { Expectation }
 import ./helper { Order, Reply }
@@ -31,6 +32,7 @@ pub type Coordinator {
   // that came before it.
   serving: Link,
   rebuild: Rebuild? = none,
+  last_outcome: Response? = none,
   // Writes that wait for an audit. They haven't been journaled or acknowledged.
   held: List<(ClientId, Entry)> = [],
   helper_count: Int = 1,
@@ -52,6 +54,7 @@ pub fn Coordinator.on_request(edit self, client: ClientId, request: Request) {
     :forget_search(search) => @write(client, :forget_search(search))
     :rebuild(new) => @begin_rebuild(client, new.rules)
     :cancel => @cancel_rebuild(client)
+    :report => @respond(client, @report())
     :status => @respond(client, :status(@status()))
   }
 }
@@ -75,7 +78,7 @@ fn Coordinator.status(self) -> Status {
 }
 
 fn Coordinator.write(edit self, client: ClientId, entry: Entry) {
-  if @rebuild?.holds_until is not none { return @held.push((client, entry)) }
+  if @held_until() is not none { return @held.push((client, entry)) }
   response = @commit(entry)
   @respond(client, response)
 }
@@ -92,7 +95,9 @@ fn Coordinator.commit(edit self, entry: Entry) -> Response {
   @register.apply(entry)
   if entry is :correct(edits) {
     @serving.order(:apply(edits), @register)
-    if edit @rebuild is some(rebuild) { rebuild.link.order(:apply(edits), @register) }
+    if edit @rebuild is some(rebuild) and rebuild.stage is not :reporting(_) {
+      rebuild.link.order(:apply(edits), @register)
+    }
   }
 
   :saved(@register.mark())
@@ -108,6 +113,7 @@ pub fn Coordinator.on_reply(edit self, helper: HelperId, take reply: Reply) {
   match take reply.answer {
     :done => {}
     :audited(found) => if helper != @serving.id { @on_audit(Audit { mark: reply.mark, found }) }
+    :compared(changes) => if helper != @serving.id { @on_compared(changes) }
     :found(graves) => if job.asker is some(asker) {
       @respond(asker.client, :found(Found { position: reply.mark.position, graves }))
     }
@@ -123,11 +129,7 @@ fn Coordinator.link(self, helper: HelperId) -> edit Link? {
 pub fn Coordinator.on_failure(edit self, helper: HelperId, what: Str) {
   if @link(helper) is none { return }
   Log.line("helper {Int(helper)} {system.unquoted_line(what)}")
-  if helper == @serving.id {
-    @restart_serving()
-  } else {
-    @end_rebuild(problem(:unavailable, "the new helper {what}, so the old one stays"))
-  }
+  if helper == @serving.id { @restart_serving() } else { @on_second_helper_failed(what) }
 }
 
 fn Coordinator.restart_serving(edit self) {
@@ -176,6 +178,6 @@ pub fn Coordinator.take_actions(edit self) -> List<Action> {
 // Returns when to call `take_actions` again, if nothing happens before then.
 pub fn Coordinator.deadline(self) -> MonotonicTime? {
   var times = @helpers().filter_map(helper => @link(helper)?.deadline(@patience))
-  if @rebuild?.holds_until is some(time) { times.push(time) }
+  if @held_until() is some(time) { times.push(time) }
   times.min()
 }

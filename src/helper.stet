@@ -2,6 +2,7 @@
 // order from each line of its input, and writes one reply to each, in the same order.
 import io
 import json { Json }
+import ./changes { Change }
 import ./graves { Edit, Grave, Mark, Name, SavedSearch }
 import ./index { Index }
 import ./rules
@@ -12,8 +13,13 @@ pub type Order =
   | apply(List<Edit>)
   | search(Name)
   | audit(List<SavedSearch>)
+  | compare(new_rules: Text, other_names: List<Name>)
 
-pub type Answer = done | found(List<Grave>) | audited(Map<SavedSearch, Bool>)
+pub type Answer =
+  | done
+  | found(List<Grave>)
+  | audited(Map<SavedSearch, Bool>)
+  | compared(List<Change>)
 
 // `mark` is how far the index has come once the order is carried out.
 pub data Reply { mark: Mark, answer: Answer }
@@ -35,6 +41,8 @@ pub fn Helper.obey(edit self, order: Order) -> Reply {
     :audit(searches) => {
       answer = :audited(Map.of(searches, each => (each, @index.finds(each.name, each.grave))))
     }
+    :compare(source, names) =>
+      answer = :compared(changes.compare(@index, rules.parse(source), names))
   }
 
   Reply { mark: @index.mark(), answer }

@@ -25,6 +25,7 @@ type Command =
   | forget_search(name: Name, id: Id)  // stop checking that
   | rebuild(rules: cli.File)  // index under new rules, and switch over if they pass
   | cancel  // give up the rebuild that's under way
+  | report  // print how the last rebuild ended
   | status  // say how things stand
   | helper  // be a search helper (only the daemon runs this)
 
@@ -70,6 +71,7 @@ fn run(socket: Path, command: Command) -> u8 {
     :forget_search(name, grave) => ask(socket, :forget_search(SavedSearch { name, grave }))
     :rebuild(file) => ask(socket, :rebuild(NewRules { rules: io.read_text(file.path()) }))
     :cancel => ask(socket, :cancel)
+    :report => ask(socket, :report)
     :status => ask(socket, :status)
     :helper => {
       helper.run()

@@ -75,6 +75,32 @@ test "rules that pass outlast a power cut, and rules that are refused don't" wit
   })
 }
 
+test "a switch reports the names that gained or lost matches, and can be asked again"
+    with scenarios {
+  with_daemon(() => {
+    expect run_command("report").exit_code == 1
+    write_file("graves.csv", "id,surname,details\na,Nowak,\nb,Novak,\nc,Lis,\n")
+    _ = output("load graves.csv")
+    _ = output("save-search Liss c --optional")
+    write_file("new.rules", "w -> v\nss -> s")
+    expect output("rebuild new.rules").lines() == [
+      "switched: position 3, records 3",
+      "liss gained 1 grave: lis",
+      "novak gained 1 grave: nowak",
+      "nowak gained 1 grave: novak",
+    ]
+
+    write_file("new.rules", "w -> v")
+    report = output("rebuild new.rules")
+    expect report.lines() == [
+      "switched: position 3, records 3",
+      "missed: optional search for Liss (grave c)",
+      "liss lost 1 grave: lis",
+    ]
+    expect output("report") == report
+  })
+}
+
 test "a command fails if there's no daemon" with scenarios {
   scenarios.run(main, autostart: false, () => { expect run_command("status").exit_code == 1 })
 }

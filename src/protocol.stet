@@ -1,5 +1,6 @@
 // What's said on the socket. Each request is a line of JSON, and gets one line in response.
 import json { Json }
+import ./changes { Change }
 import ./graves { Edit, Expectation, Grave, Id, Mark, Name, SavedSearch }
 
 pub const max_request_bytes = 4 << 20
@@ -12,6 +13,7 @@ pub type Request =
   | forget_search(SavedSearch)
   | rebuild(NewRules)
   | cancel
+  | report
   | status
 
 pub Request is Json { tag = :member("op") }
@@ -35,8 +37,10 @@ pub Response is Json { tag = :member("reply") }
 // The graves as they were after the edit at `position`.
 pub data Found { position: Int, graves: List<Grave> }
 
-// `missed` has the saved searches that don't find their graves under the new rules.
-pub data Switched { mark: Mark, missed: List<Expectation> }
+// `missed` has the saved searches that don't find their graves under the new rules. `changes` is
+// left out if the old helper failed before it had worked them out.
+pub data Switched { mark: Mark, missed: List<Expectation>, changes: List<Change>? = none }
+
 pub data Refused { missed: List<Expectation> }
 
 pub data Status {

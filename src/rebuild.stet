@@ -1,12 +1,17 @@
-// A rebuild, from the snapshot to the switch. The new helper is sent the snapshot, each edit as
+// A rebuild, from the snapshot to the report. The new helper is sent the snapshot, each edit as
 // it's made, and an audit. Audits are repeated until one shows the journal as it is at that moment.
+// After the switch the old helper has nothing else to do, so it's the one that works out the
+// report.
 part of coordinator
 
 // Under a steady stream of corrections, every audit would be outdated when it came back. So writes
 // wait for each audit after the first, but only this long, in case the new helper is slow or stuck.
 const max_hold = 1s
 
-type Rebuild { client: ClientId, rules: Text, link: Link, holds_until: MonotonicTime? = none }
+type Stage = catching_up | holding_until(MonotonicTime) | reporting(Switched)
+
+// `link` is the helper that isn't serving: the new one before the switch, and the old one after it.
+type Rebuild { client: ClientId, rules: Text, link: Link, stage: Stage = :catching_up }
 
 fn Coordinator.begin_rebuild(edit self, client: ClientId, source: Str) {
   if @rebuild is not none {
@@ -21,12 +26,14 @@ fn Coordinator.begin_rebuild(edit self, client: ClientId, source: Str) {
 }
 
 fn Coordinator.cancel_rebuild(edit self, client: ClientId) {
-  if @rebuild is none {
-    return @respond(client, problem(:not_found, "no rebuild is under way"))
+  match @rebuild?.stage {
+    none => @respond(client, problem(:not_found, "no rebuild is under way"))
+    some(:reporting(_)) => @respond(client, problem(:busy, "the new helper has already taken over"))
+    some(:catching_up | :holding_until(_)) => {
+      @end_rebuild(problem(:canceled, "the rebuild was canceled, so the old helper stays"))
+      @respond(client, :canceled)
+    }
   }
-
-  @end_rebuild(problem(:canceled, "the rebuild was canceled, so the old helper stays"))
-  @respond(client, :canceled)
 }
 
 fn Coordinator.on_audit(edit self, audit: Audit) {
@@ -34,7 +41,7 @@ fn Coordinator.on_audit(edit self, audit: Audit) {
   match gate.judge(@register, audit) {
     :outdated => {
       rebuild.link.order(:audit(@register.searches.keys()), @register)
-      rebuild.holds_until = Clock.monotonic() + max_hold
+      rebuild.stage = :holding_until(Clock.monotonic() + max_hold)
     }
     :refuse => @end_rebuild(:refused(Refused { missed: gate.misses(@register, audit) }))
     :take_over => @switch_over(audit)
@@ -52,21 +59,44 @@ fn Coordinator.switch_over(edit self, audit: Audit) {
   swap(edit @serving, edit rebuild.link)
   for (order, asker) in rebuild.link.take_searches() { @serving.order(order, @register, asker) }
   Log.line("helper {Int(@serving.id)} took over at position {audit.mark.position}")
-  @end_rebuild(:switched(Switched { mark: audit.mark, missed: gate.misses(@register, audit) }))
+
+  saved_names = @register.searches.map((search, _) => search.name)
+  rebuild.link.order(:compare(rebuild.rules, saved_names), @register)
+  rebuild.stage = :reporting(Switched { mark: audit.mark, missed: gate.misses(@register, audit) })
 }
 
-// Kills whichever helper isn't serving.
+fn Coordinator.on_compared(edit self, take changes: List<Change>) {
+  some(:reporting(switched)) = @rebuild?.stage else panic("only the old helper is asked to compare")
+  @end_rebuild(:switched(Switched { ..switched, changes }))
+}
+
+fn Coordinator.on_second_helper_failed(edit self, what: Str) {
+  if @rebuild?.stage is some(:reporting(switched)) { return @end_rebuild(:switched(switched)) }
+  @end_rebuild(problem(:unavailable, "the new helper {what}, so the old one stays"))
+}
+
 fn Coordinator.end_rebuild(edit self, take outcome: Response) {
   rebuild = @rebuild.take() else panic("only a rebuild that has begun can end")
   @actions.push(:kill(rebuild.link.id))
+  @last_outcome = outcome
   @respond(rebuild.client, outcome)
+}
+
+// This is for a client that didn't stay for the end of its rebuild.
+fn Coordinator.report(self) -> Response {
+  if @rebuild is not none { return problem(:busy, "a rebuild is under way") }
+  @last_outcome else problem(:not_found, "there's been no rebuild since the daemon started")
+}
+
+fn Coordinator.held_until(self) -> MonotonicTime? {
+  if @rebuild?.stage is some(:holding_until(time)) { time } else { none }
 }
 
 // Makes the writes that were held, in order, once the audit is over or has had its time.
 fn Coordinator.release_writes(edit self, now: MonotonicTime) {
-  if edit @rebuild is some(rebuild) and rebuild.holds_until is some(time) {
+  if edit @rebuild is some(rebuild) and rebuild.stage is :holding_until(time) {
     if now < time { return }
-    rebuild.holds_until = none
+    rebuild.stage = :catching_up
   }
 
   for (client, entry) in replace(edit @held, []) { @write(client, entry) }

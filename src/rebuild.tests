@@ -120,6 +120,7 @@ test "a steady stream of corrections doesn't put the switch off for ever" {
     bench.correct([put("b{n}", "Nowak")])
   })
 
+  bench.drain(1)
   expect bench.responses[rebuild] is some(:switched(_))
   expect corrections.all(each => bench.responses[each] is some(:saved(_)))
   search = bench.search("Novak")
@@ -143,4 +144,28 @@ test "a new helper that stalls in its last audit holds corrections for a second,
   expect bench.responses[held] == :saved(Mark { position: 3, records: 3 })
   bench.settle()
   expect bench.responses[rebuild] is some(:switched(switched)) and switched.mark.position == 3
+}
+
+test "the report is of the moment of the switch, and nobody waits for it" {
+  var bench = serving()
+  rebuild = bench.rebuild("w -> v")
+  bench.drain(2)
+  _ = bench.correct([put("b", "Novak")])
+  search = bench.search("Novak")
+  bench.drain(2)
+  expect bench.found(search) == "a b" and bench.responses[rebuild] is none
+
+  cancel = bench.ask(:cancel)
+  expect bench.responses[cancel] == problem(:busy, "the new helper has already taken over")
+  bench.drain(1)
+  expect bench.responses[rebuild] is some(:switched(switched)) and switched.changes == []
+}
+
+test "a switch stands if the old helper dies before it has reported" {
+  var bench = serving()
+  rebuild = bench.rebuild("w -> v")
+  bench.drain(2)
+  bench.crash(1)
+  expect bench.responses[rebuild] is some(:switched(switched)) and switched.changes is none
+  expect bench.children.keys() == [2]
 }
