@@ -8,7 +8,7 @@ import ./link { ClientId, HelperId }
 import ./protocol { Correct, NewRules, Request, Response, Search }
 import ./register { Entry, Register }
 
-pub type FakeJournal { pub entries: List<Entry> = [], pub outcome: Appended = :saved }
+pub shared type FakeJournal { pub entries: List<Entry> = [], pub outcome: Appended = :saved }
 
 pub FakeJournal is Journal {
   fn append(edit self, entry: Entry) -> Appended {

@@ -1,3 +1,4 @@
+import tasks
 import server/scenarios { CommandResult, main_host, run_command, write_file }
 
 fn with_daemon(scene: fn()) {
@@ -126,5 +127,43 @@ test "a helper stops at an order that was cut short" with scenarios {
   scenarios.run(main, autostart: false, () => {
     ran = run_command("helper", input: `{"apply":[{"remove":"a"}`)
     expect ran.exit_code == 1 and ran.stdout == ""
+  })
+}
+
+test "volunteers who correct and search at once see their own edits, through a switch"
+    with scenarios {
+  with_daemon(() => {
+    write_file("new.rules", "w -> v")
+    simulate(only: [], () => {
+      _ = tasks.map_index(4, n => {
+        if n == 0 {
+          expect output("rebuild new.rules").starts_with("switched")
+          return
+        }
+
+        for version in 0..2 {
+          _ = output("put g{n} Nowak {version}")
+          expect output("search Nowak").lines().has("g{n}\tNowak\t{version}")
+        }
+      })
+    })
+
+    expect output("search Novak") == "g1\tNowak\t1\ng2\tNowak\t1\ng3\tNowak\t1\n"
+  })
+}
+
+test "whatever fails in a rebuild, nothing acknowledged is lost" with scenarios {
+  with_daemon(() => {
+    _ = output("put a Nowak ''")
+    write_file("new.rules", "w -> v")
+    (rebuild, put) = simulate(() => {
+      tasks.all(() => run_command("rebuild new.rules"), () => run_command("put b Nowak ''"))
+    })
+
+    found = output("search Nowak")
+    expect found.starts_with("a\t")
+    if put.exit_code == 0 { expect found == "a\tNowak\t\nb\tNowak\t\n" }
+    if rebuild.exit_code == 0 { expect output("search Novak") == found }
+    if rebuild.stderr.contains("the old one stays") { expect output("search Novak") == "" }
   })
 }
