@@ -3,6 +3,7 @@ import json { Json }
 import ./changes { Change }
 import ./graves { Edit, Expectation, Grave, Id, Mark, Name, SavedSearch }
 
+// This includes the line ending.
 pub const max_request_bytes = 4 << 20
 
 pub type Request =
