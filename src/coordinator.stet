@@ -85,6 +85,18 @@ fn Coordinator.write(edit self, client: ClientId, entry: Entry) {
 
 // The one way that the register changes: first the journal, then memory, and then the helpers.
 fn Coordinator.commit(edit self, entry: Entry) -> Response {
+  // Nothing is acknowledged unless the journal has it, and what's refused isn't put into effect.
+  claim (result is :saved(_)) == (Journal.append(entry) returned :saved)
+  claim result is :saved(_) or identical(self, old self)
+
+  // A correction that's acknowledged is queued for the serving helper, behind all it had before.
+  claim if result is :saved(_) and entry is :correct(edits) {
+    @register.position == old @register.position + edits.size
+      and @serving.jobs.size == old @serving.jobs.size + 1
+      and @serving.jobs[old @serving.jobs.size].order is :apply(queued)
+      and queued == edits
+  }
+
   if @register.objection(entry) is some(reason) { return problem(:not_found, reason) }
   match Journal.append(entry) {
     :saved => {}

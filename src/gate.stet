@@ -8,7 +8,30 @@ pub data Audit { mark: Mark, found: Map<SavedSearch, Bool> }
 // An audit is `outdated` if there have been edits or new saved searches since it was asked for.
 pub type Verdict = take_over | outdated | refuse
 
+// The helper has exactly the journal's edit position and record count, and has found the grave of
+// every required search.
+pub spec fn is_fit(register: Register, audit: Audit) -> Bool {
+  audit.mark.position == register.position
+    and audit.mark.records == register.graves.size
+    and every search, required in register.searches {
+      not required or audit.found.get(search) == true
+    }
+}
+
 pub fn judge(register: Register, audit: Audit) -> Verdict {
+  claim if result is :take_over { is_fit(register, audit) }
+
+  // A fit helper that has tried every saved search is let in, however the optional ones went.
+  claim if is_fit(register, audit)
+      and every search, _ in register.searches { audit.found.has(search) } {
+    result is :take_over
+  }
+
+  // A refusal always has a required search to blame.
+  claim if result is :refuse {
+    any search, required in register.searches { required and audit.found.get(search) == false }
+  }
+
   if audit.mark != register.mark() { return :outdated }
   if register.searches.any((search, _) => not audit.found.has(search)) { return :outdated }
   if register.searches.any((search, required) => required and not audit.found[search]) {

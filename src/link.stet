@@ -29,6 +29,7 @@ pub type Link {
   sent: Size = 0,
   process: Process,
 }
+  claim @sent <= @jobs.size
 
 // Takes a snapshot of the register, for a helper that will index it under `rules`.
 pub fn Link.new(id: HelperId, register: Register, rules: Str, starts_at: MonotonicTime) -> Link {
@@ -52,6 +53,10 @@ pub fn Link.new(id: HelperId, register: Register, rules: Str, starts_at: Monoton
 
 // Queues an order whose reply has to match the register as it is now.
 pub fn Link.order(edit self, take order: Order, register: Register, asker: Asker? = none) {
+  claim @jobs.size == old @jobs.size + 1
+  claim @jobs[old @jobs.size].mark.position == register.position
+  claim @jobs[old @jobs.size].mark.records == register.graves.size
+
   @push(Job { order, mark: register.mark(), asker })
 }
 
@@ -75,6 +80,10 @@ pub fn Link.next_order(edit self, now: MonotonicTime) -> Order? {
 
 // Returns the job that a reply is for. After a fault, the job is still unanswered.
 pub fn Link.receive(edit self, reply: Reply, now: MonotonicTime) -> Job {
+  claim succeeds == (old @sent > 0 and reply.mark == (old @jobs)[0].mark)
+  claim if succeeds { identical(result, (old @jobs)[0]) }
+  claim if fails { identical(self, old self) }
+
   if @sent == 0 { fail Fault.unasked }
   if reply.mark != @jobs[0].mark { fail Fault.wrong_mark }
   @sent -= 1

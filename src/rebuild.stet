@@ -37,6 +37,11 @@ fn Coordinator.cancel_rebuild(edit self, client: ClientId) {
 }
 
 fn Coordinator.on_audit(edit self, audit: Audit) {
+  // An unfit helper changes neither who answers searches nor the rules that a restart would use.
+  claim if not gate.is_fit(old @register, audit) {
+    @serving.id == old @serving.id and Journal.append never called
+  }
+
   edit rebuild = @rebuild else panic("only a rebuild has a second helper")
   match gate.judge(@register, audit) {
     :outdated => {
@@ -51,6 +56,11 @@ fn Coordinator.on_audit(edit self, audit: Audit) {
 // The rules are journaled first, so that a restart never goes back on a switch that anyone has
 // seen.
 fn Coordinator.switch_over(edit self, audit: Audit) {
+  proved require gate.is_fit(@register, audit)
+  claim if @serving.id != old @serving.id {
+    Journal.append(:adopt_rules(@register.rules)) returned :saved
+  }
+
   source = @rebuild?.rules else panic("only a rebuild switches")
   response = @commit(:adopt_rules(source))
   if response is not :saved(_) { return @end_rebuild(response) }

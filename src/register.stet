@@ -47,6 +47,8 @@ fn Register.first_missing(self, edits: [Edit]) -> Text? {
 }
 
 pub fn Register.apply(edit self, entry: Entry) {
+  claim @position == old @position + if entry is :correct(edits) { edits.size } else { 0 }
+
   match entry {
     :correct(edits) => for change in edits { @correct(change) }
     :save_search(search, required) => @searches[search] = required
