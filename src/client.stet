@@ -9,7 +9,7 @@ import streams
 import system
 import ./changes { Change, Matches }
 import ./graves { Edit, Expectation, Grave }
-import ./protocol { Correct, Request, Response, Status }
+import ./protocol { Correct, Request, Response, Status, problem }
 
 // A CSV file is sent in pieces of about this size, so that searches are answered between them.
 const load_batch_bytes = 64 << 10
@@ -33,19 +33,26 @@ pub fn Connection.ask(edit self, request: Request) -> Response {
 // response to the last piece that was sent.
 pub fn Connection.load_csv(edit self, file: Path) -> Response {
   rows = csv.decode<Grave>(io.read_text(file), ',')
-  var edits = List<Edit>(), size = 0
-  for grave in take rows {
+  var edits = List<Edit>(), size = 0, loaded = 0
+  for at, grave in rows {
     if size >= load_batch_bytes {
-      response = @ask(:correct(Correct { edits: replace(edit edits, []) }))
+      response = @send_rows(replace(edit edits, []), loaded)
       if response is not :saved(_) { return response }
-      size = 0
+      (size, loaded) = (0, at)
     }
 
     size += grave.text_bytes()
     edits.push(:put(grave))
   }
 
-  @ask(:correct(Correct { edits }))
+  @send_rows(edits, loaded)
+}
+
+// If the piece isn't saved, this says how many rows already were.
+fn Connection.send_rows(edit self, take edits: List<Edit>, loaded: Int) -> Response {
+  response = @ask(:correct(Correct { edits })) catch e { problem(:outcome_unknown, "{e}") }
+  :error(failure) = response else return response
+  problem(failure.code, "after loading {loaded.with_noun("row", "rows")}: {failure.message}")
 }
 
 // Prints a response for a person, and returns the exit code.

@@ -38,6 +38,15 @@ test "a CSV file is loaded, unless any row is wrong" with scenarios {
   })
 }
 
+test "a load that's refused says how far it got" with scenarios {
+  with_daemon(() => {
+    write_file("big.csv", "id,surname,details\na,Lis,{"x".repeat(70_000)}\nb,Lis,\n")
+    main_host().set_disk_fault(:full)
+    expect run_command("load big.csv").stderr
+      == "reindex: after loading 0 rows: the journal can't be written\n"
+  })
+}
+
 test "saved searches are listed, replaced and forgotten, and outlast a power cut" with scenarios {
   with_daemon(() => {
     expect run_command("save-search Nowak a").stderr == "reindex: there's no grave a\n"

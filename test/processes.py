@@ -2,10 +2,11 @@
 """Tests the built program with real signals, stuck helpers and rude clients."""
 import os
 import signal
+import subprocess
 import sys
 
 sys.dont_write_bytecode = True
-from harness import Client, daemon, helper_pid, is_running, wait_for
+from harness import PROGRAM, Client, daemon, helper_pid, is_running, wait_for
 
 with daemon() as process:
     client = Client()
@@ -33,6 +34,13 @@ with daemon() as process:
     for size, reply in [(room + 1, "error"), (room, "saved")]:
         client.socket.sendall((empty % ("x" * size) + "\n").encode())
         assert client.receive()["reply"] == reply
+
+    # A load that's refused partway says how far it got.
+    with open("big.csv", "w") as rows:
+        rows.write(f"id,surname,details\nc,Sowa,{'x' * 70_000}\nd,Sowa,{'x' * room * 2}\n")
+    ran = subprocess.run([PROGRAM, "load", "big.csv"], capture_output=True, text=True)
+    assert ran.returncode == 1 and "after loading 1 row: a request can't be" in ran.stderr
+    assert client.search("Sowa") == ["c"]
 
     # Clients that never read, or never finish a line, hold up nobody, and lose nothing.
     deaf, mute = Client(), Client()
