@@ -57,7 +57,12 @@ fn Rules.add_line(edit self, line: Str) {
     if pattern.is_empty() { fail Mistake.empty_pattern }
     rule = Rule { at_start: marked.starts_with("^"), at_end: marked.ends_with("$"), replacement }
     @longest_pattern = max(@longest_pattern, pattern.size)
-    @by_pattern.get_or_insert(copy pattern.bytes, []).push(rule)
+
+    // A repeat could never win, and would only slow down every name.
+    edit rivals = @by_pattern.get_or_insert(copy pattern.bytes, [])
+    if not rivals.any(each => each.at_start == rule.at_start and each.at_end == rule.at_end) {
+      rivals.push(rule)
+    }
   }
 }
 

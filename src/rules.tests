@@ -48,3 +48,7 @@ test "any rules that parse give any name a key" (source: Text, name: Text) {
   rules = parse(source) catch _ { return }
   expect rules.key(name) == rules.key(" {name} ")
 }
+
+test "a rule that's repeated is kept once" {
+  expect parse("a$ -> b\n".repeat(1000) + "a -> c").by_pattern["a".bytes].size == 2
+}
