@@ -11,3 +11,21 @@
 4. If a required saved search loses its grave, the old helper stays, and so do the old rules after a restart.
 5. Searches and corrections go on being answered during a rebuild, however slow or broken the new helper is.
 6. The report lists exactly the names that gained or lost matches.
+
+## Other rules that a user would notice
+- The edit position counts each put and each removal. Saved searches and new rules don't move it.
+- If two people put the same grave, the later one wins.
+- Removing a grave that isn't there, or saving a search for one, is refused.
+- A search lists graves in the order of their ids.
+- A name's words are split at spaces and hyphens, and all of them have to match: "Curie" doesn't find "Skłodowska-Curie".
+- A saved search is required unless it's `--optional`. Saving it again changes which it is.
+- There's one rebuild at a time. It goes on if its client leaves, and is dropped if the daemon stops before the switch.
+- If corrections keep arriving, they wait for the new helper's last audit, for up to a second at a time. Searches don't.
+- A search that's waiting at the moment of a switch is answered under the new rules.
+- The report counts every grave gained or lost, and gives up to five of their surnames, in lower case. It's kept until the next rebuild ends or the daemon stops. If the old helper dies before it has made the report, the switch stands, and the reply says that there's no report.
+- A helper that owes a reply for a minute (`--patience`) is killed. The serving one is replaced a second after it dies, and searches wait for that. A search gets an error once three helpers have died while it waited.
+- While the journal can't be written, corrections and switches are refused, and searches go on. A disk that's slow to sync delays both.
+- A request that the daemon stopped before answering may or may not have taken effect.
+- `load` checks its whole file first, and then sends it in pieces. If it stops partway, it says how many rows were loaded, and it can be run again.
+- The journal keeps every edit for good, and is replayed at each start.
+- An id or a name has up to 1,000 bytes, a rule's spelling 100, and a request 4 MiB. There can be 512 connections at once, and more wait. A client that accepts none of its response for a minute is dropped.
