@@ -24,6 +24,7 @@ pub data Bench {
   children: Map<Int, Child> = Map(),
   // Each request comes from a client of its own, whose id is its place here.
   responses: List<Response?> = [],
+  is_mid_round: Bool = false,
 }
 
 pub fn Bench.new(take register: Register = Register.new()) -> Bench {
@@ -32,7 +33,17 @@ pub fn Bench.new(take register: Register = Register.new()) -> Bench {
   bench
 }
 
-pub fn Bench.act(edit self) {
+// The daemon takes all the replies and requests that have come before it acts. So does the bench,
+// from here until `end_round`. Otherwise it acts after each one.
+pub fn Bench.begin_round(edit self) { @is_mid_round = true }
+
+pub fn Bench.end_round(edit self) {
+  @is_mid_round = false
+  @act()
+}
+
+fn Bench.act(edit self) {
+  if @is_mid_round { return }
   for action in @coordinator.take_actions() {
     match action {
       :respond(client, response) => {

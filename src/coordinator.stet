@@ -78,7 +78,12 @@ fn Coordinator.status(self) -> Status {
 }
 
 fn Coordinator.write(edit self, client: ClientId, entry: Entry) {
-  if @held_until() is not none { return @held.push((client, entry)) }
+  // A hold can end some time before its writes are released, and no write may overtake them.
+  if @held_until() is not none or not @held.is_empty() { return @held.push((client, entry)) }
+  @write_now(client, entry)
+}
+
+fn Coordinator.write_now(edit self, client: ClientId, entry: Entry) {
   response = @commit(entry)
   @respond(client, response)
 }

@@ -109,5 +109,5 @@ fn Coordinator.release_writes(edit self, now: MonotonicTime) {
     rebuild.stage = :catching_up
   }
 
-  for (client, entry) in replace(edit @held, []) { @write(client, entry) }
+  for (client, entry) in replace(edit @held, []) { @write_now(client, entry) }
 }

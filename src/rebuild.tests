@@ -169,3 +169,48 @@ test "a switch stands if the old helper dies before it has reported" {
   expect bench.responses[rebuild] is some(:switched(switched)) and switched.changes is none
   expect bench.children.keys() == [2]
 }
+
+// Helper 2 owes its last audit, and writes are waiting for it.
+fn holding(rules: Str) -> Bench {
+  var bench = serving()
+  _ = bench.save_search("Nowack", "a", required: true)
+  _ = bench.rebuild(rules)
+  _ = bench.correct([put("b", "Nowak")])
+  for _ in 0..4 { expect bench.step(2) }
+  bench
+}
+
+type HoldEnd = switch | refusal | journal_fault | cancel | crash | wrong_reply | time_up
+
+test "a held put is made before a later one, however the hold ends" {
+  end = each(HoldEnd.all)
+  var bench = holding(if end is :refusal { "" } else { "ck -> k" })
+  earlier = bench.correct([put("c", "Lis")])
+  expect bench.responses[earlier] is none
+
+  if each(true, false) { bench.begin_round() }
+  match end {
+    :switch | :refusal => expect bench.step(2)
+    :journal_fault => {
+      Journal.append.answer_next(:failed)
+      expect bench.step(2)
+    }
+    :cancel => _ = bench.ask(:cancel)
+    :crash => bench.crash(2)
+    :wrong_reply => {
+      bench.children[2].input[0] = :apply([:remove("b")])
+      expect bench.step(2)
+    }
+    :time_up => bench.wait(1s)
+  }
+
+  later = bench.correct([put("c", "Sowa")])
+  bench.end_round()
+  expect bench.responses[earlier] == :saved(Mark { position: 3, records: 3 })
+  expect bench.responses[later] == :saved(Mark { position: 4, records: 3 })
+
+  search = bench.search("Sowa")
+  bench.settle()
+  expect bench.found(search) == "c"
+  expect bench.children.keys() == [if end is :switch | :time_up { 2 } else { 1 }]
+}
