@@ -2,7 +2,7 @@
 import tasks
 import ./coordinator { Coordinator }
 import ./graves { Edit, Expectation, Id, Name, SavedSearch }
-import ./helper { Helper, Order }
+import ./helper { Answer, Helper, Order }
 import ./journal { Appended, Journal }
 import ./link { ClientId, HelperId }
 import ./protocol { Correct, NewRules, Request, Response, Search }
@@ -73,11 +73,13 @@ pub fn Bench.save_search(edit self, name: Name, grave: Id, required: Bool) -> In
   @ask(:save_search(Expectation { search: SavedSearch { name, grave }, required }))
 }
 
-// Lets a helper answer one order, and returns whether it had one.
-pub fn Bench.step(edit self, id: Int) -> Bool {
+// Lets a helper answer one order, and returns whether it had one. A broken helper gives the
+// answer `instead`, with the right mark.
+pub fn Bench.step(edit self, id: Int, instead: Answer? = none) -> Bool {
   edit child = @children.get(id) else return false
   order = child.input.pop_front() else return false
-  reply = child.helper.obey(order) catch e { panic("the helper refused an order: {e}") }
+  var reply = child.helper.obey(order) catch e { panic("the helper refused an order: {e}") }
+  if instead is some(answer) { reply.answer = answer }
   @coordinator.on_reply(HelperId(id), reply)
   @act()
   true

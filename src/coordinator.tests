@@ -68,3 +68,30 @@ test "a search gets an error once three helpers have died on it" {
 
   expect bench.responses[search] == problem(:unavailable, "the search helper keeps failing")
 }
+
+test "a search that gets another kind of answer goes to a new helper" {
+  var bench = Bench.new()
+  _ = bench.correct([put("a", "Nowak")])
+  bench.settle()
+  search = bench.search("Nowak")
+  expect bench.step(1, instead: each(:done, :audited(Map()), :compared([])))
+  bench.wait(1s)
+  bench.settle()
+  expect bench.found(search) == "a" and bench.children.keys() == [2]
+}
+
+test "a helper that has been killed is ignored" {
+  var bench = Bench.new()
+  bench.settle()
+  search = bench.search("Nowak")
+  bench.begin_round()
+  bench.crash(1)
+  _ = bench.correct([put("a", "Nowak")])
+  expect bench.step(1)
+  bench.crash(1)
+  bench.end_round()
+  expect bench.responses[search] is none
+  bench.wait(1s)
+  bench.settle()
+  expect bench.found(search) == "" and bench.children.keys() == [2]
+}

@@ -21,6 +21,16 @@ pub type Answer =
   | audited(Map<SavedSearch, Bool>)
   | compared(List<Change>)
 
+// Returns whether this is the kind of answer that `order` asks for, and leaves out no saved search.
+pub fn Answer.fits(self, order: Order) -> Bool {
+  match order {
+    :begin(_, _) | :load(_) | :apply(_) => self is :done
+    :search(_) => self is :found(_)
+    :audit(searches) => self is :audited(found) and searches.all(search => found.has(search))
+    :compare(_, _) => self is :compared(_)
+  }
+}
+
 // `mark` is how far the index has come once the order is carried out.
 pub data Reply { mark: Mark, answer: Answer }
 

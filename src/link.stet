@@ -19,6 +19,7 @@ pub data Job { order: Order, mark: Mark, asker: Asker? = none }
 pub table Fault | message: Str {
   unasked       | "sent a reply that nobody asked for"
   wrong_mark    | "doesn't have the journal's record count and edit position"
+  wrong_answer  | "sent an answer that doesn't fit its order"
 }
 
 type Process = starts_at(MonotonicTime) | quiet_since(MonotonicTime)
@@ -80,12 +81,17 @@ pub fn Link.next_order(edit self, now: MonotonicTime) -> Order? {
 
 // Returns the job that a reply is for. After a fault, the job is still unanswered.
 pub fn Link.receive(edit self, reply: Reply, now: MonotonicTime) -> Job {
-  claim succeeds == (old @sent > 0 and reply.mark == (old @jobs)[0].mark)
+  claim succeeds
+    == (old @sent > 0
+      and reply.mark == (old @jobs)[0].mark
+      and reply.answer.fits((old @jobs)[0].order))
+
   claim if succeeds { identical(result, (old @jobs)[0]) }
   claim if fails { identical(self, old self) }
 
   if @sent == 0 { fail Fault.unasked }
   if reply.mark != @jobs[0].mark { fail Fault.wrong_mark }
+  if not reply.answer.fits(@jobs[0].order) { fail Fault.wrong_answer }
   @sent -= 1
   @process = :quiet_since(now)
   @jobs.pop_front() else panic("a job that was sent is in the queue")

@@ -214,3 +214,27 @@ test "a held put is made before a later one, however the hold ends" {
   expect bench.found(search) == "c"
   expect bench.children.keys() == [if end is :switch | :time_up { 2 } else { 1 }]
 }
+
+test "a new helper that doesn't answer its audit in full neither takes over nor holds up writes" {
+  var bench = holding("ck -> k")
+  held = bench.correct([put("c", "Lis")])
+  expect bench.step(2, instead: each(:done, :found([]), :audited(Map()), :compared([])))
+  expect bench.responses[held] == :saved(Mark { position: 3, records: 3 })
+  report = bench.ask(:report)
+  expect bench.responses[report] == problem(
+    :unavailable,
+    "the new helper sent an answer that doesn't fit its order, so the old one stays",
+  )
+  expect_old_helper_stays(edit bench)
+}
+
+test "an old helper that answers with an audit in place of its report can't switch back" {
+  var bench = serving()
+  rebuild = bench.rebuild("w -> v")
+  bench.drain(2)
+  expect bench.step(1, instead: each(:done, :found([]), :audited(Map())))
+  expect bench.responses[rebuild] is some(:switched(switched)) and switched.changes is none
+  search = bench.search("Novak")
+  bench.settle()
+  expect bench.found(search) == "a" and bench.children.keys() == [2]
+}
