@@ -8,11 +8,24 @@ import ./link { ClientId, HelperId }
 import ./protocol { Correct, NewRules, Request, Response, Search }
 import ./register { Entry, Register }
 
-pub shared type FakeJournal { pub entries: List<Entry> = [], pub outcome: Appended = :saved }
+// `in_doubt` is an entry whose outcome was unknown, which a restart may or may not replay.
+pub shared type FakeJournal {
+  pub entries: List<Entry> = [],
+  pub in_doubt: Entry? = none,
+  pub outcome: Appended = :saved,
+}
 
 pub FakeJournal is Journal {
   fn append(edit self, entry: Entry) -> Appended {
-    if @outcome is :saved { @entries.push(entry) }
+    match @outcome {
+      :saved => {
+        @entries.push(entry)
+        @in_doubt = none
+      }
+      :unknown => @in_doubt = entry
+      :failed => {}
+    }
+
     @outcome
   }
 }
@@ -31,6 +44,13 @@ pub fn Bench.new(take register: Register = Register.new()) -> Bench {
   var bench = Bench { coordinator: Coordinator.new(register, patience: 1m) }
   bench.act()
   bench
+}
+
+// Starts a new daemon on these entries. Requests that were open are never answered.
+pub fn Bench.restart(edit self, entries: [Entry]) {
+  var register = Register.new()
+  for entry in entries { register.apply(entry) }
+  self = Bench { ..Bench.new(register), responses: @responses }
 }
 
 // The daemon takes all the replies and requests that have come before it acts. So does the bench,

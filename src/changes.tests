@@ -1,4 +1,3 @@
-import ./graves { Grave }
 import ./rules
 import ./samples { Cemetery, RuleSet, SampleEdit, Surname, grave }
 
@@ -32,12 +31,6 @@ test "every grave is counted, but only five names are given" {
   expect changes[7].gained == Matches { graves: 10, examples: ["b0", "b1", "b2", "b3", "b4"] }
 }
 
-fn only_in(these: [Grave], those: [Grave]) -> Matches {
-  extra = these.filter(each => not those.has(each))
-  names = Set.of(extra.map(each => each.surname.lower_ascii()))
-  Matches { graves: extra.size, examples: names.keys().sorted() }
-}
-
 test "the report is what searching for each name under both rules shows" (
   before: RuleSet,
   after: RuleSet,
@@ -50,16 +43,7 @@ test "the report is what searching for each name under both rules shows" (
     model.apply(sample.to_edit())
   }
 
-  var names = Set.of(model.graves.map(each => each.surname.lower_ascii()))
-  names.add(saved.text.lower_ascii())
-  var expected = List<Change>()
-  for name in names.keys().sorted() {
-    (was, now) = (model.search(before, name), model.search(after, name))
-    if was != now {
-      expected.push(Change { name, gained: only_in(now, was), lost: only_in(was, now) })
-    }
-  }
-
+  expected = model.report(before, after, [saved.text])
   expect compare(index, rules.parse(after.source), [saved.text]) == expected
 }
 

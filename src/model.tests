@@ -1,111 +1,258 @@
-// Random mixes of requests, slow helpers, crashes and disk faults, checked against a plain model.
-// The model learns only what clients could, apart from when new rules reach the journal.
+// Random mixes of requests, slow and broken helpers, disk faults and restarts, checked against a
+// plain model. The model learns only what clients could, apart from when new rules reach the
+// journal.
 import ./bench { Bench, FakeJournal }
-import ./graves { Grave, Id, Mark, Name }
+import ./graves { Expectation, Mark, SavedSearch }
+import ./journal { Appended, Journal }
+import ./protocol { Code, Found, Response, Switched }
 import ./samples { Cemetery, Plot, RuleSet, SampleEdit, Surname }
-import ./journal { Journal }
 
 with Journal = FakeJournal {}
 
+// In a `round` the daemon hears from helpers, then from clients, and only then acts.
 type Step =
-  | correct(SampleEdit)
-  | search(Surname)
-  | save(Surname, Plot, required: Bool)
-  | rebuild(RuleSet)
-  | cancel
+  | ask(Ask)
+  | helper(HelperEvent)
+  | round(FewEvents, FewAsks)
+  | wait(is_long: Bool)
+  | disk(Appended)
+  | restart(replays_doubt: Bool)
+
+type Ask = write(Write) | search(Surname) | rebuild(RuleSet) | cancel
+type Write = correct(Batch) | save(Surname, Plot, required: Bool) | forget(Surname, Plot)
+
+type HelperEvent =
   | work(is_newest: Bool, orders: Orders)
   | crash(is_newest: Bool)
-  | wait(is_long: Bool)
-  | disk(works: Bool)
+  | skip_answer(is_newest: Bool)
 
 type Orders = Int where 1 <= it <= 4
+type Batch = List<SampleEdit> where it.size <= 3
+type FewEvents = List<HelperEvent> where it.size <= 2
+type FewAsks = List<Ask> where it.size <= 3
 
-// A search's `allowed` has what it should find at each moment since it began.
-type Open =
-  | correct(SampleEdit)
-  | search(name: Surname, allowed: List<List<Grave>>)
-  | save(Surname, Plot, required: Bool)
-  | other
+// `allowed` has what the search should find at each moment since it began. `mishaps` counts the
+// steps since then that could have cost a helper its life.
+type OpenSearch { name: Surname, allowed: List<Found>, mishaps: Int = 0 }
+
+// `switched` is the response that's due, once the switch has been made.
+type OpenRebuild { rules: RuleSet, switched: Switched? = none }
 
 type Model {
   cemetery: Cemetery = Cemetery.new(),
-  edits: Int = 0,
+  position: Int = 0,
   rules: RuleSet = :exact,
-  required: Map<(Name, Id), Bool> = Map(),
-  open: Map<Int, Open> = Map(),
+  saved: Map<SavedSearch, Bool> = Map(),
+  in_doubt: Write? = none,
   entries_seen: Size = 0,
+  // The requests that are yet to be answered, in the order that they were made.
+  writes: Map<Int, Write> = Map(),
+  searches: Map<Int, OpenSearch> = Map(),
+  rebuilds: Map<Int, OpenRebuild> = Map(),
+}
+
+fn saved_search(name: Surname, plot: Plot) -> SavedSearch {
+  SavedSearch { name: name.text, grave: plot.id }
+}
+
+fn code_of(response: Response) -> Code? {
+  if response is :error(problem) { problem.code } else { none }
+}
+
+fn Model.mark(self) -> Mark { Mark { position: @position, records: @cemetery.graves.size } }
+
+fn Model.found(self, name: Surname) -> Found {
+  Found { position: @position, graves: @cemetery.search(@rules, name.text) }
+}
+
+fn Model.misses(self, rules: RuleSet) -> Set<Expectation> {
+  all = @saved.map((search, required) => Expectation { search, required })
+  Set.of(all.filter(each => {
+    not @cemetery.search(rules, each.search.name).any(grave => grave.id == each.search.grave)
+  }))
 }
 
 fn Model.note_moment(edit self) {
-  for id in @open.keys() {
-    if edit @open[id] is :search(name, allowed) {
-      allowed.push(@cemetery.search(@rules, name.text))
-    }
-  }
+  for id in @searches.keys() { @searches[id].allowed.push(@found(@searches[id].name)) }
 }
 
-// A step journals its switch, if it has one, before any write that the switch was holding.
-fn Model.observe(edit self, bench: Bench) {
-  for entry in copy Journal.entries[@entries_seen..] {
-    if entry is :adopt_rules(source) { @switch_to(source) }
-  }
+fn Model.note_mishap(edit self) {
+  for id in @searches.keys() { @searches[id].mishaps += 1 }
+}
 
-  @entries_seen = Journal.entries.size
-  for id in @open.keys() {
-    response = bench.responses[id] else continue
-    match (@open[id], response) {
-      (:correct(sample), :saved(mark)) => {
-        @cemetery.apply(sample.to_edit())
-        @edits += 1
-        expect mark == Mark { position: @edits, records: @cemetery.graves.size }
-        @note_moment()
+// Returns whether a write names something that isn't there.
+fn Model.refuses(self, write: Write) -> Bool {
+  match write {
+    :save(_, plot, _) => not @cemetery.has(plot.id)
+    :forget(name, plot) => not @saved.has(saved_search(name, plot))
+    :correct(batch) => {
+      var trial = copy @cemetery
+      for sample in batch {
+        if sample is :remove(plot) and not trial.has(plot.id) { return true }
+        trial.apply(sample.to_edit())
       }
-      (:save(name, plot, required), :saved(_)) => @required[(name.text, plot.id)] = required
-      (:search(_, allowed), :found(found)) => expect allowed.has(found.graves)
-      (:search(_, _), _) => expect response is :error(problem) and problem.code == :unavailable
-      else => {}
-    }
 
-    @open.retain((each, _) => each != id)
+      false
+    }
   }
 }
 
-fn Model.switch_to(edit self, source: Str) {
-  @rules = RuleSet.all.first_where(set => set.source == source) else panic("it's a sample")
-  for (name, id), required in @required {
-    if required {
-      expect @cemetery.search(@rules, name).any(grave => grave.id == id)
+fn Model.apply(edit self, write: Write) {
+  match write {
+    :save(name, plot, required) => @saved[saved_search(name, plot)] = required
+    :forget(name, plot) => @saved.swap_remove(saved_search(name, plot))
+    :correct(batch) => {
+      for sample in batch { @cemetery.apply(sample.to_edit()) }
+      @position += batch.size
     }
   }
 
   @note_moment()
 }
 
-fn Model.play(edit self, edit bench: Bench, step: Step) {
-  match step {
-    :correct(sample) => @open[bench.correct([sample.to_edit()])] = :correct(sample)
-    :search(name) => {
-      @open[bench.search(name.text)] = :search(name, [@cemetery.search(@rules, name.text)])
-    }
-    :save(name, plot, required) => {
-      @open[bench.save_search(name.text, plot.id, required)] = :save(name, plot, required)
-    }
-    :rebuild(set) => @open[bench.rebuild(set.source)] = :other
-    :cancel => @open[bench.ask(:cancel)] = :other
-    :work(is_newest, orders) => for _ in 0..orders {
-      if pick(bench, is_newest) is some(id) { _ = bench.step(id) }
-      @observe(bench)
-    }
-    :crash(is_newest) => if pick(bench, is_newest) is some(id) { bench.crash(id) }
-    :wait(is_long) => bench.wait(if is_long { 1m } else { 1s })
-    :disk(works) => Journal.outcome = if works { :saved } else { :failed }
+// A step's switch or refusal comes before its writes, since replies are taken before requests.
+fn Model.observe(edit self, bench: Bench) {
+  for entry in copy Journal.entries[@entries_seen..] {
+    if entry is :adopt_rules(source) { @switch_to(source) }
   }
 
-  @observe(bench)
+  @entries_seen = Journal.entries.size
+  for id, rebuild in @rebuilds {
+    if bench.responses[id] is some(response) { @check_rebuild(rebuild, response) }
+  }
+
+  // Writes are made in the order that they came.
+  for id, write in copy @writes { @check_write(write, bench.responses[id] else break) }
+  expect @writes.keys().map(id => bench.responses[id] is none).is_sorted()
+
+  for id, search in @searches {
+    match bench.responses[id] else continue {
+      :found(found) => expect search.allowed.has(found)
+      response => expect code_of(response) == :unavailable and search.mishaps >= 3
+    }
+  }
+
+  @rebuilds.retain((id, _) => bench.responses[id] is none)
+  @writes.retain((id, _) => bench.responses[id] is none)
+  @searches.retain((id, _) => bench.responses[id] is none)
+}
+
+fn Model.switch_to(edit self, source: Str) {
+  rules = RuleSet.all.first_where(set => set.source == source) else panic("it's a sample")
+  missed = @misses(rules).keys()
+  expect not missed.any(each => each.required)
+
+  // There's no open rebuild if a restart has replayed rules that were in doubt.
+  if @rebuilds.keys().first() is some(id) {
+    expect @rebuilds[id].rules == rules and @rebuilds[id].switched is none
+    changes = @cemetery.report(@rules, rules, @saved.map((search, _) => search.name))
+    @rebuilds[id].switched = Switched { mark: @mark(), missed, changes }
+  }
+
+  @rules = rules
+  @note_moment()
+}
+
+fn Model.check_rebuild(self, rebuild: OpenRebuild, response: Response) {
+  if rebuild.switched is some(due) {
+    expect response is :switched(switched)
+      and switched.mark == due.mark
+      and Set.of(switched.missed) == Set.of(due.missed)
+      and (switched.changes is none or switched.changes == due.changes)
+  } else if response is :refused(refused) {
+    expect Set.of(refused.missed) == @misses(rebuild.rules)
+    expect refused.missed.any(each => each.required)
+  } else {
+    expect code_of(response) is some(:busy | :canceled | :unavailable | :outcome_unknown)
+  }
+}
+
+fn Model.check_write(edit self, write: Write, response: Response) {
+  if @refuses(write) {
+    expect code_of(response) == :not_found
+    return
+  }
+
+  match Journal.outcome {
+    :saved => {
+      @apply(write)
+      expect response == :saved(@mark())
+    }
+    :failed => expect code_of(response) == :unavailable
+    :unknown => {
+      expect code_of(response) == :outcome_unknown
+      @in_doubt = write
+    }
+  }
+}
+
+fn Model.ask(edit self, edit bench: Bench, ask: Ask) {
+  match ask {
+    :write(write) => @writes[send(edit bench, write)] = write
+    :search(name) => @searches[bench.search(name.text)] = OpenSearch {
+      name,
+      allowed: [@found(name)],
+    }
+    :rebuild(rules) => @rebuilds[bench.rebuild(rules.source)] = OpenRebuild { rules }
+    :cancel => _ = bench.ask(:cancel)
+  }
+}
+
+fn send(edit bench: Bench, write: Write) -> Int {
+  match write {
+    :correct(batch) => bench.correct(batch.map(sample => sample.to_edit()))
+    :save(name, plot, required) => bench.save_search(name.text, plot.id, required)
+    :forget(name, plot) => bench.ask(:forget_search(saved_search(name, plot)))
+  }
+}
+
+fn Model.befall(edit self, edit bench: Bench, event: HelperEvent) {
+  if event is not :work(_, _) { @note_mishap() }
+  match event {
+    :work(is_newest, orders) => for _ in 0..orders {
+      if pick(bench, is_newest) is some(id) { _ = bench.step(id) }
+      if not bench.is_mid_round { @observe(bench) }
+    }
+    :crash(is_newest) => if pick(bench, is_newest) is some(id) { bench.crash(id) }
+    :skip_answer(is_newest) => if pick(bench, is_newest) is some(id) {
+      _ = bench.step(id, instead: :done)
+    }
+  }
 }
 
 fn pick(bench: Bench, is_newest: Bool) -> Int? {
   if is_newest { bench.children.keys().max() } else { bench.children.keys().min() }
+}
+
+fn Model.restart(edit self, edit bench: Bench, replays_doubt: Bool) {
+  (@writes, @searches, @rebuilds) = (Map(), Map(), Map())
+  if Journal.in_doubt.take() is some(entry) and replays_doubt {
+    Journal.entries.push(entry)
+    if entry is not :adopt_rules(_) { @apply(@in_doubt else panic("its client was told")) }
+  }
+
+  bench.restart(copy Journal.entries)
+}
+
+fn Model.play(edit self, edit bench: Bench, step: Step) {
+  match step {
+    :ask(ask) => @ask(edit bench, ask)
+    :helper(event) => @befall(edit bench, event)
+    :round(events, asks) => {
+      bench.begin_round()
+      for event in events { @befall(edit bench, event) }
+      for ask in asks { @ask(edit bench, ask) }
+      bench.end_round()
+    }
+    :wait(is_long) => {
+      @note_mishap()
+      bench.wait(if is_long { 1m } else { 1s })
+    }
+    :disk(outcome) => Journal.outcome = outcome
+    :restart(replays_doubt) => @restart(edit bench, replays_doubt)
+  }
+
+  @observe(bench)
 }
 
 fn Model.finish(edit self, edit bench: Bench) {
@@ -113,35 +260,71 @@ fn Model.finish(edit self, edit bench: Bench) {
     @play(edit bench, :wait(is_long: false))
     while bench.children.keys().any(id => bench.step(id)) { @observe(bench) }
   }
+
+  expect @writes.is_empty() and @searches.is_empty() and @rebuilds.is_empty()
+  expect bench.children.size == 1
 }
 
-fn check(steps: [Step]) {
+fn check(steps: [Step], last_rules: RuleSet) {
   var bench = Bench.new(), model = Model {}
   for step in steps { model.play(edit bench, step) }
   model.finish(edit bench)
 
-  for name in Surname.all { model.play(edit bench, :search(name)) }
+  for name in Surname.all { model.play(edit bench, :ask(:search(name))) }
   model.finish(edit bench)
-  expect model.open.is_empty() and bench.children.size == 1
+
+  // Once all is well again, a rebuild is refused only for a required search.
+  Journal.outcome = :saved
+  last = bench.responses.size
+  model.play(edit bench, :ask(:rebuild(last_rules)))
+  model.finish(edit bench)
+  expect bench.responses[last] is some(:refused(_))
+    or bench.responses[last] is some(:switched(switched)) and switched.changes is not none
 }
 
-test "searches are fresh, switches are safe, and every request is answered" (steps: List<Step>) {
-  check(steps)
+fn put(plot: Plot, name: Surname) -> Step { :ask(:write(:correct([:put(plot, name)]))) }
+
+// A rebuild has begun, and its first audit is going to be outdated.
+fn opening(rules: RuleSet, name: Surname) -> List<Step> {
+  [
+    put(:first, :kowalski),
+    :ask(:write(:save(name, :first, required: true))),
+    :ask(:rebuild(rules)),
+    put(:second, :kowalska),
+  ]
+}
+
+test "searches are fresh, switches are safe, and every request is answered" (
+  steps: List<Step>,
+  last_rules: RuleSet,
+) {
+  check(steps, last_rules)
 }
 
 test "the same, starting in the middle of a rebuild" (
-  set: RuleSet,
+  rules: RuleSet,
   name: Surname,
   progress: Orders,
   steps: List<Step>,
 ) {
-  opening: List<Step> = [
-    :correct(:put(:first, :kowalski)),
-    :save(name, :first, required: true),
-    :rebuild(set),
-    :correct(:put(:second, :kowalska)),
-    :work(is_newest: true, orders: progress),
+  check(opening(rules, name) + [:helper(:work(is_newest: true, orders: progress))] + steps, rules)
+}
+
+test "the same, starting with requests that wait for the last audit" (
+  rules: RuleSet,
+  name: Surname,
+  waiting: FewAsks,
+  disk: Appended,
+  events: FewEvents,
+  asks: FewAsks,
+  steps: List<Step>,
+) {
+  hold: List<Step> = [
+    :helper(:work(is_newest: true, orders: 4)),
+    :round([], waiting),
+    :disk(disk),
+    :round(events, asks),
   ]
 
-  check(opening + steps)
+  check(opening(rules, name) + hold + steps, rules)
 }

@@ -1,4 +1,5 @@
 // A few ids, names and rules for generated tests, so that their steps often meet.
+import ./changes { Change, Matches }
 import ./graves { Edit, Grave, Id, Name }
 
 pub table Plot | id: Id {
@@ -51,6 +52,8 @@ pub type Cemetery { pub readonly graves: List<Grave> = [] }
 
 pub fn Cemetery.new() -> Cemetery { Cemetery {} }
 
+pub fn Cemetery.has(self, id: Id) -> Bool { @graves.any(each => each.id == id) }
+
 pub fn Cemetery.apply(edit self, change: Edit) {
   match change {
     :put(new) => @graves = @graves.filter(each => each.id != new.id) + [new]
@@ -60,4 +63,20 @@ pub fn Cemetery.apply(edit self, change: Edit) {
 
 pub fn Cemetery.search(self, rules: RuleSet, name: Str) -> List<Grave> {
   @graves.filter(each => rules.matches(each.surname, name)).sorted_by(each => each.id[..])
+}
+
+// The plain way to report: search for each name under both sets of rules.
+pub fn Cemetery.report(self, before: RuleSet, after: RuleSet, saved: [Name]) -> List<Change> {
+  names = Set.of((@graves.map(each => each.surname) + saved).map(name => name.lower_ascii()))
+  names.keys().sorted().filter_map(name => {
+    (was, now) = (@search(before, name), @search(after, name))
+    if was == now { return none }
+    Change { name, gained: only_in(now, was), lost: only_in(was, now) }
+  })
+}
+
+fn only_in(these: [Grave], those: [Grave]) -> Matches {
+  extra = these.filter(each => not those.has(each))
+  names = Set.of(extra.map(each => each.surname.lower_ascii()))
+  Matches { graves: extra.size, examples: names.keys().sorted() }
 }
