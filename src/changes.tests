@@ -1,5 +1,8 @@
 import ./rules
 import ./samples { Cemetery, RuleSet, SampleEdit, Surname, grave }
+import ./spellings { SampleName, SampleRules }
+
+type FewNames = List<SampleName> where it.size <= 4
 
 const nothing = Matches { graves: 0, examples: [] }
 
@@ -45,6 +48,26 @@ test "the report is what searching for each name under both rules shows" (
 
   expected = model.report(before, after, [saved.text])
   expect compare(index, rules.parse(after.source), [saved.text]) == expected
+}
+
+// With this many short names, rules often give one of them more than five to gain or lose.
+const short_names: List<Name> = [
+  "zs", "Ś", "żż", "ss", "z", "śz", "sż", "S", "zz", "ż", "sz", "śś", "ś", "żs", "z-s", "Z S",
+]
+
+test "the same, with accents, several words, competing rules and more than five examples" (
+  before: SampleRules,
+  after: SampleRules,
+  surnames: FewNames,
+  saved: FewNames,
+) {
+  names = short_names + surnames.map(name => name.text())
+  var model = Cemetery.new()
+  for at, name in names { model.apply(:put(grave("{at}", name))) }
+
+  saved_names = saved.map(name => name.text())
+  expect compare(index_of(before.source(), names), rules.parse(after.source()), saved_names)
+    == model.report(before, after, saved_names)
 }
 
 test "a name's plain form has the same key as the name" (name: Text) {

@@ -1,5 +1,6 @@
 import ./rules
-import ./samples { Cemetery, RuleSet, SampleEdit, Surname, grave, put }
+import ./samples { Cemetery, Plot, RuleSet, SampleEdit, Surname, grave, put }
+import ./spellings { SampleName, SampleRules }
 
 test "a snapshot adds records, and only edits move the position" {
   var index = Index.new(rules.parse(""), 7)
@@ -21,4 +22,19 @@ test "a search finds what a scan of every grave does" (set: RuleSet, edits: List
   }
 
   expect index.mark() == Mark { position: edits.size, records: model.graves.size }
+}
+
+test "the same, with accents, several words and competing rules" (
+  sample: SampleRules,
+  puts: List<(Plot, SampleName)>,
+) {
+  var index = Index.new(rules.parse(sample.source()), 0), model = Cemetery.new()
+  for (plot, name) in puts {
+    index.apply(put(plot.id, name.text()))
+    model.apply(put(plot.id, name.text()))
+  }
+
+  for (_, name) in puts {
+    expect index.search(name.text()) == model.search(sample, name.text())
+  }
 }

@@ -1,3 +1,5 @@
+import ./spellings { SampleName, SampleRules }
+
 const polish: [u8] = embed "../sample/polish.rules"
 
 fn key_by(source: Str, name: Str) -> Text { parse(source).key(name).utf8_lossy() }
@@ -51,4 +53,25 @@ test "any rules that parse give any name a key" (source: Text, name: Text) {
 
 test "a rule that's repeated is kept once" {
   expect parse("a$ -> b\n".repeat(1000) + "a -> c").by_pattern["a".bytes].size == 2
+}
+
+test "a key is what rewriting each word the plain way gives" (
+  sample: SampleRules,
+  names: List<SampleName>,
+) {
+  rules = parse(sample.source())
+  for name in names {
+    expect rules.key(name.text()) == sample.key(name.text()).bytes
+  }
+}
+
+test "every word of a name has to match" {
+  expect key_by("", "Curie") != key_by("", "Skłodowska-Curie")
+  expect key_by("", "Nowak Lis") == key_by("", "Nowak-Lis")
+  expect key_by("", "Nowak Lis") != key_by("", each("NowakLis", "Lis Nowak"))
+}
+
+test "the longest spellings work" {
+  (pattern, replacement) = ("ś".repeat(50), "ż".repeat(50))
+  expect key_by("{pattern} -> {replacement}", "a{pattern}ś") == "a{replacement}ś"
 }

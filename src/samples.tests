@@ -38,7 +38,16 @@ pub fn grave(id: Id, surname: Name) -> Grave { Grave { id, surname, details: "" 
 pub fn put(id: Id, surname: Name) -> Edit { :put(grave(id, surname)) }
 
 // The plain way to match, which knows nothing of the program's rules.
-pub fn RuleSet.matches(self, a: Str, b: Str) -> Bool { @simplify(a) == @simplify(b) }
+pub trait Matcher { matches(self, a: Str, b: Str) -> Bool }
+
+pub RuleSet is Matcher {
+  fn matches(self, a: Str, b: Str) -> Bool { @simplify(a) == @simplify(b) }
+}
+
+// This knows only the letters that samples use.
+pub fn plain_spelling(name: Str) -> Text {
+  name.trim().lower_ascii().replace("Ś", "ś").replace("s\u{301}", "ś")
+}
 
 fn RuleSet.simplify(self, name: Str) -> Text {
   var simple = name.lower_ascii()
@@ -61,13 +70,18 @@ pub fn Cemetery.apply(edit self, change: Edit) {
   }
 }
 
-pub fn Cemetery.search(self, rules: RuleSet, name: Str) -> List<Grave> {
+pub fn Cemetery.search(self, rules: any Matcher, name: Str) -> List<Grave> {
   @graves.filter(each => rules.matches(each.surname, name)).sorted_by(each => each.id[..])
 }
 
 // The plain way to report: search for each name under both sets of rules.
-pub fn Cemetery.report(self, before: RuleSet, after: RuleSet, saved: [Name]) -> List<Change> {
-  names = Set.of((@graves.map(each => each.surname) + saved).map(name => name.lower_ascii()))
+pub fn Cemetery.report(
+  self,
+  before: any Matcher,
+  after: any Matcher,
+  saved: [Name],
+) -> List<Change> {
+  names = Set.of((@graves.map(each => each.surname) + saved).map(plain_spelling))
   names.keys().sorted().filter_map(name => {
     (was, now) = (@search(before, name), @search(after, name))
     if was == now { return none }
@@ -77,6 +91,6 @@ pub fn Cemetery.report(self, before: RuleSet, after: RuleSet, saved: [Name]) -> 
 
 fn only_in(these: [Grave], those: [Grave]) -> Matches {
   extra = these.filter(each => not those.has(each))
-  names = Set.of(extra.map(each => each.surname.lower_ascii()))
-  Matches { graves: extra.size, examples: names.keys().sorted() }
+  names = Set.of(extra.map(each => plain_spelling(each.surname)))
+  Matches { graves: extra.size, examples: names.keys().sorted().first_items(5) }
 }
