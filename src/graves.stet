@@ -27,6 +27,22 @@ pub fn Edit.id(self) -> Str {
   }
 }
 
+// The grave with this id once `edits` have been made, if it was `before` until then. The last edit
+// of it wins.
+pub spec fn after_edits(before: Grave?, id: Id, edits: [Edit]) -> Grave? {
+  match edits.last() {
+    none => before
+    some(:put(grave)) if grave.id == id => grave
+    some(:remove(removed)) if removed == id => none
+    some(_) => after_edits(before, id, edits[..edits.size - 1])
+  }
+}
+
+pub proof fn edits_join(id: Id, earlier: [Edit], later: [Edit]) {
+  claim after_edits(after_edits(none, id, earlier), id, later)
+    == after_edits(none, id, earlier + later)
+}
+
 // How far a copy of the graves has come: the edits that it reflects, and the records that it holds.
 pub data Mark is Json { position: Int, records: Int }
 

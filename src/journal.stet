@@ -25,6 +25,10 @@ pub fn open(folder: Path) -> (JournalFiles, Register) {
 
 pub JournalFiles is Journal {
   fn append(edit self, entry: Entry) -> Appended {
+    // An entry counts as saved only once the log has synced it, in a form that reads back the same.
+    claim (result is :saved) == (wal.BlockingLog.append returned _)
+    claim before wal.BlockingLog.append(_, record) { bytes.spells(record, entry) }
+
     // If this doesn't mend an earlier fault, the append fails and says why.
     _ = @log.repair()
     @log.append(bytes.encode(entry)) catch e {

@@ -1,7 +1,7 @@
 // What the journal adds up to. The daemon keeps this in memory, and it's the truth that each helper
 // is held to.
 import bytes { Bytes }
-import ./graves { Edit, Grave, Id, Mark, SavedSearch }
+import ./graves { Edit, Grave, Id, Mark, SavedSearch, after_edits }
 
 // One record of the journal, which takes effect whole or not at all.
 pub type Entry =
@@ -19,9 +19,18 @@ pub type Register {
   pub readonly rules: Text = "",
   // Each saved search, and whether it's required.
   pub readonly searches: Map<SavedSearch, Bool> = Map(),
+  // Every edit that has been made, in order.
+  pub readonly edits: ProofOnly<List<Edit>> = proof_only([]),
 }
+  // The position counts the edits, and each grave is as its last edit left it.
+  claim @position == @edits.size
+  claim every id: Id { @graves.get(id)?.value == after_edits(none, id, @edits) }
 
-pub fn Register.new() -> Register { Register {} }
+pub fn Register.new() -> Register {
+  claim result.edits.is_empty() and result.searches.is_empty() and result.rules == ""
+
+  Register {}
+}
 
 pub fn Register.mark(self) -> Mark { Mark { position: @position, records: @graves.size } }
 
@@ -48,6 +57,15 @@ fn Register.first_missing(self, edits: [Edit]) -> Text? {
 
 pub fn Register.apply(edit self, entry: Entry) {
   claim @position == old @position + if entry is :correct(edits) { edits.size } else { 0 }
+  claim @edits == if entry is :correct(edits) { old @edits + edits } else { old @edits }
+  claim @rules == if entry is :adopt_rules(rules) { rules } else { old @rules }
+  claim every search: SavedSearch {
+    @searches.get(search) == match entry {
+      :save_search(saved, required) if saved == search => some(required)
+      :forget_search(forgotten) if forgotten == search => none
+      else => (old @searches).get(search)
+    }
+  }
 
   match entry {
     :correct(edits) => for change in edits { @correct(change) }
@@ -64,4 +82,5 @@ fn Register.correct(edit self, change: Edit) {
   }
 
   @position += 1
+  @edits = proof_only(@edits + [change])
 }
