@@ -3,7 +3,7 @@
 import io
 import json { Json }
 import ./changes { Change }
-import ./graves { Edit, Grave, Mark, Name, SavedSearch }
+import ./graves { Edit, Grave, Id, Mark, Name, SavedSearch, after_edits }
 import ./index { Index }
 import ./rules
 
@@ -37,16 +37,77 @@ pub data Reply { mark: Mark, answer: Answer }
 pub Order is Json
 pub Reply is Json
 
-pub type Helper { index: Index }
+// Nothing is lost in the pipes.
+claim every order: Order { json.spells(json.encode(order), order) }
+claim every reply: Reply { json.spells(json.encode(reply), reply) }
+
+// The grave with this id in a helper that has obeyed these orders.
+pub spec fn after_orders(id: Id, orders: [Order]) -> Grave? {
+  last = orders.last() else return none
+  before = after_orders(id, orders[..orders.size - 1])
+  match last {
+    :begin(_, _) => none
+    :load(graves) => after_load(before, id, graves)
+    :apply(edits) => after_edits(before, id, edits)
+    :search(_) | :audit(_) | :compare(_, _) => before
+  }
+}
+
+pub spec fn after_load(before: Grave?, id: Id, graves: [Frozen<Grave>]) -> Grave? {
+  last = graves.last() else return before
+  if last.id == id { last.value } else { after_load(before, id, graves[..graves.size - 1]) }
+}
+
+pub type Helper {
+  pub readonly index: Index,
+  // Every order that it has obeyed.
+  pub readonly orders: ProofOnly<List<Order>> = proof_only([]),
+}
+  claim every id: Id { @index.graves.get(id) == after_orders(id, @orders) }
 
 pub fn Helper.new() -> Helper { Helper { index: Index.new(rules.Rules.new(), 0) } }
 
 pub fn Helper.obey(edit self, order: Order) -> Reply {
+  claim if succeeds { @orders == old @orders + [order] }
+  claim if order is :begin(source, _) {
+    if succeeds { identical(@index.rules, rules.parse(source)) }
+  } else {
+    identical(@index.rules, old @index.rules)
+  }
+
+  // The reply tells the truth about the index.
+  claim if succeeds {
+    result.mark.position == @index.position and result.mark.records == @index.graves.size
+  }
+
+  claim if order is :search(name) {
+    succeeds and result.answer is :found(graves) and graves == (old @index).search(name)
+  }
+
+  claim if order is :audit(searches) {
+    succeeds
+      and result.answer is :audited(found)
+      and every search in searches { found.has(search) }
+      and every search, is_found in found { is_found == @index.finds(search.name, search.grave) }
+  }
+
   var answer = Answer.done
   match order {
     :begin(source, position) => @index = Index.new(rules.parse(source), position)
-    :load(graves) => for grave in graves { @index.load(grave.value) }
-    :apply(edits) => for change in edits { @index.apply(change) }
+    :load(graves) => for at, grave in graves {
+      invariant every id: Id {
+        @index.graves.get(id) == after_load((old @index).graves.get(id), id, graves[..at])
+      }
+
+      @index.load(grave.value)
+    }
+    :apply(edits) => for at, change in edits {
+      invariant every id: Id {
+        @index.graves.get(id) == after_edits((old @index).graves.get(id), id, edits[..at])
+      }
+
+      @index.apply(change)
+    }
     :search(name) => answer = :found(@index.search(name))
     :audit(searches) => {
       answer = :audited(Map.of(searches, each => (each, @index.finds(each.name, each.grave))))
@@ -55,6 +116,7 @@ pub fn Helper.obey(edit self, order: Order) -> Reply {
       answer = :compared(changes.compare(@index, rules.parse(source), names))
   }
 
+  @orders = proof_only(@orders + [order])
   Reply { mark: @index.mark(), answer }
 }
 
