@@ -38,6 +38,20 @@ pub type Coordinator {
   helper_count: Int = 1,
   actions: List<Action> = [],
 }
+  // The serving helper has been given the rules in force, and every edit in the journal.
+  claim @serving.rules == @register.rules and @serving.edits == @register.edits
+  // So has a new helper, with its own rules.
+  claim if @rebuild is some(rebuild) and rebuild.stage is not :reporting(_) {
+    rebuild.link.rules == rebuild.rules and rebuild.link.edits == @register.edits
+  }
+  // Only the serving helper has searches to answer.
+  claim if @rebuild is some(rebuild) { rebuild.link.askers().is_empty() }
+  // A reply can't be taken for another helper's.
+  claim Int(@serving.id) <= @helper_count
+  claim if @rebuild is some(rebuild) {
+    rebuild.link.id != @serving.id and Int(rebuild.link.id) <= @helper_count
+  }
+  claim every write in @held { write.1 is not :adopt_rules(_) }
 
 pub fn Coordinator.new(take register: Register, patience: Duration) -> Coordinator {
   serving = Link.new(HelperId(1), register, register.rules, Clock.monotonic())
@@ -48,7 +62,10 @@ pub fn Coordinator.new(take register: Register, patience: Duration) -> Coordinat
 pub fn Coordinator.on_request(edit self, client: ClientId, request: Request) {
   match request {
     :correct(correct) => @write(client, :correct(correct.edits))
-    :search(search) => @serving.order(:search(search.name), @register, Asker { client })
+    :search(search) => {
+      asker = Asker { client, name: search.name, began_at: proof_only(@register.position) }
+      @serving.order(:search(asker.name), @register, asker)
+    }
     :show(show) => @respond(client, @show(show.id))
     :save_search(saved) => @write(client, :save_search(saved.search, saved.required))
     :forget_search(search) => @write(client, :forget_search(search))
@@ -78,18 +95,24 @@ fn Coordinator.status(self) -> Status {
 }
 
 fn Coordinator.write(edit self, client: ClientId, entry: Entry) {
+  proved require entry is not :adopt_rules(_)
+
   // A hold can end some time before its writes are released, and no write may overtake them.
   if @held_until() is not none or not @held.is_empty() { return @held.push((client, entry)) }
   @write_now(client, entry)
 }
 
 fn Coordinator.write_now(edit self, client: ClientId, entry: Entry) {
+  proved require entry is not :adopt_rules(_)
+
   response = @commit(entry)
   @respond(client, response)
 }
 
-// The one way that the register changes: first the journal, then memory, and then the helpers.
+// Makes a client's write, and passes its edits on to the helpers.
 fn Coordinator.commit(edit self, entry: Entry) -> Response {
+  proved require entry is not :adopt_rules(_)
+
   // Nothing is acknowledged unless the journal has it, and what's refused isn't put into effect.
   claim (result is :saved(_)) == (Journal.append(entry) returned :saved)
   claim result is :saved(_) or identical(self, old self)
@@ -102,22 +125,40 @@ fn Coordinator.commit(edit self, entry: Entry) -> Response {
       and queued == edits
   }
 
-  if @register.objection(entry) is some(reason) { return problem(:not_found, reason) }
-  match Journal.append(entry) {
-    :saved => {}
-    :failed => return problem(:unavailable, "the journal can't be written")
-    :unknown => return problem(:outcome_unknown, "the journal may or may not have been written")
-  }
-
-  @register.apply(entry)
-  if entry is :correct(edits) {
+  response = record(edit @register, entry)
+  if response is :saved(_) and entry is :correct(edits) {
     @serving.order(:apply(edits), @register)
     if edit @rebuild is some(rebuild) and rebuild.stage is not :reporting(_) {
       rebuild.link.order(:apply(edits), @register)
     }
   }
 
-  :saved(@register.mark())
+  response
+}
+
+// The one way that the register changes: first the journal, and then memory.
+fn record(edit register: Register, entry: Entry) -> Response {
+  claim (result is :saved(_)) == (Journal.append(entry) returned :saved)
+  claim result is :saved(_) or identical(register, old register)
+  claim register.rules == match (result, entry) {
+    (:saved(_), :adopt_rules(source)) => source
+    else => old register.rules
+  }
+
+  claim if result is :saved(mark) {
+    mark.position == register.position
+      and register.edits == old register.edits + if entry is :correct(edits) { edits } else { [] }
+  }
+
+  if register.objection(entry) is some(reason) { return problem(:not_found, reason) }
+  match Journal.append(entry) {
+    :saved => {}
+    :failed => return problem(:unavailable, "the journal can't be written")
+    :unknown => return problem(:outcome_unknown, "the journal may or may not have been written")
+  }
+
+  register.apply(entry)
+  :saved(register.mark())
 }
 
 // A helper that has been killed may still be heard from, and is ignored.
@@ -151,12 +192,12 @@ pub fn Coordinator.on_failure(edit self, helper: HelperId, what: Str) {
 
 fn Coordinator.restart_serving(edit self) {
   @actions.push(:kill(@serving.id))
-  searches = @serving.take_searches()
+  askers = @serving.take_askers()
   @serving = @new_link(@register.rules, restart_delay)
-  for (order, asker) in searches {
+  for asker in askers {
     failures = asker.failures + 1
     if failures < max_search_failures {
-      @serving.order(order, @register, Asker { ..asker, failures })
+      @serving.order(:search(asker.name), @register, Asker { ..asker, failures })
     } else {
       @respond(asker.client, problem(:unavailable, "the search helper keeps failing"))
     }

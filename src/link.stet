@@ -1,7 +1,7 @@
 // The daemon's end of one helper: the orders that it has yet to answer, oldest first. Each order
 // notes the mark that its reply has to show, so a helper that has missed an edit is never believed.
-import ./graves { Grave, Mark }
-import ./helper { Order, Reply }
+import ./graves { Edit, Grave, Id, Mark, Name, after_edits }
+import ./helper { Order, Reply, after_load, after_orders }
 import ./register { Register }
 
 // These keep the daemon from encoding much at once, so that it stays free to answer searches.
@@ -11,8 +11,9 @@ const max_load_bytes = 32 << 10
 pub type HelperId = distinct Int
 pub type ClientId = distinct Int
 
-// The client who's waiting for a search, and how many helpers have died before answering it.
-pub data Asker { client: ClientId, failures: Int = 0 }
+// A client who's waiting for a search: the edit position when it began, and how many helpers have
+// died before answering it.
+pub data Asker { client: ClientId, name: Name, began_at: ProofOnly<Int>, failures: Int = 0 }
 
 pub data Job { order: Order, mark: Mark, asker: Asker? = none }
 
@@ -24,44 +25,115 @@ pub table Fault | message: Str {
 
 type Process = starts_at(MonotonicTime) | quiet_since(MonotonicTime)
 
+// A helper that has obeyed these orders holds exactly the graves that these edits leave.
+pub spec fn agree(orders: [Order], edits: [Edit]) -> Bool {
+  opaque
+  every id: Id { after_orders(id, orders) == after_edits(none, id, edits) }
+}
+
 pub type Link {
   pub readonly id: HelperId,
   pub readonly jobs: Deque<Job> = Deque(),
   sent: Size = 0,
   process: Process,
+  // Every order that has been queued, and the rules and the register's edits that they stand for.
+  pub readonly orders: ProofOnly<List<Order>>,
+  pub readonly rules: ProofOnly<Text>,
+  pub readonly edits: ProofOnly<List<Edit>>,
 }
-  claim @sent <= @jobs.size
+  claim @sent <= @jobs.size <= @orders.size
+  claim every at, job in @jobs { job.order == @orders[@orders.size - @jobs.size + at] }
+  claim agree(@orders, @edits)
+  // The first order gives the helper its rules, and no other changes them.
+  claim @orders.first() is some(:begin(source, _)) and source == @rules
+  claim every at in 1..@orders.size { @orders[at] is not :begin(_, _) }
+  // By the time that the helper comes to a question, it has the graves as of that question's mark.
+  claim every at, job in @jobs {
+    if job.order is :search(_) | :audit(_) | :compare(_, _) {
+      0 <= job.mark.position <= @edits.size
+        and agree(@orders[..@orders.size - @jobs.size + at], @edits[..job.mark.position])
+    }
+  }
+  // A search's mark is never from before it began.
+  claim every job in @jobs {
+    if job.asker is some(asker) {
+      job.order == :search(asker.name) and asker.began_at <= job.mark.position
+    }
+  }
+
+// Those who are waiting for this helper, in order.
+pub spec fn Link.askers(self) -> [Asker] { @jobs.items().filter_map(job => job.asker) }
 
 // Takes a snapshot of the register, for a helper that will index it under `rules`.
 pub fn Link.new(id: HelperId, register: Register, rules: Str, starts_at: MonotonicTime) -> Link {
-  var link = Link { id, process: :starts_at(starts_at) }
-  var mark = Mark { position: register.position, records: 0 }
-  link.push(Job { order: :begin(rules, register.position), mark })
+  claim result.id == id and result.rules == rules and result.edits == register.edits
+  claim result.askers().is_empty()
 
+  jobs = snapshot(register, rules)
+  Link {
+    id,
+    process: :starts_at(starts_at),
+    orders: proof_only(orders_of(jobs)),
+    rules: proof_only(rules),
+    edits: register.edits,
+    jobs: Deque.of(jobs),
+  }
+}
+
+spec fn orders_of(jobs: [Job]) -> [Order] { jobs.map(job => job.order) }
+
+fn snapshot(register: Register, rules: Str) -> List<Job> {
+  // It holds exactly the register's graves.
+  claim every id: Id {
+    after_orders(id, orders_of(result)) == register.graves.get(id)?.value
+  }
+
+  claim result.size > 0 and result[0].order == :begin(rules, register.position)
+  claim every at in 1..result.size { result[at].order is :load(_) }
+  claim every job in result { job.asker is none }
+
+  var mark = Mark { position: register.position, records: 0 }
+  var jobs: List<Job> = [Job { order: :begin(rules, register.position), mark }]
   var batch = List<Frozen<Grave>>(), batch_bytes = 0
   for _, grave in register.graves {
+    invariant every id: Id {
+      after_load(after_orders(id, orders_of(jobs)), id, batch)
+        == if _rest.has(id) { none } else { register.graves.get(id)?.value }
+    }
+
     batch.push(grave)
     batch_bytes += grave.value.text_bytes()
     mark.records += 1
-    if batch_bytes >= max_load_bytes or mark.records == register.graves.size {
-      link.push(Job { order: :load(replace(edit batch, [])), mark })
+    if batch_bytes >= max_load_bytes {
+      jobs.push(Job { order: :load(replace(edit batch, [])), mark })
       batch_bytes = 0
     }
   }
 
-  link
+  if not batch.is_empty() { jobs.push(Job { order: :load(batch), mark }) }
+  jobs
 }
 
 // Queues an order whose reply has to match the register as it is now.
-pub fn Link.order(edit self, take order: Order, register: Register, asker: Asker? = none) {
+pub fn Link.order(edit self, take order: Order, register: Register, take asker: Asker? = none) {
+  // No edit reaches the register without being passed on.
+  proved require register.edits == if order is :apply(edits) { @edits + edits } else { @edits }
+  proved require order is not :begin(_, _) | :load(_)
+  proved require if asker is some(waiting) {
+    order == :search(waiting.name) and waiting.began_at <= register.position
+  }
+
   claim @jobs.size == old @jobs.size + 1
+  claim @jobs[old @jobs.size].order == order
   claim @jobs[old @jobs.size].mark.position == register.position
   claim @jobs[old @jobs.size].mark.records == register.graves.size
+  claim @edits == register.edits
+  claim @askers() == (old self).askers() + if asker is some(waiting) { [waiting] } else { [] }
 
-  @push(Job { order, mark: register.mark(), asker })
+  @orders = proof_only(@orders + [order])
+  @edits = register.edits
+  @jobs.push_back(Job { order, mark: register.mark(), asker })
 }
-
-fn Link.push(edit self, take job: Job) { @jobs.push_back(job) }
 
 // Returns true once, when it's time to start the helper's process.
 pub fn Link.start_if_due(edit self, now: MonotonicTime) -> Bool {
@@ -87,6 +159,10 @@ pub fn Link.receive(edit self, reply: Reply, now: MonotonicTime) -> Job {
       and reply.answer.fits((old @jobs)[0].order))
 
   claim if succeeds { identical(result, (old @jobs)[0]) }
+  claim if succeeds {
+    (old self).askers() == if result.asker is some(asker) { [asker] + @askers() } else { @askers() }
+  }
+
   claim if fails { identical(self, old self) }
 
   if @sent == 0 { fail Fault.unasked }
@@ -98,13 +174,31 @@ pub fn Link.receive(edit self, reply: Reply, now: MonotonicTime) -> Job {
 }
 
 // Returns the searches that haven't been answered, for another helper to answer instead.
-pub fn Link.take_searches(edit self) -> List<(Order, Asker)> {
-  var searches = List<(Order, Asker)>()
+pub fn Link.take_askers(edit self) -> List<Asker> {
+  claim result == (old self).askers() and @askers().is_empty()
+  claim every asker in result { asker.began_at <= @edits.size }
+
+  askers = @jobs.filter_map(job => job.asker)
   for at in 0..@jobs.size {
-    if @jobs[at].asker.take() is some(asker) { searches.push((@jobs[at].order, asker)) }
+    invariant every done in 0..at { @jobs[done].asker is none }
+
+    @jobs[at].asker = none
   }
 
-  searches
+  askers
+}
+
+pub fn Link.take_over_searches(edit self, edit other: Link, register: Register) {
+  proved require @edits == register.edits and other.edits == register.edits
+  claim @askers() == (old self).askers() + (old other).askers() and other.askers().is_empty()
+  claim @edits == old @edits
+
+  askers = other.take_askers()
+  for at, asker in askers {
+    invariant @askers() == (old self).askers() + askers[..at]
+
+    @order(:search(asker.name), register, asker)
+  }
 }
 
 // Returns when the helper will count as hung, if it owes a reply.

@@ -43,6 +43,7 @@ fn Coordinator.on_audit(edit self, audit: Audit) {
   }
 
   edit rebuild = @rebuild else panic("only a rebuild has a second helper")
+  if rebuild.stage is :reporting(_) { panic("only a new helper is audited") }
   match gate.judge(@register, audit) {
     :outdated => {
       rebuild.link.order(:audit(@register.searches.keys()), @register)
@@ -57,17 +58,18 @@ fn Coordinator.on_audit(edit self, audit: Audit) {
 // seen.
 fn Coordinator.switch_over(edit self, audit: Audit) {
   proved require gate.is_fit(@register, audit)
+  proved require @rebuild?.stage is some(:catching_up | :holding_until(_))
   claim if @serving.id != old @serving.id {
     Journal.append(:adopt_rules(@register.rules)) returned :saved
   }
 
   source = @rebuild?.rules else panic("only a rebuild switches")
-  response = @commit(:adopt_rules(source))
+  response = record(edit @register, :adopt_rules(source))
   if response is not :saved(_) { return @end_rebuild(response) }
 
   edit rebuild = @rebuild else panic("only a rebuild switches")
   swap(edit @serving, edit rebuild.link)
-  for (order, asker) in rebuild.link.take_searches() { @serving.order(order, @register, asker) }
+  @serving.take_over_searches(edit rebuild.link, @register)
   Log.line("helper {Int(@serving.id)} took over at position {audit.mark.position}")
 
   saved_names = @register.searches.map((search, _) => search.name)

@@ -25,6 +25,7 @@ pub type Register {
   // The position counts the edits, and each grave is as its last edit left it.
   claim @position == @edits.size
   claim every id: Id { @graves.get(id)?.value == after_edits(none, id, @edits) }
+  claim every id, grave in @graves { grave.id == id }
 
 pub fn Register.new() -> Register {
   claim result.edits.is_empty() and result.searches.is_empty() and result.rules == ""
