@@ -1,12 +1,12 @@
 // Every decision that the daemon makes. It's told of requests and of what helpers do, writes the
 // journal, and lists the actions to take. It knows nothing of sockets or processes.
-part rebuild
+part rebuild, freshness
 
 import system
 import ./changes { Change }
 import ./gate { Audit }
-import ./graves { Expectation }
-import ./helper { Order, Reply }
+import ./graves { Expectation, Id, after_edits }
+import ./helper { Helper, Order, Reply }
 import ./journal { Journal }
 import ./link { Asker, ClientId, HelperId, Link }
 import ./protocol { Found, Refused, Request, Response, Status, Switched, problem }
@@ -52,6 +52,15 @@ pub type Coordinator {
     rebuild.link.id != @serving.id and Int(rebuild.link.id) <= @helper_count
   }
   claim every write in @held { write.1 is not :adopt_rules(_) }
+  claim @last_outcome is not some(:found(_))
+  // No search is dropped, at a switch, a restart or any other time.
+  claim every method except [link, take_actions] {
+    (old @actions).is_prefix_of(@actions) and keeps_searches(old @serving, @serving, @actions)
+  }
+  // Graves are sent to a client only for `show`, or from a helper's reply.
+  claim every method except [link, respond, on_request, on_reply, take_actions] {
+    answers_in(@actions) == answers_in(old @actions)
+  }
 
 pub fn Coordinator.new(take register: Register, patience: Duration) -> Coordinator {
   serving = Link.new(HelperId(1), register, register.rules, Clock.monotonic())
@@ -60,6 +69,16 @@ pub fn Coordinator.new(take register: Register, patience: Duration) -> Coordinat
 
 // Each request gets one `:respond`, now or later.
 pub fn Coordinator.on_request(edit self, client: ClientId, request: Request) {
+  // A search waits for the serving helper, and notes the position at which it began.
+  claim if request is :search(search) {
+    @serving.askers().last() is some(asker)
+      and asker.client == client
+      and asker.name == search.name
+      and asker.began_at == old @register.position
+  }
+
+  claim request is :show(_) or answers_in(@actions) == answers_in(old @actions)
+
   match request {
     :correct(correct) => @write(client, :correct(correct.edits))
     :search(search) => {
@@ -163,6 +182,20 @@ fn record(edit register: Register, entry: Entry) -> Response {
 
 // A helper that has been killed may still be heard from, and is ignored.
 pub fn Coordinator.on_reply(edit self, helper: HelperId, take reply: Reply) {
+  // If the serving helper answers the search that's next in its queue, the client gets that answer.
+  // No other reply gives anyone graves.
+  claim if helper == old @serving.id
+      and (old @serving).accepts(reply)
+      and (old @serving).jobs[0].asker is some(asker) {
+    reply.answer is :found(graves)
+      and reply.mark.position >= asker.began_at
+      and @actions
+        == old @actions
+          + [:respond(asker.client, :found(Found { position: reply.mark.position, graves }))]
+  } else {
+    answers_in(@actions) == answers_in(old @actions)
+  }
+
   edit link = @link(helper) else return
   job = link.receive(reply, Clock.monotonic()) catch fault {
     return @on_failure(helper, fault.message)
@@ -194,7 +227,9 @@ fn Coordinator.restart_serving(edit self) {
   @actions.push(:kill(@serving.id))
   askers = @serving.take_askers()
   @serving = @new_link(@register.rules, restart_delay)
-  for asker in askers {
+  for at, asker in askers {
+    invariant every earlier in askers[..at] { is_kept(earlier, @serving, @actions) }
+
     failures = asker.failures + 1
     if failures < max_search_failures {
       @serving.order(:search(asker.name), @register, Asker { ..asker, failures })
@@ -215,8 +250,14 @@ fn Coordinator.helpers(self) -> List<HelperId> {
 
 // Does whatever has come due, and returns all the actions since the last call, in order.
 pub fn Coordinator.take_actions(edit self) -> List<Action> {
+  claim (old @actions).is_prefix_of(result) and @actions.is_empty()
+  claim answers_in(result) == answers_in(old @actions)
+  claim keeps_searches(old @serving, @serving, result)
+
   now = Clock.monotonic()
   for helper in @helpers() {
+    invariant keeps_searches(old @serving, @serving, @actions)
+
     if @link(helper)?.hung_at(@patience) is some(time) and now >= time {
       @on_failure(helper, "didn't reply for {@patience}")
     }

@@ -60,6 +60,10 @@ pub type Link {
       job.order == :search(asker.name) and asker.began_at <= job.mark.position
     }
   }
+  claim every method except [receive] { @answered() == (old self).answered() }
+
+// The orders that the helper has replied to.
+pub spec fn Link.answered(self) -> [Order] { @orders[..@orders.size - @jobs.size] }
 
 // Those who are waiting for this helper, in order.
 pub spec fn Link.askers(self) -> [Asker] { @jobs.items().filter_map(job => job.asker) }
@@ -67,7 +71,7 @@ pub spec fn Link.askers(self) -> [Asker] { @jobs.items().filter_map(job => job.a
 // Takes a snapshot of the register, for a helper that will index it under `rules`.
 pub fn Link.new(id: HelperId, register: Register, rules: Str, starts_at: MonotonicTime) -> Link {
   claim result.id == id and result.rules == rules and result.edits == register.edits
-  claim result.askers().is_empty()
+  claim result.askers().is_empty() and result.answered().is_empty()
 
   jobs = snapshot(register, rules)
   Link {
@@ -145,20 +149,29 @@ pub fn Link.start_if_due(edit self, now: MonotonicTime) -> Bool {
 
 // Returns the next order to write to the helper, if it's ready for one.
 pub fn Link.next_order(edit self, now: MonotonicTime) -> Order? {
+  // The helper is sent each order once, in the order that they were queued.
+  claim if result is some(order) {
+    @sent == old @sent + 1 and order == @orders[@answered().size + old @sent]
+  } else {
+    @sent == old @sent
+  }
+
   if @process is :starts_at(_) or @sent == min(max_unanswered, @jobs.size) { return none }
   if @sent == 0 { @process = :quiet_since(now) }
   @sent += 1
   @jobs[@sent - 1].order
 }
 
+// The reply was owed, and has the mark and the kind of answer that the oldest job calls for.
+pub spec fn Link.accepts(self, reply: Reply) -> Bool {
+  @sent > 0 and reply.mark == @jobs[0].mark and reply.answer.fits(@jobs[0].order)
+}
+
 // Returns the job that a reply is for. After a fault, the job is still unanswered.
 pub fn Link.receive(edit self, reply: Reply, now: MonotonicTime) -> Job {
-  claim succeeds
-    == (old @sent > 0
-      and reply.mark == (old @jobs)[0].mark
-      and reply.answer.fits((old @jobs)[0].order))
-
+  claim succeeds == (old self).accepts(reply)
   claim if succeeds { identical(result, (old @jobs)[0]) }
+  claim if succeeds { @answered() == (old self).answered() + [result.order] }
   claim if succeeds {
     (old self).askers() == if result.asker is some(asker) { [asker] + @askers() } else { @askers() }
   }

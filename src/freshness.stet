@@ -1,0 +1,50 @@
+// Why a search reflects every correction that was acknowledged before it began. This has no code.
+//
+// - `record` acknowledges an edit only once it's among the register's `edits`, which only grow.
+// - `on_request` queues a search, and notes how many edits there were when it began.
+// - `keeps_searches` follows the search to any other helper.
+// - `search_is_fresh` says what the serving helper finds when it comes to the search.
+// - `on_reply` passes that on to the client.
+part of coordinator
+
+// The responses that list graves.
+spec fn answers_in(actions: [Action]) -> [Action] {
+  actions.filter(action => action is :respond(_, :found(_)))
+}
+
+spec fn keeps_searches(before: Link, after: Link, actions: [Action]) -> Bool {
+  every asker in before.askers() { is_kept(asker, after, actions) }
+}
+
+// The search is waiting for this helper, or else it has a response.
+spec fn is_kept(asker: Asker, link: Link, actions: [Action]) -> Bool {
+  is_waiting = any other in link.askers() {
+    other.client == asker.client and other.name == asker.name and other.began_at == asker.began_at
+  }
+
+  is_waiting or any action in actions { action is :respond(client, _) and client == asker.client }
+}
+
+// Say that a helper has obeyed the orders ahead of a search. Then it finds exactly the graves that
+// match, as they were at some position from when the search began until now.
+pub proof fn search_is_fresh(coordinator: Coordinator, serving: Helper, asker: Asker) {
+  require coordinator.serving.jobs.first()?.asker == asker
+  require serving.orders == coordinator.serving.answered()
+
+  spec job = coordinator.serving.jobs[0]
+  spec edits = coordinator.register.edits[..job.mark.position]
+  spec found = serving.index.search(asker.name)
+  spec wanted = serving.index.rules.key(asker.name)
+  claim job.order == :search(asker.name)
+  claim asker.began_at <= job.mark.position <= coordinator.register.position
+  claim every grave in found {
+    after_edits(none, grave.id, edits) == grave and serving.index.rules.key(grave.surname) == wanted
+  }
+
+  claim every id: Id {
+    if after_edits(none, id, edits) is some(grave)
+        and serving.index.rules.key(grave.surname) == wanted {
+      found.has(grave)
+    }
+  }
+}
