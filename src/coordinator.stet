@@ -61,6 +61,15 @@ pub type Coordinator {
   claim every method except [link, respond, on_request, on_reply, take_actions] {
     answers_in(@actions) == answers_in(old @actions)
   }
+  // No edit is ever forgotten.
+  claim every method except [link] { (old @register.edits).is_prefix_of(@register.edits) }
+  // Only a reply can change the rules, in memory or for a restart. `on_reply` says which.
+  claim every method except [link, on_reply, on_audit, switch_over] {
+    @register.rules == old @register.rules
+  }
+  claim every method except [link, on_reply, on_audit, switch_over] {
+    before Journal.append(entry) { entry is not :adopt_rules(_) }
+  }
 
 pub fn Coordinator.new(take register: Register, patience: Duration) -> Coordinator {
   serving = Link.new(HelperId(1), register, register.rules, Clock.monotonic())
@@ -135,6 +144,7 @@ fn Coordinator.commit(edit self, entry: Entry) -> Response {
   // Nothing is acknowledged unless the journal has it, and what's refused isn't put into effect.
   claim (result is :saved(_)) == (Journal.append(entry) returned :saved)
   claim result is :saved(_) or identical(self, old self)
+  claim if (old @register).objection(entry) is none { Journal.append(entry) called }
 
   // A correction that's acknowledged is queued for the serving helper, behind all it had before.
   claim if result is :saved(_) and entry is :correct(edits) {
@@ -159,6 +169,7 @@ fn Coordinator.commit(edit self, entry: Entry) -> Response {
 fn record(edit register: Register, entry: Entry) -> Response {
   claim (result is :saved(_)) == (Journal.append(entry) returned :saved)
   claim result is :saved(_) or identical(register, old register)
+  claim Journal.append.calls.size == if (old register).objection(entry) is none { 1 } else { 0 }
   claim register.rules == match (result, entry) {
     (:saved(_), :adopt_rules(source)) => source
     else => old register.rules
@@ -196,6 +207,19 @@ pub fn Coordinator.on_reply(edit self, helper: HelperId, take reply: Reply) {
     answers_in(@actions) == answers_in(old @actions)
   }
 
+  // Nothing but a new helper's passing audit changes the rules, and then that helper is serving.
+  claim before Journal.append(entry) {
+    entry is :adopt_rules(source) and (old self).is_passing_audit(helper, reply, source)
+  }
+
+  claim if @register.rules != old @register.rules {
+    @serving.id == helper and Journal.append(:adopt_rules(@register.rules)) returned :saved
+  }
+
+  claim if @serving.id == helper and helper != old @serving.id {
+    (old self).is_passing_audit(helper, reply, @register.rules)
+  }
+
   edit link = @link(helper) else return
   job = link.receive(reply, Clock.monotonic()) catch fault {
     return @on_failure(helper, fault.message)
@@ -218,6 +242,9 @@ fn Coordinator.link(self, helper: HelperId) -> edit Link? {
 
 // The helper has exited, hung or said something wrong. `what` says which, as in "hung".
 pub fn Coordinator.on_failure(edit self, helper: HelperId, what: Str) {
+  // A new helper is never promoted to fill a gap.
+  claim @serving.id == old @serving.id or Int(@serving.id) > old @helper_count
+
   if @link(helper) is none { return }
   Log.line("helper {Int(helper)} {system.unquoted_line(what)}")
   if helper == @serving.id { @restart_serving() } else { @on_second_helper_failed(what) }

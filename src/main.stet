@@ -1,10 +1,20 @@
 import cli
 import io
 import ./client { Connection }
+import ./coordinator
 import ./daemon
 import ./graves { Expectation, Grave, Id, Name, SavedSearch }
 import ./helper
+import ./journal
 import ./protocol { Correct, NewRules, Request, Search, Show }
+
+// There's no way to the journal but the one that the coordinator's claims are about.
+claim never uses journal.Journal.append except [coordinator.record]
+
+claim never uses coordinator.record except [
+  coordinator.Coordinator.commit,
+  coordinator.Coordinator.switch_over,
+]
 
 // Searches gravestones by surname, and changes the spelling rules without stopping.
 data Options {

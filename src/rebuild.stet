@@ -36,10 +36,59 @@ fn Coordinator.cancel_rebuild(edit self, client: ClientId) {
   }
 }
 
+// The reply is from the new helper for these rules, and is an audit that shows it to be fit.
+spec fn Coordinator.is_passing_audit(self, helper: HelperId, reply: Reply, source: Str) -> Bool {
+  @rebuild is some(rebuild)
+    and rebuild.stage is not :reporting(_)
+    and rebuild.link.id == helper
+    and rebuild.rules == source
+    and rebuild.link.accepts(reply)
+    and reply.answer is :audited(found)
+    and gate.is_fit(@register, Audit { mark: reply.mark, found })
+}
+
+// Say that a new helper has obeyed the orders ahead of an audit, and has answered it truly. If that
+// passes, the helper has the journal's very records, and finds the grave of every required search.
+pub proof fn switch_is_safe(coordinator: Coordinator, rebuild: Rebuild, new: Helper, audit: Audit) {
+  require identical(coordinator.rebuild, some(rebuild)) and rebuild.stage is not :reporting(_)
+  require rebuild.link.jobs.first() is some(job)
+    and job.order is :audit(_)
+    and job.mark == audit.mark
+  require new.orders == rebuild.link.answered()
+  require every search, is_found in audit.found {
+    is_found == new.index.finds(search.name, search.grave)
+  }
+
+  require gate.is_fit(coordinator.register, audit)
+
+  claim every id: Id {
+    new.index.graves.get(id) == coordinator.register.graves.get(id)?.value
+  }
+
+  claim every search, required in coordinator.register.searches {
+    if required {
+      new.index.search(search.name).any(grave => grave.id == search.grave)
+    }
+  }
+}
+
 fn Coordinator.on_audit(edit self, audit: Audit) {
   // An unfit helper changes neither who answers searches nor the rules that a restart would use.
   claim if not gate.is_fit(old @register, audit) {
     @serving.id == old @serving.id and Journal.append never called
+  }
+
+  claim if @serving.id != old @serving.id {
+    (old @rebuild) is some(rebuild)
+      and rebuild.stage is not :reporting(_)
+      and @register.rules == rebuild.rules
+  }
+
+  // A fit one that has tried every saved search takes over, unless the journal can't be written.
+  claim if gate.judge(old @register, audit) is :take_over {
+    (old @rebuild) is some(rebuild)
+      and Journal.append(:adopt_rules(rebuild.rules)) called
+      and (Journal.append returned :saved) == (@serving.id == rebuild.link.id)
   }
 
   edit rebuild = @rebuild else panic("only a rebuild has a second helper")
