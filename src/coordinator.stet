@@ -70,6 +70,11 @@ pub type Coordinator {
   claim every method except [link, on_reply, on_audit, switch_over] {
     before Journal.append(entry) { entry is not :adopt_rules(_) }
   }
+  // However a hold ends, its writes keep their places, and no other is journaled ahead of them.
+  claim every pub method except [take_actions] { (old @held).is_prefix_of(@held) }
+  claim every pub method except [take_actions] {
+    before Journal.append(entry) { entry is :adopt_rules(_) or (old @held).is_empty() }
+  }
 
 pub fn Coordinator.new(take register: Register, patience: Duration) -> Coordinator {
   serving = Link.new(HelperId(1), register, register.rules, Clock.monotonic())
@@ -124,6 +129,7 @@ fn Coordinator.status(self) -> Status {
 
 fn Coordinator.write(edit self, client: ClientId, entry: Entry) {
   proved require entry is not :adopt_rules(_)
+  claim if not (old @held).is_empty() { @held == old @held + [(client, entry)] }
 
   // A hold can end some time before its writes are released, and no write may overtake them.
   if @held_until() is not none or not @held.is_empty() { return @held.push((client, entry)) }
@@ -145,6 +151,7 @@ fn Coordinator.commit(edit self, entry: Entry) -> Response {
   claim (result is :saved(_)) == (Journal.append(entry) returned :saved)
   claim result is :saved(_) or identical(self, old self)
   claim if (old @register).objection(entry) is none { Journal.append(entry) called }
+  claim @held_until() == (old self).held_until()
 
   // A correction that's acknowledged is queued for the serving helper, behind all it had before.
   claim if result is :saved(_) and entry is :correct(edits) {
@@ -281,9 +288,21 @@ pub fn Coordinator.take_actions(edit self) -> List<Action> {
   claim answers_in(result) == answers_in(old @actions)
   claim keeps_searches(old @serving, @serving, result)
 
+  // The held writes are made in order, and all of them unless the hold is still on.
+  claim before Coordinator.write_now(_, client, entry) {
+    (old @held).get(Coordinator.write_now.calls.size) == (client, entry)
+  }
+
+  claim if @held_until() is none {
+    Coordinator.write_now.calls.size == old @held.size and @held.is_empty()
+  } else {
+    Coordinator.write_now never called and @held == old @held
+  }
+
   now = Clock.monotonic()
   for helper in @helpers() {
     invariant keeps_searches(old @serving, @serving, @actions)
+    invariant @held == old @held
 
     if @link(helper)?.hung_at(@patience) is some(time) and now >= time {
       @on_failure(helper, "didn't reply for {@patience}")
@@ -291,8 +310,11 @@ pub fn Coordinator.take_actions(edit self) -> List<Action> {
   }
 
   @release_writes(now)
+  spec hold = @held_until()
   var actions = replace(edit @actions, [])
   for helper in @helpers() {
+    invariant @held_until() == hold
+
     edit link = @link(helper) else panic("each of the helpers has a link")
     if link.start_if_due(now) { actions.push(:start(helper)) }
     while link.next_order(now) is some(order) { actions.push(:send(helper, order)) }

@@ -157,10 +157,22 @@ fn Coordinator.held_until(self) -> MonotonicTime? {
 
 // Makes the writes that were held, in order, once the audit is over or has had its time.
 fn Coordinator.release_writes(edit self, now: MonotonicTime) {
+  claim if (old self).held_until() is some(time) and now < time {
+    Coordinator.write_now never called and identical(self, old self)
+  } else {
+    Coordinator.write_now.calls.size == old @held.size
+      and @held.is_empty()
+      and @held_until() is none
+  }
+
   if edit @rebuild is some(rebuild) and rebuild.stage is :holding_until(time) {
     if now < time { return }
     rebuild.stage = :catching_up
   }
 
-  for (client, entry) in replace(edit @held, []) { @write_now(client, entry) }
+  for (client, entry) in replace(edit @held, []) {
+    invariant @held_until() is none
+
+    @write_now(client, entry)
+  }
 }
