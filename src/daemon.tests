@@ -1,8 +1,11 @@
 // These run the real daemon and its helper processes on a simulated machine.
+import io
+import json
 import net
 import streams
 import system
 import server/scenarios { main_host, run_command }
+import ./helper { Helper, Order }
 import ./main
 
 fn with_daemon(scene: fn()) {
@@ -81,5 +84,31 @@ test "a second daemon leaves the first one alone" with scenarios {
   with_daemon(() => {
     expect run_command("serve").exit_code == 1
     expect talk([put_nowak, find_nowak]).last() == nowak_found
+  })
+}
+
+// A helper that works until it's given rules, and from then on replies with `line`.
+fn helper_that_breaks(line: Str) -> u8 {
+  var helper = Helper.new(), is_broken = false
+  io.each_stdin_line(input => {
+    order = json.decode<Order>(input)
+    if order is :begin(rules, _) { is_broken = rules != "" }
+    reply = json.encode(helper.obey(order))
+    io.write_stdout("{if is_broken { line } else { reply[..] }}\n")
+  }) catch _ {
+    return 1
+  }
+
+  0
+}
+
+test "a new helper that talks nonsense costs only its rebuild" with scenarios {
+  line: Str = each("nonsense", `{"mark":{"position":1,"records":0},"answer":{"compared":[]}}`)
+  scenarios.run(main.main, autostart: false, other_programs: _ => helper_that_breaks(line), () => {
+    main_host().start_service("serve")
+    responses = talk([put_nowak, `{"op":"rebuild","rules":"w -> v"}`, find_nowak])
+    expect responses[1].starts_with(`{"reply":"error","code":"unavailable"`)
+      and responses[1].contains("the new helper sent")
+    expect responses[2] == nowak_found
   })
 }
