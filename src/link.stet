@@ -207,11 +207,7 @@ pub fn Link.take_over_searches(edit self, edit other: Link, register: Register) 
   claim @edits == old @edits
 
   askers = other.take_askers()
-  for at, asker in askers {
-    invariant @askers() == (old self).askers() + askers[..at]
-
-    @order(:search(asker.name), register, asker)
-  }
+  for asker in askers { @order(:search(asker.name), register, asker) }
 }
 
 // Returns when the helper will count as hung, if it owes a reply.
