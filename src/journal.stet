@@ -29,6 +29,9 @@ pub JournalFiles is Journal {
     claim (result is :saved) == (wal.BlockingLog.append returned _)
     claim before wal.BlockingLog.append(_, record) { bytes.spells(record, entry) }
 
+    // It counts as failed only if the log is sure that a restart won't replay it.
+    claim (result is :failed) == any wal.BlockingLog.append failed e { e.had_no_effect() }
+
     // If this doesn't mend an earlier fault, the append fails and says why.
     _ = @log.repair()
     @log.append(bytes.encode(entry)) catch e {
