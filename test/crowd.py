@@ -1,0 +1,56 @@
+#!/usr/bin/env python3
+"""Searches while volunteers do nothing but correct, as fast as the daemon takes their edits."""
+import contextlib
+import sys
+import tempfile
+import threading
+import time
+from concurrent.futures import ThreadPoolExecutor
+
+sys.dont_write_bytecode = True
+from harness import Client, daemon
+
+
+def keep_correcting(number, details, stop):
+    client = Client()
+    edits = [{"put": {"id": f"volunteer-{number}", "surname": "Lis", "details": details}}]
+    while not stop.is_set():
+        for _ in range(5):
+            client.send("correct", edits=edits)
+        for _ in range(5):
+            assert client.receive()["reply"] == "saved"
+    client.close()
+
+
+@contextlib.contextmanager
+def crowd(volunteers, details):
+    stop = threading.Event()
+    with ThreadPoolExecutor(volunteers) as pool:
+        work = [pool.submit(keep_correcting, n, details, stop) for n in range(volunteers)]
+        try:
+            yield
+        finally:
+            stop.set()
+        for each in work:
+            each.result()
+
+
+def check(volunteers, details_bytes):
+    """A search's wait mustn't grow with the time that the crowd has been at work.
+
+    The wait is counted in corrections, so that the machine's speed doesn't matter.
+    """
+    client = Client()
+    with crowd(volunteers, "x" * details_bytes):
+        time.sleep(2)
+        client.send("search", name="Nowak")
+        client.send("status")
+        before = client.receive()["position"]
+        meanwhile = client.receive()["position"] - before
+        print(f"{volunteers} volunteers: {before} corrections before a search, {meanwhile} during it")
+        assert meanwhile <= before // 3 + 5 * volunteers
+
+
+for volunteers, details_bytes in [(16, 20)]:
+    with tempfile.TemporaryDirectory(dir=".") as folder, daemon("--dir", folder):
+        check(volunteers, details_bytes)
