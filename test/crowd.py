@@ -35,22 +35,25 @@ def crowd(volunteers, details):
             each.result()
 
 
-def check(volunteers, details_bytes):
+def check_search(client, volunteers):
     """A search's wait mustn't grow with the time that the crowd has been at work.
 
     The wait is counted in corrections, so that the machine's speed doesn't matter.
     """
-    client = Client()
-    with crowd(volunteers, "x" * details_bytes):
-        time.sleep(2)
-        client.send("search", name="Nowak")
-        client.send("status")
-        before = client.receive()["position"]
-        meanwhile = client.receive()["position"] - before
-        print(f"{volunteers} volunteers: {before} corrections before a search, {meanwhile} during it")
-        assert meanwhile <= before // 3 + 5 * volunteers
+    time.sleep(1.5)
+    client.send("search", name="Nowak")
+    client.send("status")
+    before = client.receive()["position"]
+    meanwhile = client.receive()["position"] - before
+    print(f"{volunteers} volunteers: {before} corrections before a search, {meanwhile} during it")
+    assert meanwhile <= before // 3 + 5 * volunteers
 
 
-for volunteers, details_bytes in [(16, 20)]:
+# From a few volunteers to nearly all the connections, with short records and long ones.
+for volunteers, details_bytes in [(4, 20), (16, 20), (16, 4000), (200, 4000), (500, 20)]:
     with tempfile.TemporaryDirectory(dir=".") as folder, daemon("--dir", folder):
-        check(volunteers, details_bytes)
+        client = Client()
+        with crowd(volunteers, "x" * details_bytes):
+            check_search(client, volunteers)
+            assert client.ask("rebuild", rules="w -> v")["reply"] == "switched"
+            check_search(client, volunteers)
