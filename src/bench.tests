@@ -53,8 +53,8 @@ pub fn Bench.restart(edit self, entries: [Entry]) {
   self = Bench { ..Bench.new(register), responses: @responses }
 }
 
-// The daemon takes all the replies and requests that have come before it acts. So does the bench,
-// from here until `end_round`. Otherwise it acts after each one.
+// The daemon may take several replies and a request before it acts. From here until `end_round`,
+// the bench takes any number of both. Otherwise it acts after each one.
 pub fn Bench.begin_round(edit self) { @is_mid_round = true }
 
 pub fn Bench.end_round(edit self) {

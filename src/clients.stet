@@ -31,6 +31,8 @@ pub type Clients {
   listener: net.Conn,
   connections: conns.Conns<ClientId>,
   clients: Map<ClientId, Client> = Map(),
+  // Those who are `ready`, in the order of their turns. Some may have gone since.
+  turns: Deque<ClientId> = Deque(),
   count: Int = 0,
 }
 
@@ -40,24 +42,20 @@ pub fn Clients.listen(socket: Path) -> Clients {
 
 // Waits for something to happen on the socket, unless there are requests left to take.
 pub fn Clients.wait(edit self, time: Duration) {
-  is_busy = @clients.any((_, client) => client.stage is :ready)
-  tasks.limit_waits(if is_busy { 0s } else { time }, () => {
+  tasks.limit_waits(if @turns.is_empty() { time } else { 0s }, () => {
     @connections.wait_and_accept([@listener.id()])
   })
 }
 
-// Returns at most one request from each client.
-pub fn Clients.take_requests(edit self) -> List<(ClientId, Request)> {
+// Returns the request of the client whose turn it is.
+pub fn Clients.take_request(edit self) -> (ClientId, Request)? {
   while @connections.next() is some(event) { @handle(take event) }
 
-  var requests = List<(ClientId, Request)>()
-  for id in @clients.keys() {
-    if @clients[id].stage is :ready and @next_request(id) is some(request) {
-      requests.push((id, request))
-    }
+  while @turns.pop_front() is some(id) {
+    if @clients.has(id) and @next_request(id) is some(request) { return (id, request) }
   }
 
-  requests
+  none
 }
 
 fn Clients.handle(edit self, take event: conns.Event<ClientId>) {
@@ -82,8 +80,13 @@ fn Clients.handle(edit self, take event: conns.Event<ClientId>) {
 }
 
 fn Clients.wake(edit self, id: ClientId) {
-  if @clients[id].stage is :reading { @clients[id].stage = :ready }
+  if @clients[id].stage is :reading { @make_ready(id) }
   @connections.pause(id, true)
+}
+
+fn Clients.make_ready(edit self, id: ClientId) {
+  @clients[id].stage = :ready
+  @turns.push_back(id)
 }
 
 fn Clients.next_request(edit self, id: ClientId) -> Request? {
@@ -113,9 +116,9 @@ pub fn Clients.respond(edit self, id: ClientId, response: Response) {
 }
 
 fn Clients.send(edit self, id: ClientId, take line: Text) {
-  @clients[id].stage = match @connections.send(id, line) {
-    :queued => :ready
-    :full => :sending(line)
-    :closed => :waiting  // For the event that removes it.
+  match @connections.send(id, line) {
+    :queued => @make_ready(id)
+    :full => @clients[id].stage = :sending(line)
+    :closed => @clients[id].stage = :waiting  // For the event that removes it.
   }
 }

@@ -50,7 +50,10 @@ fn Daemon.run_round(edit self) {
   if tasks.is_canceled() { return }
 
   while @helpers.next() is some(event) { @on_helper_event(event) }
-  for (client, request) in @clients.take_requests() { @coordinator.on_request(client, request) }
+
+  // Only so much passes to and from a helper in a round. With more requests than one, a crowd of
+  // clients could queue orders faster than that, and searches would wait longer and longer.
+  if @clients.take_request() is some((client, request)) { @coordinator.on_request(client, request) }
 }
 
 fn Daemon.perform(edit self, action: Action) {

@@ -27,6 +27,13 @@ pub fn Edit.id(self) -> Str {
   }
 }
 
+pub fn Edit.text_bytes(self) -> Int {
+  match self {
+    :put(grave) => grave.text_bytes()
+    :remove(id) => id.size
+  }
+}
+
 // The grave with this id once `edits` have been made, if it was `before` until then. The last edit
 // of it wins.
 pub spec fn after_edits(before: Grave?, id: Id, edits: [Edit]) -> Grave? {

@@ -4,9 +4,12 @@ import ./graves { Edit, Grave, Id, Mark, Name, after_edits }
 import ./helper { Order, Reply, after_load, after_orders }
 import ./register { Register }
 
-// These keep the daemon from encoding much at once, so that it stays free to answer searches.
-const max_unanswered = 4
+// These keep the daemon from encoding much at once, so that it stays free to answer searches. But a
+// helper may only get to run every few milliseconds, and needs enough orders then to keep up.
+const max_unanswered = 256
+const max_unanswered_bulky = 4
 const max_load_bytes = 32 << 10
+const max_light_edits = 100
 
 pub type HelperId = distinct Int
 pub type ClientId = distinct Int
@@ -157,9 +160,15 @@ pub fn Link.next_order(edit self, now: MonotonicTime) -> Order? {
   }
 
   if @process is :starts_at(_) or @sent == min(max_unanswered, @jobs.size) { return none }
+  if @sent >= max_unanswered_bulky and is_bulky(@jobs[@sent].order) { return none }
   if @sent == 0 { @process = :quiet_since(now) }
   @sent += 1
   @jobs[@sent - 1].order
+}
+
+fn is_bulky(order: Order) -> Bool {
+  :apply(edits) = order else return order is :load(_)
+  edits.size > max_light_edits or edits.sum(change => change.text_bytes()) > max_load_bytes
 }
 
 // The reply was owed, and has the mark and the kind of answer that the oldest job calls for.

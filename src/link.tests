@@ -64,6 +64,24 @@ test "only a few orders are out at once, and none before the helper starts" {
   expect link.next_order(now + 1s) is none
 }
 
+test "hundreds of small corrections may be out at once, but only a few large ones" {
+  (edits, expected): (List<Edit>, Int) = each(
+    ([put("a", "Nowak")], 256),
+    (List.filled(101, put("a", "Nowak")), 4),
+    ([:put(Grave { id: "a", surname: "Nowak", details: "x".repeat(33_000) })], 4),
+  )
+
+  var register = register_of(0)
+  var link = started(register), sent = 0
+  for _ in 0..300 {
+    register.apply(:correct(edits))
+    link.order(:apply(edits), register)
+  }
+
+  while link.next_order(Clock.monotonic()) is not none { sent += 1 }
+  expect sent == expected
+}
+
 test "a helper's time only runs while it owes a reply" {
   register = register_of(0)
   var link = started(register)
