@@ -1,0 +1,50 @@
+#!/usr/bin/env python3
+"""A helper is killed for its own silence, and never for time that the daemon spent elsewhere.
+
+The daemon is held up by a signal here. A disk that's slow to sync does the same.
+"""
+import os
+import signal
+import sys
+import tempfile
+import time
+
+sys.dont_write_bytecode = True
+from harness import Client, daemon, helper_pid, is_running
+
+PATIENCE = 2
+LONG = "x" * (3 << 20)
+
+
+def hold_up(daemon_pid, helper, stalls):
+    """Lets the two run in turn, so that only a pipeful passes between them for each stall."""
+    time.sleep(0.05)
+    for seconds in stalls:
+        os.kill(daemon_pid, signal.SIGSTOP)
+        os.kill(helper, signal.SIGCONT)
+        time.sleep(seconds)
+        os.kill(helper, signal.SIGSTOP)
+        os.kill(daemon_pid, signal.SIGCONT)
+        time.sleep(0.05)
+        assert is_running(helper), "a healthy helper was killed"
+    os.kill(helper, signal.SIGCONT)
+
+
+def check(order, reply, stalls):
+    with tempfile.TemporaryDirectory(dir=".") as folder:
+        with daemon("--dir", folder, "--patience", f"{PATIENCE}s") as process:
+            client, helper = Client(), helper_pid(1)
+            for id in "abc":
+                client.put(id, "Nowak", reply)
+            assert client.search("Lis") == []
+
+            os.kill(helper, signal.SIGSTOP)
+            if order:
+                client.put("d", "Lis", order)
+            client.send("search", name="Nowak")
+            hold_up(process.pid, helper, stalls)
+            assert [grave["details"] for grave in client.receive()["graves"]] == [reply] * 3
+            assert is_running(helper)
+
+
+check(order="", reply=LONG, stalls=[PATIENCE / 5] * 6)
