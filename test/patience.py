@@ -10,7 +10,7 @@ import tempfile
 import time
 
 sys.dont_write_bytecode = True
-from harness import Client, daemon, helper_pid, is_running
+from harness import Client, daemon, helper_pid, is_running, wait_for
 
 PATIENCE = 2
 LONG = "x" * (3 << 20)
@@ -47,4 +47,20 @@ def check(order, reply, stalls):
             assert is_running(helper)
 
 
-check(order="", reply=LONG, stalls=[PATIENCE / 5] * 6)
+def check_hung_helper():
+    """However busy the daemon is, a helper that's really stuck is replaced."""
+    with daemon("--patience", f"{PATIENCE}s"):
+        client, helper = Client(), helper_pid(1)
+        os.kill(helper, signal.SIGSTOP)
+        client.put("a", "Nowak", LONG)
+        wait_for(lambda: client.put("b", "Lis") and not is_running(helper))
+        assert client.search("Nowak") == ["a"]
+
+
+# The time is lost on the way to the helper or on the way back, bit by bit or all at once.
+for order, reply in [("", ""), (LONG, ""), ("", LONG)]:
+    for stalls in [[PATIENCE / 5] * 6, [PATIENCE * 1.1]]:
+        print(f"an order of {len(order)} bytes, a reply of {3 * len(reply)}, stalls of {stalls}")
+        check(order, reply, stalls)
+
+check_hung_helper()
