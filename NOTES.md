@@ -23,7 +23,7 @@
 - If corrections keep arriving, they wait for the new helper's last audit, for up to a second at a time. Searches don't.
 - A search that's waiting at the moment of a switch is answered under the new rules.
 - The report counts every grave gained or lost, and gives up to five of their surnames, in lower case. It's kept until the next rebuild ends or the daemon stops. If the old helper dies before it has made the report, the switch stands, and the reply says that there's no report.
-- A helper that owes a reply for a minute (`--patience`) is killed, and so is one whose reply doesn't fit what it was asked. The serving one is replaced a second after it dies, and searches wait for that. A search gets an error once three helpers have died while it waited.
+- A helper that owes a reply and is silent for a minute (`--patience`) is killed, and so is one whose reply doesn't fit what it was asked. Time that the daemon loses, as to a slow disk, isn't held against a helper that's waiting for it. The serving one is replaced a second after it dies, and searches wait for that. A search gets an error once three helpers have died while it waited.
 - While the journal can't be written, corrections and switches are refused, and searches go on. A disk that's slow to sync delays both.
 - A request that the daemon stopped before answering may or may not have taken effect.
 - `load` checks its whole file first, and then sends it in pieces. If it stops partway, it says how many rows were loaded, and it can be run again.

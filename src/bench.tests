@@ -64,7 +64,7 @@ pub fn Bench.end_round(edit self) {
 
 fn Bench.act(edit self) {
   if @is_mid_round { return }
-  for action in @coordinator.take_actions() {
+  for action in @coordinator.take_actions(Clock.monotonic()) {
     match action {
       :respond(client, response) => {
         expect @responses[Int(client)] is none  // No request is answered twice.

@@ -26,7 +26,7 @@ pub type Action =
 
 pub type Coordinator {
   register: Register,
-  // How long a helper may owe a reply before it counts as hung.
+  // How long a helper that owes a reply may be silent before it counts as hung.
   patience: Duration,
   // The helper that searches go to. It's sent every edit, so it answers each search after the edits
   // that came before it.
@@ -198,6 +198,11 @@ fn record(edit register: Register, entry: Entry) -> Response {
   :saved(register.mark())
 }
 
+// A long order or reply takes many rounds, and the helper isn't to blame if those are slow.
+pub fn Coordinator.on_output(edit self, helper: HelperId) {
+  if edit @link(helper) is some(link) { link.hear(Clock.monotonic()) }
+}
+
 // A helper that has been killed may still be heard from, and is ignored.
 pub fn Coordinator.on_reply(edit self, helper: HelperId, take reply: Reply) {
   // If the serving helper answers the search that's next in its queue, the client gets that answer.
@@ -282,8 +287,9 @@ fn Coordinator.helpers(self) -> List<HelperId> {
   if @rebuild is some(rebuild) { [@serving.id, rebuild.link.id] } else { [@serving.id] }
 }
 
-// Does whatever has come due, and returns all the actions since the last call, in order.
-pub fn Coordinator.take_actions(edit self) -> List<Action> {
+// Does whatever has come due, and returns all the actions since the last call, in order. What the
+// helpers wrote after `listened_at` may not have been read yet, so their silence counts until then.
+pub fn Coordinator.take_actions(edit self, listened_at: MonotonicTime) -> List<Action> {
   claim (old @actions).is_prefix_of(result) and @actions.is_empty()
   claim answers_in(result) == answers_in(old @actions)
   claim keeps_searches(old @serving, @serving, result)
@@ -299,17 +305,17 @@ pub fn Coordinator.take_actions(edit self) -> List<Action> {
     Coordinator.write_now never called and @held == old @held
   }
 
-  now = Clock.monotonic()
   for helper in @helpers() {
     invariant keeps_searches(old @serving, @serving, @actions)
     invariant @held == old @held
 
-    if @link(helper)?.hung_at(@patience) is some(time) and now >= time {
+    if @link(helper)?.hung_at(@patience) is some(time) and listened_at >= time {
       @on_failure(helper, "didn't reply for {@patience}")
     }
   }
 
-  @release_writes(now)
+  @release_writes(Clock.monotonic())
+  now = Clock.monotonic()  // Those writes may have been slow.
   spec hold = @held_until()
   var actions = replace(edit @actions, [])
   for helper in @helpers() {

@@ -18,6 +18,8 @@ type Daemon {
   clients: Clients,
   helpers: children.Children<HelperId>,
   output: Map<HelperId, streams.LineReader> = Map(),
+  // When the loop last began to wait. It has since read from each helper that had written by then.
+  listened_at: MonotonicTime,
 }
 
 // Serves until a signal asks it to stop.
@@ -32,6 +34,7 @@ pub fn run(socket: Path, folder: Path, patience: Duration) {
     coordinator: Coordinator.new(take register, patience),
     // The coordinator only has a few orders out at a time, which bounds what's queued here.
     helpers: children.Children<HelperId>.new(system.no_limit),
+    listened_at: Clock.monotonic(),
   }
 
   with Journal = edit files {
@@ -43,9 +46,10 @@ pub fn run(socket: Path, folder: Path, patience: Duration) {
 }
 
 fn Daemon.run_round(edit self) {
-  for action in take @coordinator.take_actions() { @perform(action) }
+  for action in take @coordinator.take_actions(@listened_at) { @perform(action) }
 
-  time_left = @coordinator.deadline().map(time => max(time - Clock.monotonic(), 0s)) else forever
+  @listened_at = Clock.monotonic()
+  time_left = @coordinator.deadline().map(time => max(time - @listened_at, 0s)) else forever
   tasks.cancel_when_with(edit @helpers, () => @clients.wait(time_left), (edit all) => all.wait())
   if tasks.is_canceled() { return }
 
@@ -100,6 +104,7 @@ fn Daemon.on_helper_event(edit self, take event: children.Event<HelperId>) {
 }
 
 fn Daemon.read_replies(edit self, helper: HelperId, take bytes: List<u8>) {
+  @coordinator.on_output(helper)
   edit lines = @output[helper]
   while lines.next_from_buffer(edit bytes, false) {
     @coordinator.on_reply(helper, json.decode<Reply>(lines.line()))

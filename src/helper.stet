@@ -2,6 +2,8 @@
 // order from each line of its input, and writes one reply to each, in the same order.
 import io
 import json { Json }
+import streams
+import system
 import ./changes { Change }
 import ./graves { Edit, Grave, Id, Mark, Name, SavedSearch, after_edits }
 import ./index { Index }
@@ -122,9 +124,18 @@ pub fn Helper.obey(edit self, order: Order) -> Reply {
 
 // Returns when the daemon closes the input.
 pub fn run() {
-  var helper = Helper.new()
-  io.each_stdin_line(line => {
-    reply = helper.obey(json.decode_strict<Order>(line))
+  var helper = Helper.new(), lines = streams.LineReader.new(system.no_limit), reads = 0
+  while lines.next(() => read_more(edit reads)) {
+    reads = 0
+    reply = helper.obey(json.decode_strict<Order>(lines.line()))
     io.write_stdout("{json.encode(reply)}\n")
-  })
+  }
+}
+
+// `reads` counts the calls since the last order. While a long one comes in pieces, a space ahead of
+// its reply shows the daemon that the helper is alive, and waiting for the rest.
+fn read_more(edit reads: Int) -> List<u8>? {
+  if reads > 0 { io.write_stdout(" ") }
+  reads += 1
+  io.read_stdin_chunk()
 }

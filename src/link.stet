@@ -219,6 +219,11 @@ pub fn Link.take_over_searches(edit self, edit other: Link, register: Register) 
   for asker in askers { @order(:search(asker.name), register, asker) }
 }
 
+// The helper has written something, if only a part of a reply.
+pub fn Link.hear(edit self, now: MonotonicTime) {
+  if @process is :quiet_since(_) { @process = :quiet_since(now) }
+}
+
 // Returns when the helper will count as hung, if it owes a reply.
 pub fn Link.hung_at(self, patience: Duration) -> MonotonicTime? {
   if @sent > 0 and @process is :quiet_since(time) { time + patience } else { none }
