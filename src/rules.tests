@@ -10,6 +10,12 @@ test "case, outer spaces and the way an accent was typed never matter" {
   expect key_by("O\u{301} -> U", "Góra") == "gura"
 }
 
+test "a name that's carved in capitals matches, even if they're spelled differently" {
+  expect key_by("", "WEISS") == key_by("", "Weiß")
+  expect key_by("ß -> s", "GROSSMANN") == key_by("ß -> s", "Großmann")
+  expect key_by("ΑΣ -> α", "Βασος") == key_by("", "ΒΑΟΣ")
+}
+
 test "the longest pattern wins, and then the earliest rule" {
   expect key_by("s -> 1\nsz -> 2\nsz -> 3", "szsa") == "21a"
 }
