@@ -22,7 +22,7 @@
 - There's one rebuild at a time. It goes on if its client leaves, and is dropped if the daemon stops before the switch.
 - If corrections keep arriving, they wait for the new helper's last audit, for up to a second at a time. Searches don't.
 - A search that's waiting at the moment of a switch is answered under the new rules.
-- The report counts every grave gained or lost, and gives up to five of their surnames, in lower case. It's kept until the next rebuild ends or the daemon stops. If the old helper dies before it has made the report, the switch stands, and the reply says that there's no report.
+- The report counts every grave gained or lost, and gives up to five of their surnames, in lower case and with ss for ß. It's kept until the next rebuild ends or the daemon stops. If the old helper dies before it has made the report, the switch stands, and the reply says that there's no report.
 - A helper that owes a reply and is silent for a minute (`--patience`) is killed, and so is one whose reply doesn't fit what it was asked. Time that the daemon loses, as to a slow disk, isn't held against a helper that's waiting for it. The serving one is replaced a second after it dies, and searches wait for that. A search gets an error once three helpers have died while it waited.
 - While the journal can't be written, corrections and switches are refused, and searches go on. A disk that's slow to sync delays both.
 - A request that the daemon stopped before answering may or may not have taken effect.

@@ -32,7 +32,7 @@ pub BadRule is Shown {
 
 // Returns the one form of a name that's the same whatever its case, its outer spaces and the way
 // that its accents were typed.
-pub fn plain_form(name: Str) -> Text { unicode.nfc(unicode.lower(unicode.trim(name))) }
+pub fn plain_form(name: Str) -> Text { unicode.name_key(name) }
 
 // With no rules, a name only matches its own spelling.
 pub fn Rules.new() -> Rules { Rules { by_pattern: Map(), longest_pattern: 0 } }
