@@ -77,6 +77,11 @@ test "every word of a name has to match" {
   expect key_by("", "Nowak Lis") != key_by("", each("NowakLis", "Lis Nowak"))
 }
 
+test "a word processor's dashes and spaces part words too" {
+  expect key_by("ska$ -> ski", "Skłodowska–Curie") == key_by("ska$ -> ski", "Skłodowski-Curie")
+  expect key_by("^von$ ->", "von\u{a0}Lis") == "lis"
+}
+
 test "the longest spellings work" {
   (pattern, replacement) = ("ś".repeat(50), "ż".repeat(50))
   expect key_by("{pattern} -> {replacement}", "a{pattern}ś") == "a{replacement}ś"
