@@ -82,6 +82,23 @@ test "a word processor's dashes and spaces part words too" {
   expect key_by("^von$ ->", "von\u{a0}Lis") == "lis"
 }
 
+// Unicode's White_Space, and the dashes that a keyboard or a word processor makes.
+const gaps = "\t\n\u{b}\u{c}\r \u{85}\u{a0}\u{1680}\u{2000}\u{2001}\u{2002}\u{2003}\u{2004}\u{2005}"
+  + "\u{2006}\u{2007}\u{2008}\u{2009}\u{200a}\u{2028}\u{2029}\u{202f}\u{205f}\u{3000}"
+  + "-\u{2010}\u{2011}\u{2012}\u{2013}\u{2014}\u{2015}\u{fe58}\u{fe63}\u{ff0d}"
+
+test "which gap is typed between two words never matters" (
+  sample: SampleRules,
+  first: SampleName,
+  second: SampleName,
+) {
+  rules = parse(sample.source())
+  for gap in gaps.chars {
+    expect rules.key("{first.text()}{gap}{second.text()}")
+      == rules.key("{first.text()} {second.text()}")
+  }
+}
+
 test "the longest spellings work" {
   (pattern, replacement) = ("ś".repeat(50), "ż".repeat(50))
   expect key_by("{pattern} -> {replacement}", "a{pattern}ś") == "a{replacement}ś"

@@ -19,6 +19,9 @@ pub table Gap | typed: Str {
   hyphen      | "-"
   both        | " - "
   tab         | "\t"
+  new_line    | "\n"
+  no_break    | "\u{a0}"
+  en_dash     | " – "
 }
 
 pub type Word = List<Letter> where 1 <= it.size <= 4
@@ -57,7 +60,7 @@ pub fn SampleRules.source(self) -> Text {
 }
 
 pub fn SampleRules.key(self, name: Str) -> Text {
-  spaced = plain_spelling(name).replace("-", " ")
+  spaced = plain_spelling(name).replace("-", " ").replace("–", " ").replace("\u{a0}", " ")
   spaced.words().map(word => @rewrite(word, true)).filter(word => word != "").join(" ")
 }
 
