@@ -17,7 +17,7 @@
 - Writes are made in the order that the daemon took them, even if they had to wait. So if two people put the same grave, the later one wins.
 - Removing a grave that isn't there, or saving a search for one, is refused.
 - A search lists graves in the order of their ids.
-- A name's words are split at spaces and hyphens, and all of them have to match: "Curie" doesn't find "Skłodowska-Curie".
+- A name's words are split at any kind of space or dash, and all of them have to match: "Curie" doesn't find "Skłodowska-Curie". A pattern never matches across such a gap. Characters that can't be seen, such as a soft hyphen, count as letters unless a rule drops them.
 - A saved search is required unless it's `--optional`. Saving it again changes which it is.
 - There's one rebuild at a time. It goes on if its client leaves, and is dropped if the daemon stops before the switch.
 - If corrections keep arriving, they wait for the new helper's last audit, for up to a second at a time. Searches don't.

@@ -9,7 +9,8 @@ import unicode
 // A name is rewritten in one pass, so with this limit no rule can make a key or its cost explode.
 const max_spelling_bytes = 100
 
-const word_breaks = ascii_set(" \t-")
+// A pattern with another space or dash never matches. It isn't refused, since the rules in a
+// journal always have to parse.
 const reserved = ascii_set(" \t-^$,>")
 
 type Spelling = Text where it.size <= max_spelling_bytes
@@ -78,7 +79,7 @@ pub type Key = List<u8>
 pub fn Rules.key(self, name: Str) -> Key {
   plain = plain_form(name)
   var key = List<u8>()
-  for word in plain.split_in(word_breaks) {
+  for word in unicode.split_where(plain, is_word_break) {
     rewritten = @rewrite(word)
     if not key.is_empty() and not rewritten.is_empty() { key.push(' ') }
     key.extend(rewritten)
@@ -86,6 +87,8 @@ pub fn Rules.key(self, name: Str) -> Key {
 
   key
 }
+
+fn is_word_break(c: Char) -> Bool { c.is_space() or unicode.category(c) is :dash_punctuation }
 
 // What a rule writes isn't rewritten again. Patterns are whole characters, so going a byte at a
 // time never matches inside one.

@@ -82,6 +82,10 @@ test "a word processor's dashes and spaces part words too" {
   expect key_by("^von$ ->", "von\u{a0}Lis") == "lis"
 }
 
+test "a rule for one of those, which a journal may have, still parses" {
+  expect key_by("–, a\u{a0}b -> x", "a–b") == "a b"
+}
+
 // Unicode's White_Space, and the dashes that a keyboard or a word processor makes.
 const gaps = "\t\n\u{b}\u{c}\r \u{85}\u{a0}\u{1680}\u{2000}\u{2001}\u{2002}\u{2003}\u{2004}\u{2005}"
   + "\u{2006}\u{2007}\u{2008}\u{2009}\u{200a}\u{2028}\u{2029}\u{202f}\u{205f}\u{3000}"
