@@ -1,3 +1,4 @@
+import system
 import tasks
 import server/scenarios { CommandResult, main_host, run_command, write_file }
 
@@ -24,6 +25,14 @@ test "a grave is added, corrected and removed" with scenarios {
     expect output("remove A-1") == "saved: position 3, records 0\n"
     expect run_command("show A-1")
       == CommandResult { exit_code: 1, stderr: "reindex: there's no grave A-1\n" }
+  })
+}
+
+test "a name that's typed in Latin-2 isn't saved as something else" with scenarios {
+  with_daemon(() => {
+    latin_2 = system.decode_file_name(concat([[0xa3], "uczak"]))  // Łuczak
+    expect run_command("put a {latin_2} ''").exit_code == 2
+    expect output("status") == "position 0, records 0\n"
   })
 }
 
