@@ -36,6 +36,18 @@ test "a name that's typed in Latin-2 isn't saved as something else" with scenari
   })
 }
 
+type HighByte = u8 where it >= 0x80
+
+test "no text that's saved or searched for may have a stray byte" (byte: HighByte) with scenarios {
+  command: Str = each("put ? Lis x", "put a ? x", "put a Lis ?", "search ?", "save-search ? a")
+  with_daemon(() => {
+    _ = output("put a Lis ''")
+    _ = output(command.replace("?", "Łuczak"))
+    ran = run_command(command.replace("?", system.decode_file_name(concat(["a", [byte], "b"]))))
+    expect ran.exit_code == 2 and ran.stderr.contains("must be in UTF-8")
+  })
+}
+
 test "a CSV file is loaded, unless any row is wrong" with scenarios {
   with_daemon(() => {
     rows = "id,surname,details\na,Lis,\"two\nlines\"\nb,Lis,\n"
