@@ -28,4 +28,5 @@
 - A request that the daemon stopped before answering may or may not have taken effect.
 - `load` checks its whole file first, and then sends it in pieces. If it stops partway, it says how many rows were loaded, and it can be run again.
 - The journal keeps every edit for good, and is replayed at each start.
+- Text has to be in UTF-8, on the command line too.
 - An id or a name has up to 1,000 bytes, a rule's spelling 100, and a request 4 MiB. There can be 512 connections at once, and more wait. A client that accepts none of its response for a minute is dropped.

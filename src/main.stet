@@ -1,5 +1,6 @@
 import cli
 import io
+import system
 import ./client { Connection }
 import ./coordinator
 import ./daemon
@@ -26,12 +27,12 @@ Options is cli.Cli { socket as "-s --socket PATH", command as "COMMAND" }
 
 type Command =
   | serve(Serve)  // run the daemon
-  | put(id: Id, surname: Name, details: Text)  // add a grave, or replace its record
+  | put(id: TypedId, surname: TypedName, details: TypedText)  // add a grave, or replace its record
   | remove(id: Id)  // remove a grave
   | load(file: cli.File)  // put each row of a CSV file with the columns id, surname and details
   | show(id: Id)  // print one grave
-  | search(name: Name)  // print the graves whose surnames match
-  | save_search(name: Name, id: Id, SaveSearch)  // have new rules checked for finding ID by NAME
+  | search(name: TypedName)  // print the graves whose surnames match
+  | save_search(name: TypedName, id: Id, SaveSearch)  // check that new rules find ID by NAME
   | forget_search(name: Name, id: Id)  // stop checking that
   | rebuild(rules: cli.File)  // index under new rules, and switch over if they pass
   | cancel  // give up the rebuild that's under way
@@ -51,6 +52,13 @@ data SaveSearch is cli.Cli {
 }
 
 type Patience = Duration where it > 0s
+
+// An argument's stray bytes arrive as private-use characters, which no search would find.
+type TypedId = Id where is_utf8(it), "must be in UTF-8"
+type TypedName = Name where is_utf8(it), "must be in UTF-8"
+type TypedText = Text where is_utf8(it), "must be in UTF-8"
+
+fn is_utf8(argument: Str) -> Bool { system.raw_name_bytes(argument).utf8() is not none }
 
 fn ask(socket: Path, request: Request) -> u8 {
   var connection = Connection.open(socket)
