@@ -42,6 +42,11 @@ with daemon() as process:
     assert ran.returncode == 1 and "after loading 1 row: a request can't be" in ran.stderr
     assert client.search("Sowa") == ["c"]
 
+    # A row that's taken by itself is taken after another too.
+    with open("big.csv", "w") as rows:
+        rows.write(f"id,surname,details\ne,Wilk,{'x' * 1000}\nbig,Lis,{'x' * room}\n")
+    subprocess.run([PROGRAM, "load", "big.csv"], check=True)
+
     # Clients that never read, or never finish a line, hold up nobody, and lose nothing.
     deaf, mute = Client(), Client()
     mute.socket.sendall(b'{"op":"sta')
