@@ -1,5 +1,6 @@
 #!/usr/bin/env python3
 """Tests the built program with real signals, stuck helpers and rude clients."""
+import itertools
 import os
 import signal
 import subprocess
@@ -46,6 +47,18 @@ with daemon() as process:
     with open("big.csv", "w") as rows:
         rows.write(f"id,surname,details\ne,Wilk,{'x' * 1000}\nbig,Lis,{'x' * room}\n")
     subprocess.run([PROGRAM, "load", "big.csv"], check=True)
+
+    # A file is loaded whole if each row would be taken by itself, and otherwise not at all.
+    fitting = ["", "x" * 60_000, "x" * 70_000, "x" * room, "\1" * (room // 6)]
+    too_long = ["x" * (room + 1), "\1" * (room // 6 + 1)]
+    for first, second in itertools.product(fitting + too_long, repeat=2):
+        with open("big.csv", "w") as rows:
+            rows.write(f"id,surname,details\none,Kot,{first}\ntwo,Kot,{second}\n")
+        before = client.ask("status")["position"]
+        ran = subprocess.run([PROGRAM, "load", "big.csv"], capture_output=True)
+        outcome = ran.returncode, client.ask("status")["position"] - before
+        expected = (0, 2) if first in fitting and second in fitting else (1, 0)
+        assert outcome == expected, (len(first), len(second), outcome)
 
     # Clients that never read, or never finish a line, hold up nobody, and lose nothing.
     deaf, mute = Client(), Client()
