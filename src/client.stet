@@ -9,9 +9,10 @@ import streams
 import system
 import ./changes { Change, Matches }
 import ./graves { Edit, Expectation, Grave }
-import ./protocol { Correct, Request, Response, Status, problem }
+import ./protocol { Correct, Request, Response, Status, max_request_bytes, problem }
 
-// A CSV file is sent in pieces of about this size, so that searches are answered between them.
+// A CSV file is sent in pieces of up to this size, so that searches are answered between them. A
+// longer row goes by itself.
 const load_batch_bytes = 64 << 10
 
 pub type Connection { socket: net.Conn, lines: streams.LineReader }
@@ -20,8 +21,10 @@ pub fn Connection.open(socket: Path) -> Connection {
   Connection { socket: net.connect_at(socket), lines: streams.LineReader.new(system.no_limit) }
 }
 
+fn as_line(request: Request) -> Text { "{json.encode(request)}\n" }
+
 pub fn Connection.ask(edit self, request: Request) -> Response {
-  @socket.add("{json.encode(request)}\n")
+  @socket.add(as_line(request))
   if not @socket.next_line(edit @lines) {
     fail error.other("the daemon stopped before it answered, so this may or may not have been done")
   }
@@ -33,9 +36,13 @@ pub fn Connection.ask(edit self, request: Request) -> Response {
 // response to the last piece that was sent.
 pub fn Connection.load_csv(edit self, file: Path) -> Response {
   rows = csv.decode<Grave>(io.read_text(file), ',')
+  if rows.first_where(is_too_long) is some(grave) {
+    return problem(:invalid, "grave {grave.id} is over {max_request_bytes >> 20} MiB as a request")
+  }
+
   var edits = List<Edit>(), size = 0, loaded = 0
   for at, grave in rows {
-    if size >= load_batch_bytes {
+    if not edits.is_empty() and size + grave.text_bytes() > load_batch_bytes {
       response = @send_rows(replace(edit edits, []), loaded)
       if response is not :saved(_) { return response }
       (size, loaded) = (0, at)
@@ -46,6 +53,11 @@ pub fn Connection.load_csv(edit self, file: Path) -> Response {
   }
 
   @send_rows(edits, loaded)
+}
+
+fn is_too_long(grave: Grave) -> Bool {
+  grave.text_bytes() > load_batch_bytes
+    and as_line(:correct(Correct { edits: [:put(grave)] })).size > max_request_bytes
 }
 
 // If the piece isn't saved, this says how many rows already were.

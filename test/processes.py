@@ -2,6 +2,7 @@
 """Tests the built program with real signals, stuck helpers and rude clients."""
 import itertools
 import os
+import resource
 import signal
 import subprocess
 import sys
@@ -38,9 +39,13 @@ with daemon() as process:
 
     # A load that's refused partway says how far it got.
     with open("big.csv", "w") as rows:
-        rows.write(f"id,surname,details\nc,Sowa,{'x' * 70_000}\nd,Sowa,{'x' * room * 2}\n")
+        rows.write(f"id,surname,details\nc,Sowa,{'x' * 70_000}\nd,Sowa,{'x' * (3 << 20)}\n")
+    usual = resource.prlimit(process.pid, resource.RLIMIT_FSIZE)
+    nearly_full = os.path.getsize("graves/journal.0") + (2 << 20)
+    resource.prlimit(process.pid, resource.RLIMIT_FSIZE, (nearly_full, usual[1]))
     ran = subprocess.run([PROGRAM, "load", "big.csv"], capture_output=True, text=True)
-    assert ran.returncode == 1 and "after loading 1 row: a request can't be" in ran.stderr
+    resource.prlimit(process.pid, resource.RLIMIT_FSIZE, usual)
+    assert ran.returncode == 1 and "after loading 1 row: the journal can't be" in ran.stderr
     assert client.search("Sowa") == ["c"]
 
     # A row that's taken by itself is taken after another too.
