@@ -52,7 +52,7 @@ pub type Coordinator {
     rebuild.link.id != @serving.id and Int(rebuild.link.id) <= @helper_count
   }
   claim every write in @held { write.1 is not :adopt_rules(_) }
-  claim @last_outcome is not some(:found(_))
+  claim @last_outcome is not some(:found(_) | :saved(_))
   // No search is dropped, at a switch, a restart or any other time.
   claim every method except [link, take_actions] {
     (old @actions).is_prefix_of(@actions) and keeps_searches(old @serving, @serving, @actions)
@@ -60,6 +60,18 @@ pub type Coordinator {
   // Graves are sent to a client only for `show`, or from a helper's reply.
   claim every method except [link, respond, on_request, on_reply, take_actions] {
     answers_in(@actions) == answers_in(old @actions)
+  }
+  // Only `write_now` tells a client that its write is saved.
+  claim every method except [
+    link,
+    respond,
+    write_now,
+    write,
+    release_writes,
+    on_request,
+    take_actions,
+  ] {
+    acknowledgments_in(@actions) == acknowledgments_in(old @actions)
   }
   // No edit is ever forgotten.
   claim every method except [link] { (old @register.edits).is_prefix_of(@register.edits) }
@@ -92,6 +104,17 @@ pub fn Coordinator.on_request(edit self, client: ClientId, request: Request) {
   }
 
   claim request is :show(_) or answers_in(@actions) == answers_in(old @actions)
+
+  // A write is acknowledged only if it's been journaled just as it was sent. One that's held isn't.
+  claim if entry_for(request) is some(entry) and Journal.append(entry) returned :saved {
+    acknowledgments_in(@actions)
+      == acknowledgments_in(old @actions) + [:respond(client, :saved(@register.mark()))]
+  } else {
+    acknowledgments_in(@actions) == acknowledgments_in(old @actions)
+  }
+
+  claim @held == old @held
+    or entry_for(request) is some(entry) and @held == old @held + [(client, entry)]
 
   match request {
     :correct(correct) => @write(client, :correct(correct.edits))
@@ -138,6 +161,12 @@ fn Coordinator.write(edit self, client: ClientId, entry: Entry) {
 
 fn Coordinator.write_now(edit self, client: ClientId, entry: Entry) {
   proved require entry is not :adopt_rules(_)
+  claim if Journal.append(entry) returned :saved {
+    acknowledgments_in(@actions)
+      == acknowledgments_in(old @actions) + [:respond(client, :saved(@register.mark()))]
+  } else {
+    acknowledgments_in(@actions) == acknowledgments_in(old @actions)
+  }
 
   response = @commit(entry)
   @respond(client, response)
@@ -232,6 +261,15 @@ pub fn Coordinator.on_reply(edit self, helper: HelperId, take reply: Reply) {
     (old self).is_passing_audit(helper, reply, @register.rules)
   }
 
+  // One that has tried every saved search takes over, unless the journal can't be written.
+  claim if (old @rebuild) is some(rebuild)
+      and (old self).is_passing_audit(helper, reply, rebuild.rules)
+      and reply.answer is :audited(found)
+      and every search, _ in old @register.searches { found.has(search) } {
+    Journal.append(:adopt_rules(rebuild.rules)) called
+      and (Journal.append returned :saved) == (@serving.id == helper)
+  }
+
   edit link = @link(helper) else return
   job = link.receive(reply, Clock.monotonic()) catch fault {
     return @on_failure(helper, fault.message)
@@ -293,6 +331,15 @@ pub fn Coordinator.take_actions(edit self, listened_at: MonotonicTime) -> List<A
   claim (old @actions).is_prefix_of(result) and @actions.is_empty()
   claim answers_in(result) == answers_in(old @actions)
   claim keeps_searches(old @serving, @serving, result)
+
+  // Nobody is told that a write is saved unless it was theirs, and has just been journaled.
+  claim every action in result[old @actions.size..] {
+    if action is :respond(client, :saved(_)) {
+      any write in old @held {
+        write.0 == client and Journal.append(write.1) returned :saved
+      }
+    }
+  }
 
   // The held writes are made in order, and all of them unless the hold is still on.
   claim before Coordinator.write_now(_, client, entry) {

@@ -1,11 +1,27 @@
 // Why a search reflects every correction that was acknowledged before it began. This has no code.
 //
-// - `record` acknowledges an edit only once it's among the register's `edits`, which only grow.
+// - `record` says `:saved` only once an edit is among the register's `edits`, which only grow.
+// - `on_request` and `take_actions` acknowledge a write only then, and nothing else ever does.
 // - `on_request` queues a search, and notes how many edits there were when it began.
 // - `keeps_searches` follows the search to any other helper.
 // - `search_is_fresh` says what the serving helper finds when it comes to the search.
 // - `on_reply` passes that on to the client.
 part of coordinator
+
+// The responses that say that a write is saved.
+spec fn acknowledgments_in(actions: [Action]) -> [Action] {
+  actions.filter(action => action is :respond(_, :saved(_)))
+}
+
+// What the journal should get for this request, if it's a write.
+spec fn entry_for(request: Request) -> Entry? {
+  match request {
+    :correct(correct) => :correct(correct.edits)
+    :save_search(saved) => :save_search(saved.search, saved.required)
+    :forget_search(search) => :forget_search(search)
+    else => none
+  }
+}
 
 // The responses that list graves.
 spec fn answers_in(actions: [Action]) -> [Action] {

@@ -137,7 +137,7 @@ fn Coordinator.on_second_helper_failed(edit self, what: Str) {
 }
 
 fn Coordinator.end_rebuild(edit self, take outcome: Response) {
-  proved require outcome is not :found(_)
+  proved require outcome is not :found(_) | :saved(_)
 
   rebuild = @rebuild.take() else panic("only a rebuild that has begun can end")
   @actions.push(:kill(rebuild.link.id))
