@@ -84,6 +84,12 @@ fn Coordinator.on_audit(edit self, audit: Audit) {
       and @register.rules == rebuild.rules
   }
 
+  claim if @register.rules != old @register.rules {
+    (old @rebuild) is some(rebuild)
+      and @serving.id == rebuild.link.id
+      and Journal.append(:adopt_rules(@register.rules)) returned :saved
+  }
+
   // A fit one that has tried every saved search takes over, unless the journal can't be written.
   claim if gate.judge(old @register, audit) is :take_over {
     (old @rebuild) is some(rebuild)
