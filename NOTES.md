@@ -1,11 +1,7 @@
 # Notes
 
 ## Open questions
-- **Has a required search "lost" a grave that the old helper doesn't find either?** That happens if the grave was removed or respelled, or if the search was saved as a goal for the next rules. The safer reading is used: the new helper has to find the grave of every required search, whatever the old one finds. The refusal names the search, so that someone can forget it or make it optional.
-- **Which names does the report cover?** Any text can be searched for, so it covers the surnames that are on a grave at the switch, and the names of the saved searches.
 - **May a switch stand without its report?** The old helper works the report out after the switch. If it dies first, or needs longer than `--patience`, the switch stands, and the reply says that there's no report. The alternative is to make the report before the switch, and give up the rebuild without one.
-- **Which gives way if an audit takes over a second, corrections or the switch?** The switch does. Each audit is then outdated, so the rebuild goes on until there's a pause in the corrections, and they each wait up to a second meanwhile. It takes megabytes of saved searches. The alternative is to hold corrections for longer each time.
-- **Should corrections be slowed down for a serving helper that can't keep up?** They aren't, so searches wait while it's stuck, or while several large loads run at once. At 512 waiting searches every other request waits too, even if those clients have left.
 
 ## What must always hold
 1. My search reflects every correction that was acknowledged before I began it.
@@ -23,11 +19,16 @@
 - A search lists graves in the order of their ids.
 - A name's words are split at any kind of space or dash, and all of them have to match: "Curie" doesn't find "Skłodowska-Curie". A pattern never matches across such a gap. Characters that can't be seen, such as a soft hyphen, count as letters unless a rule drops them.
 - A saved search is required unless it's `--optional`. Saving it again changes which it is. To do that or to forget it, type its name just as it was saved, in the same case.
+- A required search blocks a switch even if the old helper misses its grave too, so that it can be saved as a goal.
 - There's one rebuild at a time. It goes on if its client leaves, and is dropped if the daemon stops before the switch.
 - If corrections keep arriving, they wait for the new helper's last audit, for up to a second at a time. Searches don't.
+- If audits take over a second, the switch gives way to corrections: the rebuild goes on until there's a pause in them.
+- Corrections aren't slowed for a helper that's behind, so searches wait while it's stuck, or while several large loads run at once.
 - A search that's waiting at the moment of a switch is answered under the new rules.
+- The report covers the surnames on graves and the names of saved searches.
 - The report counts every grave gained or lost, and gives up to five of their surnames, in lower case and with ss for ß. It's kept until the next rebuild ends or the daemon stops.
 - A helper that owes a reply and is silent for a minute (`--patience`) is killed, and so is one whose reply doesn't fit what it was asked. Time that the daemon loses, as to a slow disk, isn't held against a helper that's waiting for it. The serving one is replaced a second after it dies, and searches wait for that. A search gets an error once three helpers have died while it waited.
+- There's no checksum of a helper's records, and none is wanted.
 - While the journal can't be written, corrections and switches are refused, and searches go on. A disk that's slow to sync delays both.
 - A request that the daemon stopped before answering may or may not have taken effect.
 - `load` checks its whole file first, and then sends it in pieces. If it stops partway, it says how many rows were loaded, and it can be run again.
