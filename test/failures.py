@@ -1,0 +1,83 @@
+#!/usr/bin/env python3
+"""What the commands print when a helper is stuck or dies. Each check begins with the sample."""
+import contextlib
+import os
+import pathlib
+import signal
+import subprocess
+import sys
+import tempfile
+
+sys.dont_write_bytecode = True
+from harness import PROGRAM, Client, daemon, helper_pid, read_log, wait_for
+
+SAMPLE = pathlib.Path(__file__).resolve().parent.parent / "sample"
+
+
+def start(*arguments):
+    pipe = subprocess.PIPE
+    return subprocess.Popen([PROGRAM, *arguments], stdout=pipe, stderr=pipe, text=True)
+
+
+def lines_of(command):
+    """Waits for a command that has to succeed."""
+    stdout, stderr = command.communicate(timeout=30)
+    assert (command.returncode, stderr) == (0, ""), stderr
+    return stdout.splitlines()
+
+
+@contextlib.contextmanager
+def stuck_helper():
+    """The helper stays stuck for as long as the check needs."""
+    with tempfile.TemporaryDirectory(dir=".") as folder:
+        with daemon("--dir", folder, "--patience", "10m"):
+            lines_of(start("load", SAMPLE / "graves.csv"))
+            assert lines_of(start("search", "Lis")) == []
+            os.kill(helper_pid(1), signal.SIGSTOP)
+            yield helper_pid(1)
+
+
+def switch_from_stuck_helper():
+    rebuild = start("rebuild", SAMPLE / "polish.rules")
+    wait_for(lambda: "helper 2 took over" in read_log())
+    return rebuild
+
+
+def check_report_is_made_again():
+    with stuck_helper() as helper:
+        rebuild = switch_from_stuck_helper()
+        os.kill(helper, signal.SIGKILL)
+        lines = lines_of(rebuild)
+        assert lines == [
+            "switched: position 6, records 6",
+            "kovalsky gained 2 graves: kowalska, kowalski",
+            "kowalska gained 2 graves: kovalsky, kowalski",
+            "kowalski gained 2 graves: kovalsky, kowalska",
+            "nowak gained 1 grave: nowakówna",
+            "nowakówna gained 1 grave: nowak",
+        ], lines
+        assert lines_of(start("report")) == lines
+        assert Client().ask("report")["changes_position"] == 6
+
+
+def check_later_report_gives_its_position():
+    with stuck_helper() as helper:
+        rebuild = switch_from_stuck_helper()
+        assert lines_of(start("put", "E-1", "Kowalsky", "")) == ["saved: position 7, records 7"]
+        os.kill(helper, signal.SIGKILL)
+        lines = lines_of(rebuild)
+        assert lines == [
+            "switched: position 6, records 6",
+            "changes at position 7",
+            "kovalsky gained 3 graves: kowalska, kowalski, kowalsky",
+            "kowalska gained 3 graves: kovalsky, kowalski, kowalsky",
+            "kowalski gained 3 graves: kovalsky, kowalska, kowalsky",
+            "kowalsky gained 3 graves: kovalsky, kowalska, kowalski",
+            "nowak gained 1 grave: nowakówna",
+            "nowakówna gained 1 grave: nowak",
+        ], lines
+        assert Client().ask("report")["changes_position"] == 7
+
+
+check_report_is_made_again()
+check_later_report_gives_its_position()
