@@ -2,6 +2,7 @@
 // plain model. The model learns only what clients could, apart from when new rules reach the
 // journal.
 import ./bench { Bench, FakeJournal }
+import ./changes { Change }
 import ./graves { Expectation, Mark, SavedSearch }
 import ./journal { Appended, Journal }
 import ./protocol { Code, Found, Response, Switched }
@@ -30,13 +31,23 @@ type Orders = Int where 1 <= it <= 4
 type Batch = List<SampleEdit> where it.size <= 3
 type FewEvents = List<HelperEvent> where it.size <= 2
 type FewAsks = List<Ask> where it.size <= 3
+type Failures = List<(FewAsks, Bool)> where it.size <= 3
 
 // `allowed` has what the search should find at each moment since it began. `mishaps` counts the
 // steps since then that could have cost a helper its life.
 type OpenSearch { name: Surname, allowed: List<Found>, mishaps: Int = 0 }
 
-// `switched` is the response that's due, once the switch has been made.
-type OpenRebuild { rules: RuleSet, switched: Switched? = none }
+type OpenRebuild { rules: RuleSet, switch: Switch? = none }
+
+// `before` is the rules that it replaced. `reports` has the true report at each moment since, with
+// its position, and `mishaps` counts as for a search, from the step that made the switch.
+type Switch {
+  mark: Mark,
+  missed: Set<Expectation>,
+  before: RuleSet,
+  reports: List<(Int, List<Change>)> = [],
+  mishaps: Int,
+}
 
 type Model {
   cemetery: Cemetery = Cemetery.new(),
@@ -45,6 +56,7 @@ type Model {
   saved: Map<SavedSearch, Bool> = Map(),
   in_doubt: Write? = none,
   entries_seen: Size = 0,
+  mishaps_unobserved: Int = 0,
   // The requests that are yet to be answered, in the order that they were made.
   writes: Map<Int, Write> = Map(),
   searches: Map<Int, OpenSearch> = Map(),
@@ -74,10 +86,20 @@ fn Model.misses(self, rules: RuleSet) -> Set<Expectation> {
 
 fn Model.note_moment(edit self) {
   for id in @searches.keys() { @searches[id].allowed.push(@found(@searches[id].name)) }
+  for _, edit rebuild in @rebuilds {
+    edit switch = rebuild.switch else continue
+    names = @saved.map((search, _) => search.name)
+    switch.reports.push((@position, @cemetery.report(switch.before, rebuild.rules, names)))
+  }
 }
 
 fn Model.note_mishap(edit self) {
   for id in @searches.keys() { @searches[id].mishaps += 1 }
+  for _, edit rebuild in @rebuilds {
+    if edit rebuild.switch is some(switch) { switch.mishaps += 1 }
+  }
+
+  @mishaps_unobserved += 1
 }
 
 // Returns whether a write names something that isn't there.
@@ -116,7 +138,7 @@ fn Model.observe(edit self, bench: Bench) {
     if entry is :adopt_rules(source) { @switch_to(source) }
   }
 
-  @entries_seen = Journal.entries.size
+  (@entries_seen, @mishaps_unobserved) = (Journal.entries.size, 0)
   for id, rebuild in @rebuilds {
     if bench.responses[id] is some(response) { @check_rebuild(rebuild, response) }
   }
@@ -139,14 +161,14 @@ fn Model.observe(edit self, bench: Bench) {
 
 fn Model.switch_to(edit self, source: Str) {
   rules = RuleSet.all.first_where(set => set.source == source) else panic("it's a sample")
-  missed = @misses(rules).keys()
+  missed = @misses(rules)
   expect not missed.any(each => each.required)
 
   // There's no open rebuild if a restart has replayed rules that were in doubt.
   if @rebuilds.keys().first() is some(id) {
-    expect @rebuilds[id].rules == rules and @rebuilds[id].switched is none
-    changes = @cemetery.report(@rules, rules, @saved.map((search, _) => search.name))
-    @rebuilds[id].switched = Switched { mark: @mark(), missed, changes }
+    expect @rebuilds[id].rules == rules and @rebuilds[id].switch is none
+    mishaps = @mishaps_unobserved
+    @rebuilds[id].switch = Switch { mark: @mark(), missed, before: @rules, mishaps }
   }
 
   @rules = rules
@@ -154,17 +176,23 @@ fn Model.switch_to(edit self, source: Str) {
 }
 
 fn Model.check_rebuild(self, rebuild: OpenRebuild, response: Response) {
-  if rebuild.switched is some(due) {
-    expect response is :switched(switched)
-      and switched.mark == due.mark
-      and Set.of(switched.missed) == Set.of(due.missed)
-      and (switched.changes is none or switched.changes == due.changes)
+  if rebuild.switch is some(due) {
+    expect response is :switched(switched) and due.allows(switched)
   } else if response is :refused(refused) {
     expect Set.of(refused.missed) == @misses(rebuild.rules)
     expect refused.missed.any(each => each.required)
   } else {
     expect code_of(response) is some(:busy | :canceled | :unavailable | :outcome_unknown)
   }
+}
+
+// The report is of the switch itself unless a helper may have failed, and it's there unless three
+// may have.
+fn Switch.allows(self, switched: Switched) -> Bool {
+  if switched.mark != @mark or Set.of(switched.missed) != @missed { return false }
+  changes = switched.changes else return @mishaps >= 3
+  allowed = if @mishaps == 0 { @reports[..1] } else { @reports[..] }
+  allowed.any(report => report.1 == changes)
 }
 
 fn Model.check_write(edit self, write: Write, response: Response) {
@@ -327,4 +355,24 @@ test "the same, starting with requests that wait for the last audit" (
   ]
 
   check(opening(rules, name) + hold + steps, rules)
+}
+
+// The helper that owes the report is the oldest at first, and then the newest.
+test "the same, starting with a report that one helper after another fails at" (
+  before: RuleSet,
+  after: RuleSet,
+  failures: Failures,
+  steps: List<Step>,
+) {
+  (new_works, old_works) = (Step.helper(:work(true, 4)), Step.helper(:work(false, 4)))
+  var all: List<Step> = [put(:first, :kowalski), put(:second, :kowalska), put(:third, :kovalski)]
+  all.extend([:ask(:rebuild(before)), new_works, old_works, old_works])
+  all.extend([:ask(:rebuild(after)), new_works])
+  for at, (asks, is_hang) in failures {
+    all.push(:round([], asks))
+    all.push(if is_hang { :wait(is_long: true) } else { :helper(:crash(is_newest: at > 0)) })
+    all.push(:wait(is_long: false))
+  }
+
+  check(all + steps, after)
 }
