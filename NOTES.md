@@ -1,15 +1,12 @@
 # Notes
 
-## Open questions
-- **May a switch stand without its report?** The old helper works the report out after the switch. If it dies first, or needs longer than `--patience`, the switch stands, and the reply says that there's no report. The alternative is to make the report before the switch, and give up the rebuild without one.
-
 ## What must always hold
 1. My search reflects every correction that was acknowledged before I began it.
 2. A correction that was acknowledged is never lost, whether to a switch, a dead helper, a kill or a power cut.
 3. A new helper takes over only when its record count and edit position match the journal exactly.
 4. If a required saved search loses its grave, the old helper stays, and so do the old rules after a restart.
 5. Searches and corrections go on being answered during a rebuild, however slow or broken the new helper is.
-6. The report lists exactly the names that gained or lost matches.
+6. A report lists exactly the names that gained or lost matches, at the position that it gives, whichever helper made it.
 
 ## Other rules that a user would notice
 - The edit position counts each put and each removal. Saved searches and new rules don't move it.
@@ -26,6 +23,7 @@
 - Corrections aren't slowed for a helper that's behind, so searches wait while it's stuck, or while several large loads run at once.
 - A search that's waiting at the moment of a switch is answered under the new rules.
 - The report covers the surnames on graves and the names of saved searches.
+- If the helper that owes the report fails, the switch stands, and another is started a second later. It compares the same two sets of rules, on the graves and saved searches as they were at that failure. The rebuild is under way until there's a report, or until three helpers, counting the old one, have failed at it.
 - The report counts every grave gained or lost, and gives up to five of their surnames, in lower case and with ss for ß. It's kept until the next rebuild ends or the daemon stops.
 - A helper that owes a reply and is silent for a minute (`--patience`) is killed, and so is one whose reply doesn't fit what it was asked. Time that the daemon loses, as to a slow disk, isn't held against a helper that's waiting for it. The serving one is replaced a second after it dies, and searches wait for that. A search gets an error once three helpers have died while it waited.
 - There's no checksum of a helper's records, and none is wanted.

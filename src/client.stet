@@ -77,6 +77,10 @@ pub fn print(response: Response) -> u8 {
     :switched(switched) => {
       print_line("switched: position {switched.mark.position}, records {switched.mark.records}")
       print_missed(switched.missed)
+      if switched.changes_position is some(position) and position != switched.mark.position {
+        print_line("changes at position {position}")
+      }
+
       print_changes(switched.changes)
     }
     :refused(refused) => {

@@ -278,7 +278,7 @@ pub fn Coordinator.on_reply(edit self, helper: HelperId, take reply: Reply) {
   match take reply.answer {
     :done => {}
     :audited(found) => if helper != @serving.id { @on_audit(Audit { mark: reply.mark, found }) }
-    :compared(changes) => if helper != @serving.id { @on_compared(changes) }
+    :compared(changes) => if helper != @serving.id { @on_compared(changes, reply.mark.position) }
     :found(graves) => if job.asker is some(asker) {
       @respond(asker.client, :found(Found { position: reply.mark.position, graves }))
     }

@@ -1,10 +1,11 @@
 // These run the real daemon and its helper processes on a simulated machine.
+import error
 import io
 import json
 import net
 import streams
 import system
-import server/scenarios { main_host, run_command }
+import server/scenarios { main_host, run_command, write_file }
 import ./helper { Helper, Order }
 import ./main
 
@@ -111,4 +112,44 @@ test "a new helper that talks nonsense costs only its rebuild" with scenarios {
       and responses[1].contains("the new helper sent")
     expect responses[2] == nowak_found
   })
+}
+
+fn helper_that_never_reports() -> u8 {
+  var helper = Helper.new()
+  io.each_stdin_line(input => {
+    order = json.decode<Order>(input)
+    if order is :compare(_, _) { fail error.other("it dies here") }
+    io.write_stdout("{json.encode(helper.obey(order))}\n")
+  }) catch _ {
+    return 1
+  }
+
+  0
+}
+
+const sample_graves: [u8] = embed "../sample/graves.csv"
+const polish_rules: [u8] = embed "../sample/polish.rules"
+
+test "if no helper can make the report, the switch stands and another may begin" with scenarios {
+  scenarios.run(
+    main.main,
+    autostart: false,
+    other_programs: _ => helper_that_never_reports(),
+    () => {
+      main_host().start_service("serve")
+      write_file("graves.csv", sample_graves)
+      write_file("polish.rules", polish_rules)
+      expect run_command("load graves.csv").exit_code == 0
+      for _ in 0..2 {
+        expect run_command("rebuild polish.rules").stdout.lines() == [
+          "switched: position 6, records 6",
+          "the old helper failed before it could list what changed",
+        ]
+        expect talk([`{"op":"report"}`])
+          == [`{"reply":"switched","mark":{"position":6,"records":6},"missed":[]}`]
+        found = run_command("search Kowalski").stdout
+        expect found.lines().map(line => line.cut('\t').0) == ["A-1", "A-2", "B-7"]
+      }
+    },
+  )
 }

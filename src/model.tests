@@ -190,9 +190,9 @@ fn Model.check_rebuild(self, rebuild: OpenRebuild, response: Response) {
 // may have.
 fn Switch.allows(self, switched: Switched) -> Bool {
   if switched.mark != @mark or Set.of(switched.missed) != @missed { return false }
-  changes = switched.changes else return @mishaps >= 3
+  changes = switched.changes else return @mishaps >= 3 and switched.changes_position is none
   allowed = if @mishaps == 0 { @reports[..1] } else { @reports[..] }
-  allowed.any(report => report.1 == changes)
+  allowed.any(report => switched.changes_position == report.0 and changes == report.1)
 }
 
 fn Model.check_write(edit self, write: Write, response: Response) {

@@ -39,8 +39,14 @@ pub Response is Json { tag = :member("reply") }
 pub data Found { position: Int, graves: List<Grave> }
 
 // `missed` has the saved searches that don't find their graves under the new rules. `changes` is
-// left out if the old helper failed before it had worked them out.
-pub data Switched { mark: Mark, missed: List<Expectation>, changes: List<Change>? = none }
+// true of the graves at `changes_position`, which may be after the switch. Both are left out if
+// three helpers failed to work them out.
+pub data Switched {
+  mark: Mark,
+  missed: List<Expectation>,
+  changes: List<Change>? = none,
+  changes_position: Int? = none,
+}
 
 pub data Refused { missed: List<Expectation> }
 

@@ -1,16 +1,23 @@
 // A rebuild, from the snapshot to the report. The new helper is sent the snapshot, each edit as
 // it's made, and an audit. Audits are repeated until one shows the journal as it is at that moment.
 // After the switch the old helper has nothing else to do, so it's the one that works out the
-// report.
+// report. If it fails, another is started under the old rules, from a new snapshot.
 part of coordinator
 
 // Under a steady stream of corrections, every audit would be outdated when it came back. So writes
 // wait for each audit after the first, but only this long, in case the new helper is slow or stuck.
 const max_hold = 1s
 
-type Stage = catching_up | holding_until(MonotonicTime) | reporting(Switched)
+// A report is given up on once this many helpers have failed at it, counting the old one.
+const max_report_failures = 3
 
-// `link` is the helper that isn't serving: the new one before the switch, and the old one after it.
+type Stage = catching_up | holding_until(MonotonicTime) | reporting(Reporting)
+
+// `switched` is the response, but for its changes.
+type Reporting { switched: Switched, old_rules: Text, failures: Int = 0 }
+
+// `link` is the helper that isn't serving: the new one before the switch, and the one that's to
+// make the report after it.
 type Rebuild { client: ClientId, rules: Text, link: Link, stage: Stage = :catching_up }
 
 fn Coordinator.begin_rebuild(edit self, client: ClientId, source: Str) {
@@ -119,6 +126,7 @@ fn Coordinator.switch_over(edit self, audit: Audit) {
   }
 
   source = @rebuild?.rules else panic("only a rebuild switches")
+  old_rules = @register.rules
   response = record(edit @register, :adopt_rules(source))
   if response is not :saved(_) { return @end_rebuild(response) }
 
@@ -127,19 +135,34 @@ fn Coordinator.switch_over(edit self, audit: Audit) {
   @serving.take_over_searches(edit rebuild.link, @register)
   Log.line("helper {Int(@serving.id)} took over at position {audit.mark.position}")
 
-  saved_names = @register.searches.map((search, _) => search.name)
-  rebuild.link.order(:compare(rebuild.rules, saved_names), @register)
-  rebuild.stage = :reporting(Switched { mark: audit.mark, missed: gate.misses(@register, audit) })
+  ask_for_report(edit rebuild.link, rebuild.rules, @register)
+  switched = Switched { mark: audit.mark, missed: gate.misses(@register, audit) }
+  rebuild.stage = :reporting(Reporting { switched, old_rules })
 }
 
-fn Coordinator.on_compared(edit self, take changes: List<Change>) {
-  some(:reporting(switched)) = @rebuild?.stage else panic("only the old helper is asked to compare")
-  @end_rebuild(:switched(Switched { ..switched, changes }))
+fn ask_for_report(edit link: Link, new_rules: Str, register: Register) {
+  proved require link.edits == register.edits
+
+  link.order(:compare(new_rules, register.searches.map((search, _) => search.name)), register)
+}
+
+fn Coordinator.on_compared(edit self, take changes: List<Change>, position: Int) {
+  some(:reporting(reporting)) = @rebuild?.stage else panic("a report is asked for after a switch")
+  @end_rebuild(:switched(Switched { ..reporting.switched, changes, changes_position: position }))
 }
 
 fn Coordinator.on_second_helper_failed(edit self, what: Str) {
-  if @rebuild?.stage is some(:reporting(switched)) { return @end_rebuild(:switched(switched)) }
-  @end_rebuild(problem(:unavailable, "the new helper {what}, so the old one stays"))
+  some(:reporting(reporting)) = @rebuild?.stage
+    else return @end_rebuild(problem(:unavailable, "the new helper {what}, so the old one stays"))
+
+  failures = reporting.failures + 1
+  if failures >= max_report_failures { return @end_rebuild(:switched(reporting.switched)) }
+
+  var link = @new_link(reporting.old_rules, restart_delay)
+  edit rebuild = @rebuild else panic("only a rebuild has a second helper")
+  @actions.push(:kill(rebuild.link.id))
+  ask_for_report(edit link, rebuild.rules, @register)
+  rebuild = Rebuild { ..rebuild, link, stage: :reporting(Reporting { ..reporting, failures }) }
 }
 
 fn Coordinator.end_rebuild(edit self, take outcome: Response) {

@@ -1,6 +1,6 @@
 import ./bench { Bench, FakeJournal }
 import ./graves { Expectation, Mark, SavedSearch }
-import ./protocol { Refused, problem }
+import ./protocol { Refused, Switched, problem }
 import ./samples { put }
 
 with Journal = FakeJournal {}
@@ -161,13 +161,73 @@ test "the report is of the moment of the switch, and nobody waits for it" {
   expect bench.responses[rebuild] is some(:switched(switched)) and switched.changes == []
 }
 
-test "a switch stands if the old helper dies before it has reported" {
+// Helper 2 has taken over under "w -> v", and helper 1 owes the report.
+fn reporting() -> (Bench, Int) {
   var bench = serving()
+  _ = bench.correct([put("b", "Novak")])
+  bench.settle()
   rebuild = bench.rebuild("w -> v")
   bench.drain(2)
-  bench.crash(1)
-  expect bench.responses[rebuild] is some(:switched(switched)) and switched.changes is none
+  (bench, rebuild)
+}
+
+type Failure = crash | hang | wrong_reply
+
+// Another helper has been started by the time that this returns, if one is going to be.
+fn fail_helper(edit bench: Bench, id: Int, failure: Failure) {
+  match failure {
+    :crash => bench.crash(id)
+    :hang => bench.wait(1m)
+    :wrong_reply => expect bench.step(id, instead: :found([]))
+  }
+
+  bench.wait(1s)
+}
+
+test "a report is made again from the old rules, with the graves and searches of that time" {
+  var (bench, rebuild) = reporting()
+  _ = bench.correct([put("c", "Sowa")])
+  _ = bench.save_search("Sova", "c", required: true)
+  bench.drain(2)
+  fail_helper(edit bench, 1, each(Failure.all))
+  if each(true, false) { fail_helper(edit bench, 3, each(Failure.all)) }
+
+  // The rebuild is still under way, and holds nobody up.
+  saved = bench.correct([:remove("b")])
+  search = bench.search("Novak")
+  bench.drain(2)
+  expect bench.responses[saved] is some(:saved(_)) and bench.found(search) == "a"
+  for request in [bench.rebuild(""), bench.ask(:report), bench.ask(:cancel)] {
+    expect bench.responses[request] is some(:error(failure)) and failure.code == :busy
+  }
+
+  bench.settle()
+  expect bench.responses[rebuild] is some(:switched(switched))
+    and switched.mark.position == 2
+    and switched.changes_position == 3
+    and switched.changes is some(changes)
+    and changes.map(change => change.name) == ["novak", "nowak", "sova"]
   expect bench.children.keys() == [2]
+}
+
+test "a switch stands without its report once three helpers have failed at it" {
+  var (bench, rebuild) = reporting()
+  for id in [1, 3, 4] {
+    expect bench.responses[rebuild] is none
+    fail_helper(edit bench, id, each(Failure.all))
+  }
+
+  expect bench.responses[rebuild]
+    == :switched(Switched { mark: Mark { position: 2, records: 2 }, missed: [] })
+  expect bench.children.keys() == [2]
+}
+
+test "a serving helper's deaths don't count against the report" {
+  var (bench, rebuild) = reporting()
+  for id in [2, 3, 4, 1, 6] { fail_helper(edit bench, id, :crash) }
+  bench.settle()
+  expect bench.responses[rebuild] is some(:switched(switched)) and switched.changes?.size == 2
+  expect bench.children.keys() == [5]
 }
 
 // Helper 2 owes its last audit, and writes are waiting for it.
@@ -233,8 +293,9 @@ test "an old helper that answers with an audit in place of its report can't swit
   rebuild = bench.rebuild("w -> v")
   bench.drain(2)
   expect bench.step(1, instead: each(:done, :found([]), :audited(Map())))
-  expect bench.responses[rebuild] is some(:switched(switched)) and switched.changes is none
   search = bench.search("Novak")
+  bench.wait(1s)
   bench.settle()
+  expect bench.responses[rebuild] is some(:switched(switched)) and switched.changes == []
   expect bench.found(search) == "a" and bench.children.keys() == [2]
 }
