@@ -7,6 +7,7 @@ import signal
 import subprocess
 import sys
 import tempfile
+import time
 
 sys.dont_write_bytecode = True
 from harness import PROGRAM, Client, daemon, helper_pid, read_log, wait_for
@@ -79,5 +80,43 @@ def check_later_report_gives_its_position():
         assert Client().ask("report")["changes_position"] == 7
 
 
+def check_searches_that_left():
+    with stuck_helper():
+        for _ in range(600):
+            client = Client()
+            client.send("search", name="Nowak")
+            client.close()
+        began = time.monotonic()
+        assert lines_of(start("put", "E-1", "Lis", "")) == ["saved: position 7, records 7"]
+        assert time.monotonic() - began < 1
+        assert lines_of(start("status")) == ["position 7, records 7"]
+        assert lines_of(start("show", "E-1")) == ["E-1\tLis\t"]
+
+
+def check_searches_that_stay():
+    with stuck_helper() as helper:
+        # Asking for the status first makes sure that the daemon takes these searches in order.
+        waiting = []
+        for _ in range(448):
+            waiting.append(client := Client())
+            client.ask("status")
+            client.send("search", name="Nowak")
+        late = Client()
+        late.ask("status")
+        refusal = late.ask("search", name="Nowak")
+        assert refusal["code"] == "busy" and "try again" in refusal["message"], refusal
+
+        # The other connections are all free for corrections.
+        for volunteer in [late] + [Client() for _ in range(63)]:
+            volunteer.put("E-1", "Lis")
+
+        os.kill(helper, signal.SIGCONT)
+        for client in waiting:
+            assert [grave["id"] for grave in client.receive()["graves"]] == ["C-3"]
+        assert late.search("Nowak") == ["C-3"]
+
+
 check_report_is_made_again()
 check_later_report_gives_its_position()
+check_searches_that_left()
+check_searches_that_stay()
