@@ -6,11 +6,11 @@ import net
 import streams
 import tasks
 import ./link { ClientId }
-import ./protocol { Request, Response, max_request_bytes, problem }
+import ./protocol { Request, Response, max_connections, max_request_bytes, problem }
 
 const limits = conns.Limits {
   max_unsent_bytes: 64 << 10,
-  max_connections: 512,
+  max_connections,
   // A client that waits for a rebuild is idle for as long as that takes.
   idle_timeout: forever,
   write_timeout: 1m,

@@ -46,6 +46,8 @@ pub type Coordinator {
   }
   // Only the serving helper has searches to answer.
   claim if @rebuild is some(rebuild) { rebuild.link.askers().is_empty() }
+  // They never take the last 64 connections.
+  claim @serving.askers().size <= protocol.max_connections - 64
   // A reply can't be taken for another helper's.
   claim Int(@serving.id) <= @helper_count
   claim if @rebuild is some(rebuild) {

@@ -95,3 +95,64 @@ test "a helper that has been killed is ignored" {
   bench.settle()
   expect bench.found(search) == "" and bench.children.keys() == [2]
 }
+
+type Crowd = Int where 1 <= it <= 300
+type Event = searches(Crowd) | answers(Crowd) | correction | crash | switch
+type Events = List<Event> where it.size <= 6
+
+// A search is turned away if and only if 448 are waiting. Returns it unless it was.
+fn join_queue(edit bench: Bench, waiting: Int) -> Int? {
+  search = bench.search("Nowak")
+  if waiting < 448 {
+    expect bench.responses[search] is none
+    return search
+  }
+
+  expect bench.responses[search] is some(:error(problem)) and problem.code == :busy
+  none
+}
+
+test "448 searches may wait, and keep their turns, whatever becomes of the helper" (
+  events: Events,
+) {
+  var bench = Bench.new(), serving = 1, position = 0
+  var waiting = List<(Int, Int)>()  // Each search, and the position when it began.
+  for event in [Event.searches(300), :searches(147)][..] + events + [:searches(2), :answers(300)] {
+    match event {
+      :searches(count) => for _ in 0..count {
+        if join_queue(edit bench, waiting.size) is some(search) { waiting.push((search, position)) }
+      }
+      :answers(count) => for _ in 0..count { _ = bench.step(serving) }
+      :correction => {
+        position += 1
+        saved = bench.correct([put("a", "Nowak")])
+        expect bench.responses[saved] == :saved(Mark { position, records: 1 })
+      }
+      :crash => {
+        bench.crash(serving)
+        bench.wait(1s)
+        serving = bench.children.keys().max() else panic("it's been replaced")
+      }
+      :switch => {
+        _ = bench.rebuild("")
+        new = bench.children.keys().max() else panic("it's been started")
+        while bench.coordinator.serving.id != HelperId(new) { expect bench.step(new) }
+        bench.drain(serving)
+        serving = new
+      }
+    }
+
+    expect waiting.map(((search, _)) => bench.responses[search] is none).is_sorted()
+    for (search, began_at) in waiting {
+      match bench.responses[search] else break {
+        :found(found) => expect found.position >= began_at
+        response => expect response == problem(:unavailable, "the search helper keeps failing")
+      }
+    }
+
+    waiting.retain(((search, _)) => bench.responses[search] is none)
+  }
+
+  bench.settle()
+  expect waiting.all(((search, _)) => bench.responses[search] is some(:found(_)))
+}

@@ -6,6 +6,11 @@ import ./graves { Edit, Expectation, Grave, Id, Mark, Name, SavedSearch }
 // This includes the line ending.
 pub const max_request_bytes = 4 << 20
 
+// A search keeps its connection while it waits, even if its client has left. So searches may have
+// only some of the connections, and the rest stay free for work that needs no helper.
+pub const max_connections = 512
+pub const max_waiting_searches = 448
+
 pub type Request =
   | correct(Correct)
   | search(Search)
