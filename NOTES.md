@@ -1,12 +1,13 @@
 # Notes
 
 ## What must always hold
-1. My search reflects every correction that was acknowledged before I began it.
+1. A search that gets graves reflects every correction that was acknowledged before it began.
 2. A correction that was acknowledged is never lost, whether to a switch, a dead helper, a kill or a power cut.
 3. A new helper takes over only when its record count and edit position match the journal exactly.
 4. If a required saved search loses its grave, the old helper stays, and so do the old rules after a restart.
 5. Searches and corrections go on being answered during a rebuild, however slow or broken the new helper is.
 6. A report lists exactly the names that gained or lost matches, at the position that it gives, whichever helper made it.
+7. However many searches wait for a stuck helper, my correction is still answered.
 
 ## Other rules that a user would notice
 - The edit position counts each put and each removal. Saved searches and new rules don't move it.
@@ -21,6 +22,7 @@
 - If corrections keep arriving, they wait for the new helper's last audit, for up to a second at a time. Searches don't.
 - If audits take over a second, the switch gives way to corrections: the rebuild goes on until there's a pause in them.
 - Corrections aren't slowed for a helper that's behind, so searches wait while it's stuck, or while several large loads run at once.
+- At most 448 searches may wait at once, whether or not their clients are still there, which leaves 64 connections for other work. Another gets `busy` at once, and those that are waiting keep their turns. A client that stays connected after `busy` still has one of the 64.
 - A search that's waiting at the moment of a switch is answered under the new rules.
 - The report covers the surnames on graves and the names of saved searches.
 - If the helper that owes the report fails, the switch stands, and another is started a second later. It compares the same two sets of rules, on the graves and saved searches as they were at that failure. The rebuild is under way until there's a report, or until three helpers, counting the old one, have failed at it.

@@ -9,7 +9,9 @@ import ./graves { Expectation, Id, after_edits }
 import ./helper { Helper, Order, Reply }
 import ./journal { Journal }
 import ./link { Asker, ClientId, HelperId, Link }
-import ./protocol { Found, Refused, Request, Response, Status, Switched, problem }
+import ./protocol {
+  Found, Refused, Request, Response, Status, Switched, max_waiting_searches, problem,
+}
 import ./register { Entry, Register }
 import ./rules
 
@@ -97,12 +99,28 @@ pub fn Coordinator.new(take register: Register, patience: Duration) -> Coordinat
 
 // Each request gets one `:respond`, now or later.
 pub fn Coordinator.on_request(edit self, client: ClientId, request: Request) {
-  // A search waits for the serving helper, and notes the position at which it began.
+  // A search waits behind the others for the serving helper, and notes the position at which it
+  // began. If 448 are waiting, it's turned away at once, and they keep their turns.
   claim if request is :search(search) {
-    @serving.askers().last() is some(asker)
-      and asker.client == client
-      and asker.name == search.name
-      and asker.began_at == old @register.position
+    if (old @serving).askers().size < 448 {
+      (old @serving).askers().is_prefix_of(@serving.askers())
+        and @serving.askers().last() is some(asker)
+        and asker.client == client
+        and asker.name == search.name
+        and asker.began_at == old @register.position
+    } else {
+      identical(@serving, old @serving)
+        and @actions.last() is some(:respond(told, :error(refusal)))
+        and told == client
+        and refusal.code == :busy
+    }
+  }
+
+  // A write doesn't wait for the serving helper: unless an audit holds it, it's answered at once.
+  claim if entry_for(request) is not none and @held == old @held {
+    @actions.size == old @actions.size + 1
+      and @actions.last() is some(:respond(told, _))
+      and told == client
   }
 
   claim request is :show(_) or answers_in(@actions) == answers_in(old @actions)
@@ -120,6 +138,9 @@ pub fn Coordinator.on_request(edit self, client: ClientId, request: Request) {
 
   match request {
     :correct(correct) => @write(client, :correct(correct.edits))
+    :search(_) if @serving.asker_count >= max_waiting_searches => {
+      @respond(client, problem(:busy, "too many searches are waiting, so try again soon"))
+    }
     :search(search) => {
       asker = Asker { client, name: search.name, began_at: proof_only(@register.position) }
       @serving.order(:search(asker.name), @register, asker)

@@ -2,7 +2,7 @@
 //
 // - `record` says `:saved` only once an edit is among the register's `edits`, which only grow.
 // - `on_request` and `take_actions` acknowledge a write only then, and nothing else ever does.
-// - `on_request` queues a search, and notes how many edits there were when it began.
+// - `on_request` queues a search or turns it away, and notes how many edits there were by then.
 // - `keeps_searches` follows the search to any other helper.
 // - `search_is_fresh` says what the serving helper finds when it comes to the search.
 // - `on_reply` passes that on to the client.

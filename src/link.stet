@@ -37,6 +37,7 @@ pub spec fn agree(orders: [Order], edits: [Edit]) -> Bool {
 pub type Link {
   pub readonly id: HelperId,
   pub readonly jobs: Deque<Job> = Deque(),
+  pub readonly asker_count: Size = 0,
   sent: Size = 0,
   process: Process,
   // Every order that has been queued, and the rules and the register's edits that they stand for.
@@ -45,6 +46,7 @@ pub type Link {
   pub readonly edits: ProofOnly<List<Edit>>,
 }
   claim @sent <= @jobs.size <= @orders.size
+  claim @asker_count == @askers().size
   claim every at, job in @jobs { job.order == @orders[@orders.size - @jobs.size + at] }
   claim agree(@orders, @edits)
   // The first order gives the helper its rules, and no other changes them.
@@ -139,6 +141,7 @@ pub fn Link.order(edit self, take order: Order, register: Register, take asker: 
 
   @orders = proof_only(@orders + [order])
   @edits = register.edits
+  if asker is not none { @asker_count += 1 }
   @jobs.push_back(Job { order, mark: register.mark(), asker })
 }
 
@@ -191,6 +194,7 @@ pub fn Link.receive(edit self, reply: Reply, now: MonotonicTime) -> Job {
   if reply.mark != @jobs[0].mark { fail Fault.wrong_mark }
   if not reply.answer.fits(@jobs[0].order) { fail Fault.wrong_answer }
   @sent -= 1
+  if @jobs[0].asker is not none { @asker_count -= 1 }
   @process = :quiet_since(now)
   @jobs.pop_front() else panic("a job that was sent is in the queue")
 }
@@ -207,6 +211,7 @@ pub fn Link.take_askers(edit self) -> List<Asker> {
     @jobs[at].asker = none
   }
 
+  @asker_count = 0
   askers
 }
 
