@@ -4,20 +4,14 @@ import contextlib
 import os
 import pathlib
 import signal
-import subprocess
 import sys
 import tempfile
 import time
 
 sys.dont_write_bytecode = True
-from harness import PROGRAM, Client, daemon, helper_pid, read_log, wait_for
+from harness import Client, daemon, helper_pid, read_log, start, wait_for
 
 SAMPLE = pathlib.Path(__file__).resolve().parent.parent / "sample"
-
-
-def start(*arguments):
-    pipe = subprocess.PIPE
-    return subprocess.Popen([PROGRAM, *arguments], stdout=pipe, stderr=pipe, text=True)
 
 
 def lines_of(command):

@@ -38,6 +38,11 @@ def daemon(*options):
         process.wait()
 
 
+def start(*arguments):
+    pipe = subprocess.PIPE
+    return subprocess.Popen([PROGRAM, *arguments], stdout=pipe, stderr=pipe, text=True)
+
+
 def helper_pid(number):
     return int(wait_for(lambda: re.search(rf"helper {number} is process (\d+)\n", read_log()))[1])
 
