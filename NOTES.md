@@ -30,7 +30,7 @@
 - A helper that owes a reply and is silent for a minute (`--patience`) is killed, and so is one whose reply doesn't fit what it was asked. Time that the daemon loses, as to a slow disk, isn't held against a helper that's waiting for it. The serving one is replaced a second after it dies, and searches wait for that. A search gets an error once three helpers have died while it waited.
 - There's no checksum of a helper's records, and none is wanted.
 - While the journal can't be written, corrections and switches are refused, and searches go on. A disk that's slow to sync delays both.
-- A request that the daemon stopped before answering may or may not have taken effect.
+- A request that the daemon stopped before answering may or may not have taken effect. The command says so and exits with 1, however its connection ended.
 - `load` checks its whole file first, and then sends it in pieces. If it stops partway, it says how many rows were loaded, and it can be run again.
 - The journal keeps every edit for good, and is replayed at each start.
 - Text has to be in UTF-8, on the command line too.

@@ -23,9 +23,17 @@ pub fn Connection.open(socket: Path) -> Connection {
 
 fn as_line(request: Request) -> Text { "{json.encode(request)}\n" }
 
+// The connection may close, be reset or break off in the middle of a line, even while the request
+// is being sent. None of those shows what the daemon did.
 pub fn Connection.ask(edit self, request: Request) -> Response {
-  @socket.add(as_line(request))
-  if not @socket.next_line(edit @lines) {
+  is_answered = {
+    @socket.add(as_line(request))
+    @socket.next_line(edit @lines)
+  } catch _ {
+    false
+  }
+
+  if not is_answered {
     fail error.other("the daemon stopped before it answered, so this may or may not have been done")
   }
 
