@@ -8,6 +8,7 @@ import system
 import server/scenarios { main_host, run_command, write_file }
 import ./helper { Helper, Order }
 import ./main
+import ./samples { polish_rules, sample_graves }
 
 fn with_daemon(scene: fn()) {
   scenarios.run(main.main, autostart: false, other_programs: _ => main.main(), () => {
@@ -126,9 +127,6 @@ fn helper_that_never_reports() -> u8 {
 
   0
 }
-
-const sample_graves: [u8] = embed "../sample/graves.csv"
-const polish_rules: [u8] = embed "../sample/polish.rules"
 
 test "if no helper can make the report, the switch stands and another may begin" with scenarios {
   scenarios.run(

@@ -1,6 +1,7 @@
 import system
 import tasks
 import server/scenarios { CommandResult, main_host, run_command, write_file }
+import ./samples { polish_rules, sample_graves }
 
 fn with_daemon(scene: fn()) {
   scenarios.run(main, autostart: false, other_programs: _ => main(), () => {
@@ -129,6 +130,45 @@ test "a switch reports the names that gained or lost matches, and can be asked a
       "liss lost 1 grave: lis",
     ]
     expect output("report") == report
+  })
+}
+
+fn load_sample() {
+  write_file("graves.csv", sample_graves)
+  write_file("polish.rules", polish_rules)
+  _ = output("load graves.csv")
+}
+
+test "a refusal says what became of each grave that was missed" with scenarios {
+  with_daemon(() => {
+    load_sample()
+    _ = output("rebuild polish.rules")
+    _ = output("save-search Kovalsky A-1")
+    _ = output("save-search Nowak C-4")
+    _ = output("remove A-1")
+    _ = output("put C-4 Nowicka ''")
+    refused = run_command("rebuild polish.rules")
+    expect refused.exit_code == 1
+      and refused.stdout.lines() == [
+        "refused: the old helper stays",
+        "missed: required search for Kovalsky (grave A-1): the grave was removed",
+        "missed: required search for Nowak (grave C-4): the grave's surname is Nowicka",
+      ]
+  })
+}
+
+test "a missed grave's surname is the one that it had at the switch" with scenarios {
+  with_daemon(() => {
+    load_sample()
+    _ = output("save-search Szymanowski D-9 --optional")
+    switched = output("rebuild polish.rules")
+    expect switched.lines().first_items(2) == [
+      "switched: position 6, records 6",
+      "missed: optional search for Szymanowski (grave D-9): the grave's surname is Szymański",
+    ]
+
+    _ = output("remove D-9")
+    expect output("report") == switched
   })
 }
 

@@ -2,6 +2,9 @@
 import ./changes { Change, Matches }
 import ./graves { Edit, Grave, Id, Name }
 
+pub const sample_graves: [u8] = embed "../sample/graves.csv"
+pub const polish_rules: [u8] = embed "../sample/polish.rules"
+
 pub table Plot | id: Id {
   first        | "a"
   second       | "b"
