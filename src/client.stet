@@ -8,7 +8,7 @@ import printf
 import streams
 import system
 import ./changes { Change, Matches }
-import ./graves { Edit, Expectation, Grave }
+import ./graves { Edit, Grave, Miss, SavedSearch }
 import ./protocol { Correct, Request, Response, Status, max_request_bytes, problem }
 
 // A CSV file is sent in pieces of up to this size, so that searches are answered between them. A
@@ -107,11 +107,11 @@ pub fn print(response: Response) -> u8 {
 fn print_status(status: Status) {
   print_line("position {status.position}, records {status.records}")
   if status.is_rebuilding { print_line("a rebuild is under way") }
-  for saved in status.saved_searches { print_line(describe(saved)) }
+  for saved in status.saved_searches { print_line(describe(saved.search, saved.required)) }
 }
 
-fn print_missed(missed: [Expectation]) {
-  for saved in missed { print_line("missed: {describe(saved)}") }
+fn print_missed(missed: [Miss]) {
+  for miss in missed { print_line("missed: {describe(miss.search, miss.required)}") }
 }
 
 fn print_changes(changes: List<Change>?) {
@@ -130,9 +130,9 @@ fn print_matches(name: Str, verb: Str, matches: Matches) {
   )
 }
 
-fn describe(saved: Expectation) -> Text {
-  kind = if saved.required { "required" } else { "optional" }
-  "{kind} search for {saved.search.name} (grave {saved.search.grave})"
+fn describe(search: SavedSearch, required: Bool) -> Text {
+  kind = if required { "required" } else { "optional" }
+  "{kind} search for {search.name} (grave {search.grave})"
 }
 
 fn print_line(line: Str) { Console.print(safe(line)) }

@@ -1,5 +1,5 @@
 // Decides whether a new helper may take over, from its audit and the journal as it is right now.
-import ./graves { Expectation, Mark, SavedSearch }
+import ./graves { Mark, Miss, SavedSearch }
 import ./register { Register }
 
 // What a helper says of itself: how far it had come, and whether each search found its grave then.
@@ -42,8 +42,19 @@ pub fn judge(register: Register, audit: Audit) -> Verdict {
 }
 
 // Returns the saved searches that didn't find their graves.
-pub fn misses(register: Register, audit: Audit) -> List<Expectation> {
+pub fn misses(register: Register, audit: Audit) -> List<Miss> {
+  // Each says how its grave stands in the register: its surname, or that it's gone.
+  claim every miss in result {
+    audit.found.get(miss.search) == false
+      and register.searches.get(miss.search) == miss.required
+      and miss.surname == register.graves.get(miss.search.grave)?.surname
+  }
+
+  claim every search, _ in register.searches {
+    if audit.found.get(search) == false { result.any(miss => miss.search == search) }
+  }
+
   register.searches.filter_map((search, required) => {
-    if audit.found.get(search) == false { Expectation { search, required } } else { none }
+    if audit.found.get(search) == false { Miss { search, required } } else { none }
   })
 }

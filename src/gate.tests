@@ -24,13 +24,13 @@ fn audit_under(rules: Str) -> Audit {
 test "an optional search that misses is only reported" {
   audit = audit_under("ska$ -> ski")
   expect judge(register(), audit) == :take_over
-  expect misses(register(), audit) == [Expectation { search: wish, required: false }]
+  expect misses(register(), audit) == [Miss { search: wish, required: false, surname: "Kowalski" }]
 }
 
 test "a required search that misses refuses the helper" {
   audit = audit_under("w -> v")
   expect judge(register(), audit) == :refuse
-  expect misses(register(), audit) == [Expectation { search: vital, required: true }]
+  expect misses(register(), audit) == [Miss { search: vital, required: true, surname: "Kowalski" }]
 }
 
 test "a count or a position that's off by one either way isn't enough" {

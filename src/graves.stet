@@ -59,3 +59,7 @@ pub SavedSearch is Bytes
 
 // New rules are refused if they fail a required search. Failing any other is only reported.
 pub data Expectation is Json { search: SavedSearch, required: Bool }
+
+// A saved search that didn't find its grave under new rules. `surname` is the grave's at that time,
+// as it was typed, and is left out if the grave had been removed.
+pub data Miss is Json { search: SavedSearch, required: Bool, surname: Name? = none }

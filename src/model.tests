@@ -3,7 +3,7 @@
 // journal.
 import ./bench { Bench, FakeJournal }
 import ./changes { Change }
-import ./graves { Expectation, Mark, SavedSearch }
+import ./graves { Mark, Miss, SavedSearch }
 import ./journal { Appended, Journal }
 import ./protocol { Code, Found, Response, Switched }
 import ./samples { Cemetery, Plot, RuleSet, SampleEdit, Surname }
@@ -43,7 +43,7 @@ type OpenRebuild { rules: RuleSet, switch: Switch? = none }
 // its position, and `mishaps` counts as for a search, from the step that made the switch.
 type Switch {
   mark: Mark,
-  missed: Set<Expectation>,
+  missed: Set<Miss>,
   before: RuleSet,
   reports: List<(Int, List<Change>)> = [],
   mishaps: Int,
@@ -77,8 +77,12 @@ fn Model.found(self, name: Surname) -> Found {
   Found { position: @position, graves: @cemetery.search(@rules, name.text) }
 }
 
-fn Model.misses(self, rules: RuleSet) -> Set<Expectation> {
-  all = @saved.map((search, required) => Expectation { search, required })
+fn Model.misses(self, rules: RuleSet) -> Set<Miss> {
+  all = @saved.map((search, required) => {
+    grave = @cemetery.graves.first_where(each => each.id == search.grave)
+    Miss { search, required, surname: grave?.surname }
+  })
+
   Set.of(all.filter(each => {
     not @cemetery.search(rules, each.search.name).any(grave => grave.id == each.search.grave)
   }))

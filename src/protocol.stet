@@ -1,7 +1,7 @@
 // What's said on the socket. Each request is a line of JSON, and gets one line in response.
 import json { Json }
 import ./changes { Change }
-import ./graves { Edit, Expectation, Grave, Id, Mark, Name, SavedSearch }
+import ./graves { Edit, Expectation, Grave, Id, Mark, Miss, Name, SavedSearch }
 
 // This includes the line ending.
 pub const max_request_bytes = 4 << 20
@@ -48,12 +48,12 @@ pub data Found { position: Int, graves: List<Grave> }
 // three helpers failed to work them out.
 pub data Switched {
   mark: Mark,
-  missed: List<Expectation>,
+  missed: List<Miss>,
   changes: List<Change>? = none,
   changes_position: Int? = none,
 }
 
-pub data Refused { missed: List<Expectation> }
+pub data Refused { missed: List<Miss> }
 
 pub data Status {
   position: Int,

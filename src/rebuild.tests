@@ -1,5 +1,5 @@
 import ./bench { Bench, FakeJournal }
-import ./graves { Expectation, Mark, SavedSearch }
+import ./graves { Mark, Miss, SavedSearch }
 import ./protocol { Refused, Switched, problem }
 import ./samples { put }
 
@@ -51,7 +51,12 @@ test "a correction after the first audit can still cost a required search its gr
   rebuild = bench.rebuild("w -> v")
   _ = bench.correct([put("a", "Lis")])
   bench.settle()
-  missed = Expectation { search: SavedSearch { name: "Novak", grave: "a" }, required: true }
+  missed = Miss {
+    search: SavedSearch { name: "Novak", grave: "a" },
+    required: true,
+    surname: "Lis",
+  }
+
   expect bench.responses[rebuild] == :refused(Refused { missed: [missed] })
   expect_old_helper_stays(edit bench)
 }
