@@ -111,7 +111,10 @@ fn print_status(status: Status) {
 }
 
 fn print_missed(missed: [Miss]) {
-  for miss in missed { print_line("missed: {describe(miss.search, miss.required)}") }
+  for miss in missed {
+    grave = miss.surname.map(name => "the grave's surname is {name}") else "the grave was removed"
+    print_line("missed: {describe(miss.search, miss.required)}: {grave}")
+  }
 }
 
 fn print_changes(changes: List<Change>?) {

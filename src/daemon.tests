@@ -62,6 +62,20 @@ test "a bad request gets an error, and the connection carries on" with scenarios
   })
 }
 
+test "a miss has its grave's surname unless that's gone, and a saved search has none"
+    with scenarios {
+  with_daemon(() => {
+    search = `"search":{"name":"Lis","grave":"a"},"required":true`
+    rebuild = `{"op":"rebuild","rules":""}`
+    remove = `{"op":"correct","edits":[{"remove":"a"}]}`
+    save = `{"op":"save_search",` + search + "}"
+    responses = talk([put_nowak, save, rebuild, `{"op":"status"}`, remove, rebuild])
+    expect responses[2] == `{"reply":"refused","missed":[{` + search + `,"surname":"Nowak"}]}`
+    expect responses[3].ends_with(`"saved_searches":[{` + search + "}]}")
+    expect responses[5] == `{"reply":"refused","missed":[{` + search + "}]}"
+  })
+}
+
 test "an acknowledged correction outlasts a power cut" with scenarios {
   with_daemon(() => {
     expect talk([put_nowak]).size == 1

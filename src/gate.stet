@@ -55,6 +55,7 @@ pub fn misses(register: Register, audit: Audit) -> List<Miss> {
   }
 
   register.searches.filter_map((search, required) => {
-    if audit.found.get(search) == false { Miss { search, required } } else { none }
+    if audit.found.get(search) != false { return none }
+    Miss { search, required, surname: register.graves.get(search.grave)?.surname }
   })
 }

@@ -98,7 +98,8 @@ test "rules that pass outlast a power cut, and rules that are refused don't" wit
     write_file("bad.rules", "w -> f")
     expect run_command("rebuild bad.rules") == CommandResult {
       exit_code: 1,
-      stdout: "refused: the old helper stays\nmissed: required search for Novak (grave a)\n",
+      stdout: "refused: the old helper stays\n"
+        + "missed: required search for Novak (grave a): the grave's surname is Nowak\n",
     }
 
     main_host().power_loss()
@@ -126,7 +127,7 @@ test "a switch reports the names that gained or lost matches, and can be asked a
     report = output("rebuild new.rules")
     expect report.lines() == [
       "switched: position 3, records 3",
-      "missed: optional search for Liss (grave c)",
+      "missed: optional search for Liss (grave c): the grave's surname is Lis",
       "liss lost 1 grave: lis",
     ]
     expect output("report") == report
