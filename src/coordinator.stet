@@ -116,13 +116,6 @@ pub fn Coordinator.on_request(edit self, client: ClientId, request: Request) {
     }
   }
 
-  // A write doesn't wait for the serving helper: unless an audit holds it, it's answered at once.
-  claim if entry_for(request) is not none and @held == old @held {
-    @actions.size == old @actions.size + 1
-      and @actions.last() is some(:respond(told, _))
-      and told == client
-  }
-
   claim request is :show(_) or answers_in(@actions) == answers_in(old @actions)
 
   // A write is acknowledged only if it's been journaled just as it was sent. One that's held isn't.
@@ -176,6 +169,13 @@ fn Coordinator.status(self) -> Status {
 fn Coordinator.write(edit self, client: ClientId, entry: Entry) {
   proved require entry is not :adopt_rules(_)
   claim if not (old @held).is_empty() { @held == old @held + [(client, entry)] }
+
+  // A write doesn't wait for the serving helper: unless an audit holds it, it's answered at once.
+  claim if (old self).held_until() is none and (old @held).is_empty() {
+    @actions.size == old @actions.size + 1
+      and @actions.last() is some(:respond(told, _))
+      and told == client
+  }
 
   // A hold can end some time before its writes are released, and no write may overtake them.
   if @held_until() is not none or not @held.is_empty() { return @held.push((client, entry)) }
