@@ -46,6 +46,16 @@ pub type Coordinator {
   claim if @rebuild is some(rebuild) and rebuild.stage is not :reporting(_) {
     rebuild.link.rules == rebuild.rules and rebuild.link.edits == @register.edits
   }
+  // After a switch, whichever helper owes the report has the rules from before it, and the
+  // journal's edits up to some point. Its last order is to compare those rules with the ones in
+  // force.
+  claim if @rebuild is some(rebuild) and rebuild.stage is :reporting(reporting) {
+    rebuild.link.rules == reporting.old_rules
+      and rebuild.link.edits.is_prefix_of(@register.edits)
+      and rebuild.link.orders.last() is some(:compare(new_rules, _))
+      and new_rules == @register.rules
+      and rebuild.rules == @register.rules
+  }
   // Only the serving helper has searches to answer.
   claim if @rebuild is some(rebuild) { rebuild.link.askers().is_empty() }
   // They never take the last 64 connections.
@@ -291,6 +301,16 @@ pub fn Coordinator.on_reply(edit self, helper: HelperId, take reply: Reply) {
       and every search, _ in old @register.searches { found.has(search) } {
     Journal.append(:adopt_rules(rebuild.rules)) called
       and (Journal.append returned :saved) == (@serving.id == helper)
+  }
+
+  // A report is passed on with the position of the helper that made it.
+  claim if (old @rebuild) is some(rebuild)
+      and helper == rebuild.link.id
+      and rebuild.link.accepts(reply)
+      and reply.answer is :compared(changes) {
+    @last_outcome is some(:switched(switched))
+      and switched.changes == changes
+      and switched.changes_position == rebuild.link.jobs[0].mark.position
   }
 
   edit link = @link(helper) else return

@@ -123,6 +123,9 @@ fn Coordinator.switch_over(edit self, audit: Audit) {
   proved require @rebuild?.stage is some(:catching_up | :holding_until(_))
   claim if @serving.id != old @serving.id {
     Journal.append(:adopt_rules(@register.rules)) returned :saved
+      and @rebuild?.stage is some(:reporting(reporting))
+      and reporting.old_rules == old @register.rules
+      and reporting.failures == 0
   }
 
   source = @rebuild?.rules else panic("only a rebuild switches")
@@ -146,12 +149,34 @@ fn ask_for_report(edit link: Link, new_rules: Str, register: Register) {
   link.order(:compare(new_rules, register.searches.map((search, _) => search.name)), register)
 }
 
+// Say that the helper that owes the report has obeyed the orders ahead of it. Then it has exactly
+// the graves as they were at the position that its reply has to show.
+pub proof fn report_has_its_graves(coordinator: Coordinator, rebuild: Rebuild, reporter: Helper) {
+  require identical(coordinator.rebuild, some(rebuild)) and rebuild.stage is :reporting(_)
+  require rebuild.link.jobs.first()?.order is some(:compare(_, _))
+  require reporter.orders == rebuild.link.answered()
+
+  spec edits = coordinator.register.edits[..rebuild.link.jobs[0].mark.position]
+  claim every id: Id {
+    reporter.index.graves.get(id) == after_edits(none, id, edits)
+  }
+}
+
 fn Coordinator.on_compared(edit self, take changes: List<Change>, position: Int) {
   some(:reporting(reporting)) = @rebuild?.stage else panic("a report is asked for after a switch")
   @end_rebuild(:switched(Switched { ..reporting.switched, changes, changes_position: position }))
 }
 
 fn Coordinator.on_second_helper_failed(edit self, what: Str) {
+  // The report outlasts two failures, with the same old rules and the same account of the switch.
+  claim if (old @rebuild)?.stage is some(:reporting(before)) {
+    if before.failures < 2 {
+      @rebuild?.stage == :reporting(Reporting { ..before, failures: before.failures + 1 })
+    } else {
+      @rebuild is none and @last_outcome == :switched(before.switched)
+    }
+  }
+
   some(:reporting(reporting)) = @rebuild?.stage
     else return @end_rebuild(problem(:unavailable, "the new helper {what}, so the old one stays"))
 
