@@ -5,6 +5,7 @@ Set GRAVES for another size.
 """
 import os
 import random
+import signal
 import subprocess
 import sys
 import threading
@@ -12,7 +13,7 @@ import time
 from concurrent.futures import ThreadPoolExecutor
 
 sys.dont_write_bytecode = True
-from harness import PROGRAM, Client, daemon
+from harness import PROGRAM, Client, daemon, helper_pid, read_log, wait_for
 
 GRAVES = int(os.environ.get("GRAVES", 200_000))
 SYLLABLES = "ko wa szy mań no lis rze cza bą dro wiś nie ka miń le wan do zie ja łu".split()
@@ -62,6 +63,11 @@ def rebuild_under_load(rules):
     return sum(counts), lines
 
 
+def kill_after_switch(old, new):
+    wait_for(lambda: f"helper {new} took over" in read_log())
+    os.kill(helper_pid(old), signal.SIGKILL)
+
+
 with daemon():
     subprocess.run([PROGRAM, "load", "graves.csv"], check=True)
     client = Client()
@@ -83,3 +89,11 @@ with daemon():
     status = client.ask("status")
     assert (status["position"], status["records"]) == (position, GRAVES + 5)
     assert len(client.search("Kovalski")) == GRAVES + 1
+
+    # Going back gives as large a report. This one is made again, from a snapshot of its own.
+    os.kill(helper_pid(4), signal.SIGSTOP)
+    with ThreadPoolExecutor() as pool:
+        killer = pool.submit(kill_after_switch, old=4, new=5)
+        _, lines = rebuild_under_load("ska$ -> ski\nw -> v")
+        killer.result()
+    assert any(line.startswith("kovalski lost") for line in lines), lines[:5]
