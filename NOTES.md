@@ -1,13 +1,14 @@
 # Notes
 
 ## What must always hold
-1. A search that gets graves reflects every correction that was acknowledged before it began.
+1. A search that gets graves reflects every correction that was acknowledged before it began. So does a trial search.
 2. A correction that was acknowledged is never lost, whether to a switch, a dead helper, a kill or a power cut.
 3. A new helper takes over only when its record count and edit position match the journal exactly.
 4. If a required saved search loses its grave, the old helper stays, and so do the old rules after a restart.
-5. Searches and corrections go on being answered during a rebuild, however slow or broken the new helper is.
+5. Ordinary searches and corrections go on being answered during a rebuild or a trial, however slow or broken the new helper is.
 6. A report lists exactly the names that gained or lost matches, at the position that it gives, whichever helper made it.
 7. However many searches wait for a stuck helper, my correction is still answered.
+8. Until a rebuild switches to it, a trial changes nothing that's saved, and no ordinary search's answer.
 
 ## Other rules that a user would notice
 - The edit position counts each put and each removal. Saved searches and new rules don't move it.
@@ -18,20 +19,27 @@
 - A name's words are split at any kind of space or dash, and all of them have to match: "Curie" doesn't find "Skłodowska-Curie". A pattern never matches across such a gap. Characters that can't be seen, such as a soft hyphen, count as letters unless a rule drops them.
 - A saved search is required unless it's `--optional`. Saving it again changes which it is. To do that or to forget it, type its name just as it was saved, in the same case.
 - A required search blocks a switch even if the old helper misses its grave too, so that it can be saved as a goal.
-- There's one rebuild at a time. It goes on if its client leaves, and is dropped if the daemon stops before the switch.
+- There's one trial or rebuild at a time. It goes on if its client leaves, and is dropped if the daemon stops before the switch.
+- `tried` is true of the graves and saved searches as they were when the daemon took the `try`, down to a missed grave's surname. It doesn't wait for the serving helper, and holds up no correction.
+- A trial is under way from the `try`, so `rules --trial` works while it's being built. It's open once `tried` has been sent.
+- A rebuild with exactly an open trial's text uses its helper, and is judged and reported afresh. Until that switches, it's both a trial and a rebuild: trial searches are answered, `status` prints the trial's line and then the rebuild's, and `busy` names the rebuild.
+- A trial ends at its switch, at `cancel`, or when its helper fails, and is never restarted. It stays open if it's unused, if the serving helper is replaced, or if its rebuild is refused or can't be journaled.
+- `report` passes over a `try` or a rebuild that got `busy` or `invalid`. It still repeats the last reply after an open trial has ended.
 - If corrections keep arriving, they wait for the new helper's last audit, for up to a second at a time. Searches don't.
 - If audits take over a second, the switch gives way to corrections: the rebuild goes on until there's a pause in them.
 - Corrections aren't slowed for a helper that's behind, so searches wait while it's stuck, or while several large loads run at once.
-- At most 448 searches may wait at once, whether or not their clients are still there, which leaves 64 connections for other work. Another gets `busy` at once, and those that are waiting keep their turns. A client that stays connected after `busy` still has one of the 64.
+- At most 448 ordinary searches and 16 trial searches may wait at once, whether or not their clients are still there, which leaves 48 connections for other work. Another gets `busy` at once, and those that are waiting keep their turns. A client that stays connected after `busy` still has one of the 48.
+- A trial search that's waiting when its trial goes live is from then on handled like any other search. But it still counts among the 16, even during a later trial, and not among the 448.
 - A search that's waiting at the moment of a switch is answered under the new rules.
 - The report covers the surnames on graves and the names of saved searches.
 - If the helper that owes the report fails, the switch stands, and another is started a second later. It compares the same two sets of rules, on the graves and saved searches as they were at that failure. The rebuild is under way until there's a report, or until three helpers, counting the old one, have failed at it.
-- The report counts every grave gained or lost, and gives up to five of their surnames, in lower case and with ss for ß. It's kept until the next rebuild ends or the daemon stops.
+- The report counts every grave gained or lost, and gives up to five of their surnames, in lower case and with ss for ß. It's kept until the next `try` or rebuild is answered, or the daemon stops.
 - A helper that owes a reply and is silent for a minute (`--patience`) is killed, and so is one whose reply doesn't fit what it was asked. Time that the daemon loses, as to a slow disk, isn't held against a helper that's waiting for it. The serving one is replaced a second after it dies, and searches wait for that. A search gets an error once three helpers have died while it waited.
 - There's no checksum of a helper's records, and none is wanted.
 - While the journal can't be written, corrections and switches are refused, and searches go on. A disk that's slow to sync delays both.
 - A request that the daemon stopped before answering may or may not have taken effect. The command says so and exits with 1, however its connection ended.
 - `load` checks its whole file first, and then sends it in pieces. If it stops partway, it says how many rows were loaded, and it can be run again.
 - The journal keeps every edit for good, and is replayed at each start.
+- `rules` adds no line ending of its own. On a terminal it keeps tabs, LF and CR LF, and replaces a CR that stands alone.
 - Text has to be in UTF-8, on the command line too.
 - An id or a name has up to 1,000 bytes, a rule's spelling 100, and a request 4 MiB. There can be 512 connections at once, and more wait. A client that accepts none of its response for a minute is dropped.
