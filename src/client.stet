@@ -97,11 +97,17 @@ pub fn print(response: Response) -> u8 {
       return 1
     }
     :canceled => print_line("canceled: the old helper stays")
+    :rules(text) => print_rules(text.rules)
     :status(status) => print_status(status)
     :error(problem) => return io.report(1, "reindex: {system.unquoted_line(problem.message)}")
   }
 
   0
+}
+
+// A file or a pipe gets the very bytes, so that a rebuild can be given them.
+fn print_rules(text: Str) {
+  Stdout.write(if Terminal.is_terminal(:output) { safe_lines(text) } else { text })
 }
 
 fn print_status(status: Status) {
@@ -142,3 +148,12 @@ fn print_line(line: Str) { Console.print(safe(line)) }
 
 // What other people have typed mustn't control the terminal.
 fn safe(text: Str) -> Text { printf.replace_control_chars(text) }
+
+// The same, but it keeps tabs and line endings. A CR by itself isn't one, and could hide a line.
+fn safe_lines(text: Str) -> Text {
+  text.split_text("\r\n").map(part => part.split('\n').map(safe_line).join("\n")).join("\r\n")
+}
+
+fn safe_line(line: Str) -> Text { line.split('\t').map(safe).join("\t") }
+
+expect safe_lines("a\tb\r\n\nc\rd\u{1b}[2J\r") == "a\tb\r\n\nc\u{fffd}d\u{fffd}[2J\u{fffd}"

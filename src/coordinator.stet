@@ -10,7 +10,7 @@ import ./helper { Helper, Order, Reply }
 import ./journal { Journal }
 import ./link { Asker, ClientId, HelperId, Link }
 import ./protocol {
-  Found, Refused, Request, Response, Status, Switched, max_waiting_searches, problem,
+  Found, Refused, Request, Response, RulesText, Status, Switched, max_waiting_searches, problem,
 }
 import ./register { Entry, Register }
 import ./rules
@@ -154,6 +154,7 @@ pub fn Coordinator.on_request(edit self, client: ClientId, request: Request) {
     :rebuild(new) => @begin_rebuild(client, new.rules)
     :cancel => @cancel_rebuild(client)
     :report => @respond(client, @report())
+    :rules => @respond(client, :rules(RulesText { rules: @register.rules }))
     :status => @respond(client, :status(@status()))
   }
 }

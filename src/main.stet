@@ -37,6 +37,7 @@ type Command =
   | rebuild(rules: cli.File)  // index under new rules, and switch over if they pass
   | cancel  // give up the rebuild that's under way
   | report  // print how the last rebuild ended
+  | rules  // print the rules in force
   | status  // say how things stand
   | helper  // be a search helper (only the daemon runs this)
 
@@ -90,6 +91,7 @@ fn run(socket: Path, command: Command) -> u8 {
     :rebuild(file) => ask(socket, :rebuild(NewRules { rules: io.read_text(file.path()) }))
     :cancel => ask(socket, :cancel)
     :report => ask(socket, :report)
+    :rules => ask(socket, :rules)
     :status => ask(socket, :status)
     :helper => {
       helper.run()

@@ -1,6 +1,6 @@
 import system
 import tasks
-import server/scenarios { CommandResult, main_host, run_command, write_file }
+import server/scenarios { CommandResult, main_host, run_command, start_command, write_file }
 import ./samples { polish_rules, sample_graves }
 
 fn with_daemon(scene: fn()) {
@@ -170,6 +170,30 @@ test "a missed grave's surname is the one that it had at the switch" with scenar
 
     _ = output("remove D-9")
     expect output("report") == switched
+  })
+}
+
+test "the rules are read back byte for byte, after a power cut too" with scenarios {
+  text: Str = each("w -> v", "\u{feff}# \u{1b}[2J\u{0}\u{202e}\r\n\n\tó ->  o # \"ó\"\r \n\n")
+  with_daemon(() => {
+    expect output("rules") == ""
+    write_file("new.rules", text)
+    _ = output("rebuild new.rules")
+    expect output("rules") == text
+
+    main_host().power_loss()
+    main_host().start()
+    expect output("rules") == text
+  })
+}
+
+test "rules can't control a terminal" with scenarios {
+  with_daemon(() => {
+    write_file("new.rules", "w\t-> v # \u{1b}[2J\r")
+    _ = output("rebuild new.rules")
+    command = start_command("rules", has_terminal: true)
+    expect command.wait_for_exit(1s) == 0
+    expect command.terminal_output() == "w\t-> v # \u{fffd}[2J\u{fffd}"
   })
 }
 

@@ -20,6 +20,7 @@ pub type Request =
   | rebuild(NewRules)
   | cancel
   | report
+  | rules
   | status
 
 pub Request is Json { tag = :member("op") }
@@ -35,6 +36,7 @@ pub type Response =
   | switched(Switched)
   | refused(Refused)
   | canceled
+  | rules(RulesText)
   | status(Status)
   | error(Problem)
 
@@ -54,6 +56,9 @@ pub data Switched {
 }
 
 pub data Refused { missed: List<Miss> }
+
+// Exactly as it was given, comments and all.
+pub data RulesText { rules: Text }
 
 pub data Status {
   position: Int,
