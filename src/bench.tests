@@ -5,7 +5,7 @@ import ./graves { Edit, Expectation, Id, Name, SavedSearch }
 import ./helper { Answer, Helper, Order }
 import ./journal { Appended, Journal }
 import ./link { ClientId, HelperId }
-import ./protocol { Correct, NewRules, Request, Response, Search }
+import ./protocol { Code, Correct, NewRules, Request, Response, Search }
 import ./register { Entry, Register }
 
 // `in_doubt` is an entry whose outcome was unknown, which a restart may or may not replay.
@@ -88,6 +88,7 @@ pub fn Bench.ask(edit self, request: Request) -> Int {
 pub fn Bench.correct(edit self, edits: List<Edit>) -> Int { @ask(:correct(Correct { edits })) }
 pub fn Bench.search(edit self, name: Name) -> Int { @ask(:search(Search { name })) }
 pub fn Bench.rebuild(edit self, rules: Str) -> Int { @ask(:rebuild(NewRules { rules })) }
+pub fn Bench.try_rules(edit self, rules: Str) -> Int { @ask(:try_rules(NewRules { rules })) }
 
 pub fn Bench.save_search(edit self, name: Name, grave: Id, required: Bool) -> Int {
   @ask(:save_search(Expectation { search: SavedSearch { name, grave }, required }))
@@ -127,4 +128,9 @@ pub fn Bench.wait(edit self, time: Duration) {
 pub fn Bench.found(self, request: Int) -> Text? {
   some(:found(found)) = @responses[request] else return none
   found.graves.map(grave => grave.id[..]).join(" ")
+}
+
+// Returns the code of the error that a request got, if it got one.
+pub fn Bench.error(self, request: Int) -> Code? {
+  if @responses[request] is some(:error(problem)) { problem.code } else { none }
 }

@@ -96,6 +96,11 @@ pub fn print(response: Response) -> u8 {
       print_missed(refused.missed)
       return 1
     }
+    :tried(tried) => {
+      print_line("tried: position {tried.mark.position}, records {tried.mark.records}")
+      print_missed(tried.missed)
+      print_changes(tried.changes)
+    }
     :canceled => print_line("canceled: the old helper stays")
     :rules(text) => print_rules(text.rules)
     :status(status) => print_status(status)
@@ -112,6 +117,7 @@ fn print_rules(text: Str) {
 
 fn print_status(status: Status) {
   print_line("position {status.position}, records {status.records}")
+  if status.is_trying { print_line("a trial is under way") }
   if status.is_rebuilding { print_line("a rebuild is under way") }
   for saved in status.saved_searches { print_line(describe(saved.search, saved.required)) }
 }

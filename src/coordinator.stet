@@ -1,16 +1,17 @@
 // Every decision that the daemon makes. It's told of requests and of what helpers do, writes the
 // journal, and lists the actions to take. It knows nothing of sockets or processes.
-part rebuild, freshness
+part rebuild, trial, freshness
 
 import system
 import ./changes { Change }
 import ./gate { Audit }
-import ./graves { Expectation, Id, after_edits }
+import ./graves { Expectation, Id, Mark, Miss, after_edits }
 import ./helper { Helper, Order, Reply }
 import ./journal { Journal }
 import ./link { Asker, ClientId, HelperId, Link }
 import ./protocol {
-  Found, Refused, Request, Response, RulesText, Status, Switched, max_waiting_searches, problem,
+  Found, Refused, Request, Response, RulesText, Status, Switched, Tried, max_waiting_searches,
+  problem,
 }
 import ./register { Entry, Register }
 import ./rules
@@ -152,9 +153,10 @@ pub fn Coordinator.on_request(edit self, client: ClientId, request: Request) {
     :save_search(saved) => @write(client, :save_search(saved.search, saved.required))
     :forget_search(search) => @write(client, :forget_search(search))
     :rebuild(new) => @begin_rebuild(client, new.rules)
+    :try_rules(new) => @begin_trial(client, new.rules)
     :cancel => @cancel_rebuild(client)
     :report => @respond(client, @report())
-    :rules => @respond(client, :rules(RulesText { rules: @register.rules }))
+    :rules(asked) => @respond(client, @read_rules(asked.trial))
     :status => @respond(client, :status(@status()))
   }
 }
@@ -168,11 +170,18 @@ fn Coordinator.show(self, id: Str) -> Response {
   :found(Found { position: @register.position, graves: [grave.value] })
 }
 
+fn Coordinator.read_rules(self, of_trial: Bool) -> Response {
+  if not of_trial { return :rules(RulesText { rules: @register.rules }) }
+  if @rebuild is some(trial) and trial.is_trial { return :rules(RulesText { rules: trial.rules }) }
+  no_trial()
+}
+
 fn Coordinator.status(self) -> Status {
   Status {
     position: @register.position,
     records: @register.graves.size,
-    is_rebuilding: @rebuild is not none,
+    is_rebuilding: @is_rebuilding(),
+    is_trying: @is_trying(),
     saved_searches: @register.searches.map((search, required) => Expectation { search, required }),
   }
 }
@@ -322,7 +331,7 @@ pub fn Coordinator.on_reply(edit self, helper: HelperId, take reply: Reply) {
   match take reply.answer {
     :done => {}
     :audited(found) => if helper != @serving.id { @on_audit(Audit { mark: reply.mark, found }) }
-    :compared(changes) => if helper != @serving.id { @on_compared(changes, reply.mark.position) }
+    :compared(changes) => if helper != @serving.id { @on_compared(changes, reply.mark) }
     :found(graves) => if job.asker is some(asker) {
       @respond(asker.client, :found(Found { position: reply.mark.position, graves }))
     }

@@ -59,3 +59,11 @@ pub fn misses(register: Register, audit: Audit) -> List<Miss> {
     Miss { search, required, surname: register.graves.get(search.grave)?.surname }
   })
 }
+
+// Returns every saved search, as it would be reported now if it were missed. That's for an audit
+// whose answer comes after the register has moved on.
+pub fn possible_misses(register: Register) -> List<Miss> {
+  register.searches.map((search, required) => {
+    Miss { search, required, surname: register.graves.get(search.grave)?.surname }
+  })
+}

@@ -7,7 +7,7 @@ import ./daemon
 import ./graves { Expectation, Grave, Id, Name, SavedSearch }
 import ./helper
 import ./journal
-import ./protocol { Correct, NewRules, Request, Search, Show }
+import ./protocol { Correct, NewRules, ReadRules, Request, Search, Show }
 
 // There's no way to the journal but the one that the coordinator's claims are about.
 claim never uses journal.Journal.append except [coordinator.record]
@@ -35,11 +35,14 @@ type Command =
   | save_search(name: TypedName, id: Id, SaveSearch)  // check that new rules find ID by NAME
   | forget_search(name: Name, id: Id)  // stop checking that
   | rebuild(rules: cli.File)  // index under new rules, and switch over if they pass
-  | cancel  // give up the rebuild that's under way
-  | report  // print how the last rebuild ended
-  | rules  // print the rules in force
+  | try_rules(rules: cli.File)  // index under new rules as a trial, without switching
+  | cancel  // give up the trial or rebuild that's under way
+  | report  // print the reply to the last try or rebuild
+  | rules(WhichRules)  // print the rules in force
   | status  // say how things stand
   | helper  // be a search helper (only the daemon runs this)
+
+Command is cli.Cli { try_rules as "try" }
 
 data Serve {
   dir: cli.File?,           // the folder for the journal (default: graves)
@@ -50,6 +53,10 @@ Serve is cli.Cli { dir as "--dir FOLDER" }
 
 data SaveSearch is cli.Cli {
   optional: Bool,  // only report it if new rules don't find the grave
+}
+
+data WhichRules is cli.Cli {
+  trial: Bool,  // use the trial's rules, and not those in force
 }
 
 type Patience = Duration where it > 0s
@@ -89,9 +96,10 @@ fn run(socket: Path, command: Command) -> u8 {
     }
     :forget_search(name, grave) => ask(socket, :forget_search(SavedSearch { name, grave }))
     :rebuild(file) => ask(socket, :rebuild(NewRules { rules: io.read_text(file.path()) }))
+    :try_rules(file) => ask(socket, :try_rules(NewRules { rules: io.read_text(file.path()) }))
     :cancel => ask(socket, :cancel)
     :report => ask(socket, :report)
-    :rules => ask(socket, :rules)
+    :rules(which) => ask(socket, :rules(ReadRules { trial: which.trial }))
     :status => ask(socket, :status)
     :helper => {
       helper.run()

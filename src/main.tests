@@ -173,6 +173,36 @@ test "a missed grave's surname is the one that it had at the switch" with scenar
   })
 }
 
+const polish_changes: List<Text> = [
+  "kovalsky gained 2 graves: kowalska, kowalski",
+  "kowalska gained 2 graves: kovalsky, kowalski",
+  "kowalski gained 2 graves: kovalsky, kowalska",
+  "nowak gained 1 grave: nowakówna",
+  "nowakówna gained 1 grave: nowak",
+]
+
+// Returns the ids that a search prints.
+fn found(arguments: Str) -> Text {
+  output(arguments).lines().map(line => line.cut('\t').0).join(" ")
+}
+
+fn refusal(message: Str) -> CommandResult {
+  CommandResult { exit_code: 1, stderr: "reindex: {message}\n" }
+}
+
+test "a trial says what a switch would do, and doesn't switch" with scenarios {
+  with_daemon(() => {
+    load_sample()
+    expect run_command("rules --trial") == refusal("no trial is under way")
+    tried = output("try polish.rules")
+    expect tried.lines().join("\n") == "tried: position 6, records 6\n" + polish_changes.join("\n")
+    expect output("report") == tried
+    expect found("search Kowalski") == "A-1"
+    expect output("rules") == "" and output("rules --trial").bytes == polish_rules
+    expect output("status") == "position 6, records 6\na trial is under way\n"
+  })
+}
+
 test "the rules are read back byte for byte, after a power cut too" with scenarios {
   text: Str = each("w -> v", "\u{feff}# \u{1b}[2J\u{0}\u{202e}\r\n\n\tó ->  o # \"ó\"\r \n\n")
   with_daemon(() => {

@@ -18,23 +18,29 @@ pub type Request =
   | save_search(Expectation)
   | forget_search(SavedSearch)
   | rebuild(NewRules)
+  | try_rules(NewRules)
   | cancel
   | report
-  | rules
+  | rules(ReadRules)
   | status
 
-pub Request is Json { tag = :member("op") }
+pub Request is Json {
+  tag = :member("op")
+  try_rules as "try"
+}
 
 pub data Correct { edits: List<Edit> }
 pub data Search { name: Name }
 pub data Show { id: Id }
 pub data NewRules { rules: Text }
+pub data ReadRules { trial: Bool = false }
 
 pub type Response =
   | saved(Mark)
   | found(Found)
   | switched(Switched)
   | refused(Refused)
+  | tried(Tried)
   | canceled
   | rules(RulesText)
   | status(Status)
@@ -57,6 +63,9 @@ pub data Switched {
 
 pub data Refused { missed: List<Miss> }
 
+// What a switch would have reported, when the daemon took the `try`.
+pub data Tried { mark: Mark, missed: List<Miss>, changes: List<Change> }
+
 // Exactly as it was given, comments and all.
 pub data RulesText { rules: Text }
 
@@ -64,6 +73,7 @@ pub data Status {
   position: Int,
   records: Int,
   is_rebuilding: Bool,
+  is_trying: Bool = false,
   saved_searches: List<Expectation>,
 }
 

@@ -11,21 +11,45 @@ const max_hold = 1s
 // A report is given up on once this many helpers have failed at it, counting the old one.
 const max_report_failures = 3
 
-type Stage = catching_up | holding_until(MonotonicTime) | reporting(Reporting)
+// Only a trial has the first two. `previewing` has the saved searches that aren't known to find
+// their graves, as they stood at the `try`.
+type Stage =
+  | previewing(List<Miss>)
+  | open
+  | catching_up
+  | holding_until(MonotonicTime)
+  | reporting(Reporting)
 
 // `switched` is the response, but for its changes.
 type Reporting { switched: Switched, old_rules: Text, failures: Int = 0 }
 
 // `link` is the helper that isn't serving: the new one before the switch, and the one that's to
-// make the report after it.
-type Rebuild { client: ClientId, rules: Text, link: Link, stage: Stage = :catching_up }
+// make the report after it. `client` is waiting for the outcome, so an open trial has none.
+type Rebuild {
+  client: ClientId?,
+  rules: Text,
+  link: Link,
+  stage: Stage = :catching_up,
+  is_trial: Bool = false,
+}
+
+fn Coordinator.is_rebuilding(self) -> Bool {
+  @rebuild?.stage is some(:catching_up | :holding_until(_) | :reporting(_))
+}
+
+fn Coordinator.busy(self) -> Response {
+  problem(:busy, if @is_rebuilding() { "a rebuild is under way" } else { "a trial is under way" })
+}
+
+// Returns why no helper should be built under these rules.
+fn Coordinator.objection_to(self, source: Str) -> Response? {
+  if @rebuild is not none { return @busy() }
+  _ = rules.parse(source) catch e { return problem(:invalid, "{e}") }
+  none
+}
 
 fn Coordinator.begin_rebuild(edit self, client: ClientId, source: Str) {
-  if @rebuild is not none {
-    return @respond(client, problem(:busy, "a rebuild is under way"))
-  }
-
-  _ = rules.parse(source) catch e { return @respond(client, problem(:invalid, "{e}")) }
+  if @objection_to(source) is some(refusal) { return @respond(client, refusal) }
 
   var link = @new_link(source, 0s)
   link.order(:audit(@register.searches.keys()), @register)
@@ -36,8 +60,9 @@ fn Coordinator.cancel_rebuild(edit self, client: ClientId) {
   match @rebuild?.stage {
     none => @respond(client, problem(:not_found, "no rebuild is under way"))
     some(:reporting(_)) => @respond(client, problem(:busy, "the new helper has already taken over"))
-    some(:catching_up | :holding_until(_)) => {
-      @end_rebuild(problem(:canceled, "the rebuild was canceled, so the old helper stays"))
+    some(:previewing(_) | :open | :catching_up | :holding_until(_)) => {
+      what = if @is_trying() { "trial" } else { "rebuild" }
+      @end_rebuild(problem(:canceled, "the {what} was canceled, so the old helper stays"))
       @respond(client, :canceled)
     }
   }
@@ -105,7 +130,12 @@ fn Coordinator.on_audit(edit self, audit: Audit) {
   }
 
   edit rebuild = @rebuild else panic("only a rebuild has a second helper")
-  if rebuild.stage is :reporting(_) { panic("only a new helper is audited") }
+  match edit rebuild.stage {
+    :previewing(missed) => return missed.retain(miss => audit.found.get(miss.search) == false)
+    :open | :reporting(_) => panic("only a new helper is audited, and only when it's asked")
+    :catching_up | :holding_until(_) => {}
+  }
+
   match gate.judge(@register, audit) {
     :outdated => {
       rebuild.link.order(:audit(@register.searches.keys()), @register)
@@ -143,10 +173,10 @@ fn Coordinator.switch_over(edit self, audit: Audit) {
   rebuild.stage = :reporting(Reporting { switched, old_rules })
 }
 
-fn ask_for_report(edit link: Link, new_rules: Str, register: Register) {
+fn ask_for_report(edit link: Link, other_rules: Str, register: Register) {
   proved require link.edits == register.edits
 
-  link.order(:compare(new_rules, register.searches.map((search, _) => search.name)), register)
+  link.order(:compare(other_rules, register.searches.map((search, _) => search.name)), register)
 }
 
 // Say that the helper that owes the report has obeyed the orders ahead of it. Then it has exactly
@@ -162,9 +192,16 @@ pub proof fn report_has_its_graves(coordinator: Coordinator, rebuild: Rebuild, r
   }
 }
 
-fn Coordinator.on_compared(edit self, take changes: List<Change>, position: Int) {
-  some(:reporting(reporting)) = @rebuild?.stage else panic("a report is asked for after a switch")
-  @end_rebuild(:switched(Switched { ..reporting.switched, changes, changes_position: position }))
+fn Coordinator.on_compared(edit self, take changes: List<Change>, mark: Mark) {
+  match @rebuild?.stage {
+    some(:previewing(missed)) => @open_trial(mark, missed, changes)
+    some(:reporting(reporting)) => @end_rebuild(:switched(Switched {
+      ..reporting.switched,
+      changes,
+      changes_position: mark.position,
+    }))
+    else => panic("a report is asked for at a `try`, or after a switch")
+  }
 }
 
 fn Coordinator.on_second_helper_failed(edit self, what: Str) {
@@ -175,6 +212,10 @@ fn Coordinator.on_second_helper_failed(edit self, what: Str) {
     } else {
       @rebuild is none and @last_outcome == :switched(before.switched)
     }
+  }
+
+  if @is_trying() {
+    return @end_rebuild(problem(:unavailable, "the trial's helper {what}, so the trial is over"))
   }
 
   some(:reporting(reporting)) = @rebuild?.stage
@@ -195,13 +236,21 @@ fn Coordinator.end_rebuild(edit self, take outcome: Response) {
 
   rebuild = @rebuild.take() else panic("only a rebuild that has begun can end")
   @actions.push(:kill(rebuild.link.id))
-  @last_outcome = outcome
-  @respond(rebuild.client, outcome)
+  @conclude(rebuild.client, outcome)
 }
 
-// This is for a client that didn't stay for the end of its rebuild.
+// Answers a `try` or a rebuild, if one is waiting.
+fn Coordinator.conclude(edit self, waiting: ClientId?, take outcome: Response) {
+  proved require outcome is not :found(_) | :saved(_)
+
+  client = waiting else return
+  @last_outcome = outcome
+  @respond(client, outcome)
+}
+
+// This is for a client that didn't stay for the answer to its `try` or its rebuild.
 fn Coordinator.report(self) -> Response {
-  if @rebuild is not none { return problem(:busy, "a rebuild is under way") }
+  if @rebuild is some(rebuild) and rebuild.client is not none { return @busy() }
   @last_outcome else problem(:not_found, "there's been no rebuild since the daemon started")
 }
 

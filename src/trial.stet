@@ -1,0 +1,32 @@
+// A trial is a rebuild that stops short of the switch. Its helper is sent the snapshot, and then at
+// once an audit and a comparison, so both are of the moment of the `try`, and neither needs the
+// serving helper. From then on it's sent each edit, like any new helper.
+part of coordinator
+
+fn Coordinator.begin_trial(edit self, client: ClientId, source: Str) {
+  if @objection_to(source) is some(refusal) { return @respond(client, refusal) }
+
+  var link = @new_link(source, 0s)
+  link.order(:audit(@register.searches.keys()), @register)
+  ask_for_report(edit link, @register.rules, @register)
+  stage = Stage.previewing(gate.possible_misses(@register))
+  @rebuild = Rebuild { client, rules: source, link, stage, is_trial: true }
+}
+
+// The trial's helper has compared its own rules with those in force. A switch goes the other way.
+fn Coordinator.open_trial(edit self, mark: Mark, take missed: List<Miss>, take back: List<Change>) {
+  for edit change in back { swap(edit change.gained, edit change.lost) }
+  @leave_trial_open(:tried(Tried { mark, missed, changes: back }))
+}
+
+fn Coordinator.leave_trial_open(edit self, take outcome: Response) {
+  proved require outcome is not :found(_) | :saved(_)
+
+  edit trial = @rebuild else panic("only a trial that has begun can open")
+  trial.stage = :open
+  @conclude(trial.client.take(), outcome)
+}
+
+fn Coordinator.is_trying(self) -> Bool { @rebuild is some(rebuild) and rebuild.is_trial }
+
+fn no_trial() -> Response { problem(:not_found, "no trial is under way") }

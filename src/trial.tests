@@ -1,0 +1,145 @@
+import ./bench { Bench, FakeJournal }
+import ./changes { Change, Matches }
+import ./graves { Mark, Miss, SavedSearch }
+import ./protocol { ReadRules, RulesText, Tried, problem }
+import ./samples { put }
+
+with Journal = FakeJournal {}
+
+// Helper 1 serves, with no rules, and has the grave a of a Nowak.
+fn with_nowak() -> Bench {
+  var bench = Bench.new()
+  _ = bench.correct([put("a", "Nowak")])
+  bench.settle()
+  bench
+}
+
+// Helper 2 has an open trial of "w -> v".
+fn with_trial() -> Bench {
+  var bench = with_nowak()
+  tried = bench.try_rules("w -> v")
+  bench.settle()
+  expect bench.responses[tried] is some(:tried(_))
+  bench
+}
+
+fn answer(edit bench: Bench, request: Request) -> Response? {
+  asked = bench.ask(request)
+  bench.responses[asked]
+}
+
+// Returns `is_trying` and `is_rebuilding`.
+fn activity(edit bench: Bench) -> (Bool, Bool) {
+  some(:status(status)) = answer(edit bench, :status) else panic("it's answered at once")
+  (status.is_trying, status.is_rebuilding)
+}
+
+const trial_rules = Request.rules(ReadRules { trial: true })
+
+fn expect_no_trace(edit bench: Bench) {
+  bench.wait(1s)
+  search = bench.search("Novak")
+  bench.settle()
+  expect bench.found(search) == "" and bench.children.keys() == [1]
+  expect activity(edit bench) == (false, false)
+  expect answer(edit bench, trial_rules) == problem(:not_found, "no trial is under way")
+  expect not Journal.entries.any(entry => entry is :adopt_rules(_))
+}
+
+test "a trial's reply is of the moment of the try, and needs no serving helper" {
+  var bench = with_nowak()
+  _ = bench.save_search("Novak", "a", required: false)
+  _ = bench.save_search("Nowack", "a", required: true)
+  tried = bench.try_rules("w -> v")
+
+  _ = bench.ask(:forget_search(SavedSearch { name: "Nowack", grave: "a" }))
+  _ = bench.save_search("Sowa", "a", required: true)
+  saved = bench.correct([put("a", "Lis"), put("b", "Novak")])
+  expect bench.responses[saved] is some(:saved(_))
+
+  bench.drain(2)
+  search = SavedSearch { name: "Nowack", grave: "a" }
+  gained = Matches { graves: 1, examples: ["nowak"] }
+  expect bench.responses[tried] == :tried(Tried {
+    mark: Mark { position: 1, records: 1 },
+    missed: [Miss { search, required: true, surname: "Nowak" }],
+    changes: [Change { name: "novak", gained, lost: Matches { graves: 0, examples: [] } }],
+  })
+
+  expect answer(edit bench, :report) == bench.responses[tried]
+}
+
+test "a trial is under way from the try, and keeps other work out" {
+  var bench = with_nowak()
+  busy = problem(:busy, "a trial is under way")
+  _ = bench.try_rules("w -> v")
+  expect answer(edit bench, :report) == busy
+  if each(true, false) { bench.settle() }
+
+  expect activity(edit bench) == (true, false)
+  expect answer(edit bench, trial_rules) == :rules(RulesText { rules: "w -> v" })
+  for other in [bench.try_rules("w -> v"), bench.try_rules("w"), bench.rebuild("w -> v\n")] {
+    expect bench.responses[other] == busy
+  }
+}
+
+test "a rebuild keeps a trial out until its report is made, and isn't one" {
+  var bench = with_nowak()
+  _ = bench.rebuild("w -> v")
+  if each(true, false) { bench.drain(2) }
+  tried = bench.try_rules("w -> v")
+  expect bench.responses[tried] == problem(:busy, "a rebuild is under way")
+  expect activity(edit bench) == (false, true)
+  expect answer(edit bench, trial_rules) == problem(:not_found, "no trial is under way")
+}
+
+test "rules with a mistake open no trial" {
+  var bench = with_nowak()
+  tried = bench.try_rules("w")
+  expect bench.responses[tried]
+    == problem(:invalid, "line 1 of the rules: expected PATTERN -> REPLACEMENT")
+  expect_no_trace(edit bench)
+}
+
+type Ending = cancel | crash | hang | wrong_reply
+
+// Ends helper 2's trial, and returns the code that's due to whoever was waiting for it. The helper
+// has to owe a reply.
+fn end_trial(edit bench: Bench, ending: Ending) -> protocol.Code {
+  bench.drain(1)
+  match ending {
+    :cancel => expect answer(edit bench, :cancel) == :canceled
+    :crash => bench.crash(2)
+    :hang => bench.wait(1m)
+    :wrong_reply => expect bench.step(2, instead: :audited(Map()))
+  }
+
+  if ending is :cancel { :canceled } else { :unavailable }
+}
+
+test "a trial that ends while it's being built answers its try" {
+  var bench = with_nowak()
+  _ = bench.save_search("Novak", "a", required: false)
+  tried = bench.try_rules("w -> v")
+  for _ in 0..each(0..4) { expect bench.step(2) }
+  code = end_trial(edit bench, each(Ending.all))
+  expect bench.error(tried) == code and answer(edit bench, :report) == bench.responses[tried]
+  expect_no_trace(edit bench)
+}
+
+test "an open trial that ends isn't restarted, and its reply can still be had" {
+  var bench = with_trial()
+  _ = bench.correct([put("b", "Lis")])
+  _ = end_trial(edit bench, each(Ending.all))
+  expect answer(edit bench, :report) is some(:tried(_))
+  expect_no_trace(edit bench)
+}
+
+test "a trial stays open if it's unused, or the serving helper is replaced" {
+  var bench = with_trial()
+  bench.wait(24h)
+  bench.crash(1)
+  bench.wait(1s)
+  bench.settle()
+  expect activity(edit bench) == (true, false) and bench.children.keys().sorted() == [2, 3]
+}
