@@ -90,6 +90,10 @@ pub fn Bench.search(edit self, name: Name) -> Int { @ask(:search(Search { name }
 pub fn Bench.rebuild(edit self, rules: Str) -> Int { @ask(:rebuild(NewRules { rules })) }
 pub fn Bench.try_rules(edit self, rules: Str) -> Int { @ask(:try_rules(NewRules { rules })) }
 
+pub fn Bench.search_trial(edit self, name: Name) -> Int {
+  @ask(:search(Search { name, trial: true }))
+}
+
 pub fn Bench.save_search(edit self, name: Name, grave: Id, required: Bool) -> Int {
   @ask(:save_search(Expectation { search: SavedSearch { name, grave }, required }))
 }

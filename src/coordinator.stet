@@ -5,13 +5,13 @@ part rebuild, trial, freshness
 import system
 import ./changes { Change }
 import ./gate { Audit }
-import ./graves { Expectation, Id, Mark, Miss, after_edits }
+import ./graves { Expectation, Id, Mark, Miss, Name, after_edits }
 import ./helper { Helper, Order, Reply }
 import ./journal { Journal }
 import ./link { Asker, ClientId, HelperId, Link }
 import ./protocol {
   Found, Refused, Request, Response, RulesText, Status, Switched, Tried, max_waiting_searches,
-  problem,
+  max_waiting_trial_searches, problem,
 }
 import ./register { Entry, Register }
 import ./rules
@@ -142,13 +142,11 @@ pub fn Coordinator.on_request(edit self, client: ClientId, request: Request) {
 
   match request {
     :correct(correct) => @write(client, :correct(correct.edits))
-    :search(_) if @serving.asker_count >= max_waiting_searches => {
+    :search(search) if search.trial => @search_trial(client, search.name)
+    :search(_) if @serving.ordinary_searches >= max_waiting_searches => {
       @respond(client, problem(:busy, "too many searches are waiting, so try again soon"))
     }
-    :search(search) => {
-      asker = Asker { client, name: search.name, began_at: proof_only(@register.position) }
-      @serving.order(:search(asker.name), @register, asker)
-    }
+    :search(search) => @serving.search(client, search.name, is_trial: false, register: @register)
     :show(show) => @respond(client, @show(show.id))
     :save_search(saved) => @write(client, :save_search(saved.search, saved.required))
     :forget_search(search) => @write(client, :forget_search(search))

@@ -8,6 +8,7 @@ import system
 import server/scenarios { main_host, run_command, write_file }
 import ./helper { Helper, Order }
 import ./main
+import ./protocol { Request, Search }
 import ./samples { polish_rules, sample_graves }
 
 fn with_daemon(scene: fn()) {
@@ -74,6 +75,33 @@ test "a miss has its grave's surname unless that's gone, and a saved search has 
     expect responses[3].ends_with(`"saved_searches":[{` + search + "}]}")
     expect responses[5] == `{"reply":"refused","missed":[{` + search + "}]}"
   })
+}
+
+test "a trial is opened, searched and read back on the socket" with scenarios {
+  with_daemon(() => {
+    expect talk([
+      `{"op":"try","rules":"w -> v"}`,
+      put_nowak,
+      `{"op":"search","name":"Novak","trial":true}`,
+      `{"op":"search","name":"Novak","trial":false}`,
+      `{"op":"rules","trial":true}`,
+      `{"op":"rules"}`,
+      `{"op":"status"}`,
+    ])
+      == [
+        `{"reply":"tried","mark":{"position":0,"records":0},"missed":[],"changes":[]}`,
+        `{"reply":"saved","position":1,"records":1}`,
+        nowak_found,
+        `{"reply":"found","position":1,"graves":[]}`,
+        `{"reply":"rules","rules":"w -> v"}`,
+        `{"reply":"rules","rules":""}`,
+        `{"reply":"status","position":1,"records":1,"is_rebuilding":false,"is_trying":true,"saved_searches":[]}`,
+      ]
+  })
+}
+
+test "the command sends an ordinary search as it did before there were trials" {
+  expect json.encode(Request.search(Search { name: "NOWAK" })) == find_nowak
 }
 
 test "an acknowledged correction outlasts a power cut" with scenarios {

@@ -14,9 +14,15 @@ const max_light_edits = 100
 pub type HelperId = distinct Int
 pub type ClientId = distinct Int
 
-// A client who's waiting for a search: the edit position when it began, and how many helpers have
-// died before answering it.
-pub data Asker { client: ClientId, name: Name, began_at: ProofOnly<Int>, failures: Int = 0 }
+// A client who's waiting for a search: whether it was asked of a trial, the edit position when it
+// began, and how many helpers have died before answering it.
+pub data Asker {
+  client: ClientId,
+  name: Name,
+  is_trial: Bool,
+  began_at: ProofOnly<Int>,
+  failures: Int = 0,
+}
 
 pub data Job { order: Order, mark: Mark, asker: Asker? = none }
 
@@ -37,7 +43,8 @@ pub spec fn agree(orders: [Order], edits: [Edit]) -> Bool {
 pub type Link {
   pub readonly id: HelperId,
   pub readonly jobs: Deque<Job> = Deque(),
-  pub readonly asker_count: Size = 0,
+  pub readonly ordinary_searches: Size = 0,
+  pub readonly trial_searches: Size = 0,
   sent: Size = 0,
   process: Process,
   // Every order that has been queued, and the rules and the register's edits that they stand for.
@@ -46,7 +53,8 @@ pub type Link {
   pub readonly edits: ProofOnly<List<Edit>>,
 }
   claim @sent <= @jobs.size <= @orders.size
-  claim @asker_count == @askers().size
+  claim @trial_searches == @askers().count(asker => asker.is_trial)
+  claim @ordinary_searches + @trial_searches == @askers().size
   claim every at, job in @jobs { job.order == @orders[@orders.size - @jobs.size + at] }
   claim agree(@orders, @edits)
   // The first order gives the helper its rules, and no other changes them.
@@ -141,8 +149,19 @@ pub fn Link.order(edit self, take order: Order, register: Register, take asker: 
 
   @orders = proof_only(@orders + [order])
   @edits = register.edits
-  if asker is not none { @asker_count += 1 }
+  if asker is some(waiting) {
+    if waiting.is_trial { @trial_searches += 1 } else { @ordinary_searches += 1 }
+  }
+
   @jobs.push_back(Job { order, mark: register.mark(), asker })
+}
+
+// Queues a client's search, which begins now.
+pub fn Link.search(edit self, client: ClientId, name: Name, is_trial: Bool, register: Register) {
+  proved require register.edits == @edits
+
+  asker = Asker { client, name, is_trial, began_at: proof_only(register.position) }
+  @order(:search(name), register, asker)
 }
 
 // Returns true once, when it's time to start the helper's process.
@@ -194,7 +213,10 @@ pub fn Link.receive(edit self, reply: Reply, now: MonotonicTime) -> Job {
   if reply.mark != @jobs[0].mark { fail Fault.wrong_mark }
   if not reply.answer.fits(@jobs[0].order) { fail Fault.wrong_answer }
   @sent -= 1
-  if @jobs[0].asker is not none { @asker_count -= 1 }
+  if @jobs[0].asker is some(answered) {
+    if answered.is_trial { @trial_searches -= 1 } else { @ordinary_searches -= 1 }
+  }
+
   @process = :quiet_since(now)
   @jobs.pop_front() else panic("a job that was sent is in the queue")
 }
@@ -211,7 +233,7 @@ pub fn Link.take_askers(edit self) -> List<Asker> {
     @jobs[at].asker = none
   }
 
-  @asker_count = 0
+  (@ordinary_searches, @trial_searches) = (0, 0)
   askers
 }
 

@@ -31,7 +31,7 @@ type Command =
   | remove(id: Id)  // remove a grave
   | load(file: cli.File)  // put each row of a CSV file with the columns id, surname and details
   | show(id: Id)  // print one grave
-  | search(name: TypedName)  // print the graves whose surnames match
+  | search(name: TypedName, WhichRules)  // print the graves whose surnames match
   | save_search(name: TypedName, id: Id, SaveSearch)  // check that new rules find ID by NAME
   | forget_search(name: Name, id: Id)  // stop checking that
   | rebuild(rules: cli.File)  // index under new rules, and switch over if they pass
@@ -89,7 +89,7 @@ fn run(socket: Path, command: Command) -> u8 {
       client.print(connection.load_csv(file.path()))
     }
     :show(id) => ask(socket, :show(Show { id }))
-    :search(name) => ask(socket, :search(Search { name }))
+    :search(name, which) => ask(socket, :search(Search { name, trial: which.trial }))
     :save_search(name, grave, options) => {
       search = SavedSearch { name, grave }
       ask(socket, :save_search(Expectation { search, required: not options.optional }))

@@ -193,11 +193,12 @@ fn refusal(message: Str) -> CommandResult {
 test "a trial says what a switch would do, and doesn't switch" with scenarios {
   with_daemon(() => {
     load_sample()
-    expect run_command("rules --trial") == refusal("no trial is under way")
+    expect run_command(each("rules --trial", "search --trial Lis"))
+      == refusal("no trial is under way")
     tried = output("try polish.rules")
     expect tried.lines().join("\n") == "tried: position 6, records 6\n" + polish_changes.join("\n")
     expect output("report") == tried
-    expect found("search Kowalski") == "A-1"
+    expect found("search Kowalski") == "A-1" and found("search --trial Kowalski") == "A-1 A-2 B-7"
     expect output("rules") == "" and output("rules --trial").bytes == polish_rules
     expect output("status") == "position 6, records 6\na trial is under way\n"
   })

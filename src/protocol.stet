@@ -10,6 +10,7 @@ pub const max_request_bytes = 4 << 20
 // only some of the connections, and the rest stay free for work that needs no helper.
 pub const max_connections = 512
 pub const max_waiting_searches = 448
+pub const max_waiting_trial_searches = 16
 
 pub type Request =
   | correct(Correct)
@@ -30,10 +31,13 @@ pub Request is Json {
 }
 
 pub data Correct { edits: List<Edit> }
-pub data Search { name: Name }
+pub data Search { name: Name, trial: Bool = false }
 pub data Show { id: Id }
 pub data NewRules { rules: Text }
 pub data ReadRules { trial: Bool = false }
+
+// An ordinary search is sent without `trial`, so a daemon from before an upgrade still takes it.
+pub Search is Json { omits_defaults = true }
 
 pub type Response =
   | saved(Mark)

@@ -231,11 +231,13 @@ fn Coordinator.on_second_helper_failed(edit self, what: Str) {
   rebuild = Rebuild { ..rebuild, link, stage: :reporting(Reporting { ..reporting, failures }) }
 }
 
+// Any trial searches that are waiting get the outcome too.
 fn Coordinator.end_rebuild(edit self, take outcome: Response) {
   proved require outcome is not :found(_) | :saved(_)
 
-  rebuild = @rebuild.take() else panic("only a rebuild that has begun can end")
+  var rebuild = @rebuild.take() else panic("only a rebuild that has begun can end")
   @actions.push(:kill(rebuild.link.id))
+  for asker in rebuild.link.take_askers() { @respond(asker.client, outcome) }
   @conclude(rebuild.client, outcome)
 }
 

@@ -27,6 +27,23 @@ fn Coordinator.leave_trial_open(edit self, take outcome: Response) {
   @conclude(trial.client.take(), outcome)
 }
 
+fn Coordinator.search_trial(edit self, client: ClientId, name: Name) {
+  edit trial = @rebuild else return @respond(client, no_trial())
+  if not trial.is_trial { return @respond(client, no_trial()) }
+  if trial.stage is :previewing(_) {
+    return @respond(client, problem(:busy, "the trial is still being built"))
+  }
+
+  if trial.link.trial_searches >= max_waiting_trial_searches {
+    return @respond(
+      client,
+      problem(:busy, "too many trial searches are waiting, so try again soon"),
+    )
+  }
+
+  trial.link.search(client, name, is_trial: true, register: @register)
+}
+
 fn Coordinator.is_trying(self) -> Bool { @rebuild is some(rebuild) and rebuild.is_trial }
 
 fn no_trial() -> Response { problem(:not_found, "no trial is under way") }

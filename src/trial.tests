@@ -38,8 +38,9 @@ const trial_rules = Request.rules(ReadRules { trial: true })
 
 fn expect_no_trace(edit bench: Bench) {
   bench.wait(1s)
-  search = bench.search("Novak")
+  (search, trial_search) = (bench.search("Novak"), bench.search_trial("Novak"))
   bench.settle()
+  expect bench.error(trial_search) == :not_found
   expect bench.found(search) == "" and bench.children.keys() == [1]
   expect activity(edit bench) == (false, false)
   expect answer(edit bench, trial_rules) == problem(:not_found, "no trial is under way")
@@ -89,6 +90,8 @@ test "a rebuild keeps a trial out until its report is made, and isn't one" {
   if each(true, false) { bench.drain(2) }
   tried = bench.try_rules("w -> v")
   expect bench.responses[tried] == problem(:busy, "a rebuild is under way")
+  search = bench.search_trial("Novak")
+  expect bench.error(search) == :not_found
   expect activity(edit bench) == (false, true)
   expect answer(edit bench, trial_rules) == problem(:not_found, "no trial is under way")
 }
@@ -127,10 +130,11 @@ test "a trial that ends while it's being built answers its try" {
   expect_no_trace(edit bench)
 }
 
-test "an open trial that ends isn't restarted, and its reply can still be had" {
+test "an open trial that ends answers its searches, isn't restarted, and leaves its reply" {
   var bench = with_trial()
-  _ = bench.correct([put("b", "Lis")])
-  _ = end_trial(edit bench, each(Ending.all))
+  searches = [bench.search_trial("Novak"), bench.search_trial("Lis")]
+  code = end_trial(edit bench, each(Ending.all))
+  expect searches.all(search => bench.error(search) == code)
   expect answer(edit bench, :report) is some(:tried(_))
   expect_no_trace(edit bench)
 }
@@ -140,6 +144,50 @@ test "a trial stays open if it's unused, or the serving helper is replaced" {
   bench.wait(24h)
   bench.crash(1)
   bench.wait(1s)
+  (search, trial_search) = (bench.search("Novak"), bench.search_trial("Novak"))
   bench.settle()
+  expect bench.found(search) == "" and bench.found(trial_search) == "a"
   expect activity(edit bench) == (true, false) and bench.children.keys().sorted() == [2, 3]
+}
+
+test "a trial is searched only once it's open, and has the edits made while it was built" {
+  var bench = with_nowak()
+  tried = bench.try_rules("w -> v")
+  _ = bench.correct([put("b", "Novak"), put("c", "Nowak"), :remove("a")])
+  while bench.responses[tried] is none {
+    early = bench.search_trial("Novak")
+    expect bench.error(early) == :busy and bench.step(2)
+  }
+
+  search = bench.search_trial("Novak")
+  bench.drain(2)
+  expect bench.found(search) == "b c"
+}
+
+// Sends searches for Novak until one is turned away, and returns the others.
+fn fill_queue(edit bench: Bench, is_trial: Bool) -> List<Int> {
+  var waiting = List<Int>()
+  for _ in 0..500 {
+    search = if is_trial { bench.search_trial("Novak") } else { bench.search("Novak") }
+    if bench.error(search) == :busy { break }
+    waiting.push(search)
+  }
+
+  waiting
+}
+
+test "16 trial searches may wait beside 448 others, and hold up no correction" {
+  var bench = with_trial()
+  early = if each(true, false) { fill_queue(edit bench, is_trial: false) } else { [] }
+  trial = fill_queue(edit bench, is_trial: true)
+  ordinary = early + fill_queue(edit bench, is_trial: false)
+  expect trial.size == 16 and ordinary.size == 448
+
+  saved = bench.correct([put("b", "Lis")])
+  expect bench.responses[saved] is some(:saved(_))
+  expect bench.step(2) and fill_queue(edit bench, is_trial: true).size == 1
+
+  bench.settle()
+  expect trial.all(search => bench.found(search) == "a")
+  expect ordinary.all(search => bench.found(search) == "")
 }
