@@ -137,6 +137,7 @@ test "a switch reports the names that gained or lost matches, and can be asked a
 fn load_sample() {
   write_file("graves.csv", sample_graves)
   write_file("polish.rules", polish_rules)
+  write_file("few.rules", "w -> v\n")
   _ = output("load graves.csv")
 }
 
@@ -201,6 +202,71 @@ test "a trial says what a switch would do, and doesn't switch" with scenarios {
     expect found("search Kowalski") == "A-1" and found("search --trial Kowalski") == "A-1 A-2 B-7"
     expect output("rules") == "" and output("rules --trial").bytes == polish_rules
     expect output("status") == "position 6, records 6\na trial is under way\n"
+  })
+}
+
+test "a trial follows corrections, and a rebuild of the same text takes it live" with scenarios {
+  with_daemon(() => {
+    load_sample()
+    for command in ["try polish.rules", "put E-1 Kowalsky ''", "remove A-2"] { _ = output(command) }
+    expect found("search --trial Kowalski") == "A-1 B-7 E-1"
+    for command in ["try few.rules", "rebuild few.rules", "try polish.rules"] {
+      expect run_command(command) == refusal("a trial is under way")
+    }
+
+    expect output("rebuild polish.rules").lines() == [
+      "switched: position 8, records 6",
+      "kovalsky gained 2 graves: kowalski, kowalsky",
+      "kowalski gained 2 graves: kovalsky, kowalsky",
+      "kowalsky gained 2 graves: kovalsky, kowalski",
+      "nowak gained 1 grave: nowakówna",
+      "nowakówna gained 1 grave: nowak",
+    ]
+    expect run_command("search --trial Kowalski") == refusal("no trial is under way")
+    expect output("rules").bytes == polish_rules
+
+    main_host().power_loss()
+    main_host().start()
+    expect output("rules").bytes == polish_rules
+  })
+}
+
+test "a trial that misses a required search opens, and stays open when it's refused"
+    with scenarios {
+  with_daemon(() => {
+    load_sample()
+    for command in ["rebuild polish.rules", "save-search Kovalsky A-1"] { _ = output(command) }
+    expect output("try few.rules").lines() == [
+      "tried: position 6, records 6",
+      "missed: required search for Kovalsky (grave A-1): the grave's surname is Kowalski",
+      "kovalsky lost 2 graves: kowalska, kowalski",
+      "kowalska lost 2 graves: kovalsky, kowalski",
+      "kowalski lost 2 graves: kovalsky, kowalska",
+      "nowak lost 1 grave: nowakówna",
+      "nowakówna lost 1 grave: nowak",
+    ]
+
+    refused = run_command("rebuild few.rules")
+    expect refused.exit_code == 1 and refused.stdout.starts_with("refused")
+    expect found("search Kovalsky") == "A-1 A-2 B-7" and found("search --trial Kovalsky") == "B-7"
+    _ = output("forget-search Kovalsky A-1")
+    expect output("rebuild few.rules").starts_with("switched: position 6, records 6\n")
+  })
+}
+
+test "a trial that missed nothing is judged afresh when it goes live" with scenarios {
+  with_daemon(() => {
+    load_sample()
+    _ = output("save-search Kovalsky A-1")
+    expect not output("try polish.rules").contains("missed")
+    _ = output("put A-1 Lis ''")
+    expect run_command("rebuild polish.rules") == CommandResult {
+      exit_code: 1,
+      stdout: "refused: the old helper stays\n"
+        + "missed: required search for Kovalsky (grave A-1): the grave's surname is Lis\n",
+    }
+
+    expect output("rules") == ""
   })
 }
 

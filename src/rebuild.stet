@@ -48,7 +48,15 @@ fn Coordinator.objection_to(self, source: Str) -> Response? {
   none
 }
 
+// An open trial of the very same text goes live. It's still a trial until it has switched.
 fn Coordinator.begin_rebuild(edit self, client: ClientId, source: Str) {
+  if edit @rebuild is some(trial) and trial.stage is :open and trial.rules == source {
+    trial.link.order(:audit(@register.searches.keys()), @register)
+    trial.client = client
+    trial.stage = :catching_up
+    return
+  }
+
   if @objection_to(source) is some(refusal) { return @respond(client, refusal) }
 
   var link = @new_link(source, 0s)
@@ -141,7 +149,7 @@ fn Coordinator.on_audit(edit self, audit: Audit) {
       rebuild.link.order(:audit(@register.searches.keys()), @register)
       rebuild.stage = :holding_until(Clock.monotonic() + max_hold)
     }
-    :refuse => @end_rebuild(:refused(Refused { missed: gate.misses(@register, audit) }))
+    :refuse => @decline_switch(:refused(Refused { missed: gate.misses(@register, audit) }))
     :take_over => @switch_over(audit)
   }
 }
@@ -161,7 +169,7 @@ fn Coordinator.switch_over(edit self, audit: Audit) {
   source = @rebuild?.rules else panic("only a rebuild switches")
   old_rules = @register.rules
   response = record(edit @register, :adopt_rules(source))
-  if response is not :saved(_) { return @end_rebuild(response) }
+  if response is not :saved(_) { return @decline_switch(response) }
 
   edit rebuild = @rebuild else panic("only a rebuild switches")
   swap(edit @serving, edit rebuild.link)
@@ -171,6 +179,14 @@ fn Coordinator.switch_over(edit self, audit: Audit) {
   ask_for_report(edit rebuild.link, rebuild.rules, @register)
   switched = Switched { mark: audit.mark, missed: gate.misses(@register, audit) }
   rebuild.stage = :reporting(Reporting { switched, old_rules })
+  rebuild.is_trial = false
+}
+
+// There's nothing wrong with the new helper, so a trial keeps it.
+fn Coordinator.decline_switch(edit self, take outcome: Response) {
+  proved require outcome is not :found(_) | :saved(_)
+
+  if @is_trying() { @leave_trial_open(outcome) } else { @end_rebuild(outcome) }
 }
 
 fn ask_for_report(edit link: Link, other_rules: Str, register: Register) {

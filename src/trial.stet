@@ -1,6 +1,7 @@
 // A trial is a rebuild that stops short of the switch. Its helper is sent the snapshot, and then at
 // once an audit and a comparison, so both are of the moment of the `try`, and neither needs the
-// serving helper. From then on it's sent each edit, like any new helper.
+// serving helper. From then on it's sent each edit, like any new helper, and a rebuild may take it
+// up.
 part of coordinator
 
 fn Coordinator.begin_trial(edit self, client: ClientId, source: Str) {
@@ -34,7 +35,8 @@ fn Coordinator.search_trial(edit self, client: ClientId, name: Name) {
     return @respond(client, problem(:busy, "the trial is still being built"))
   }
 
-  if trial.link.trial_searches >= max_waiting_trial_searches {
+  // The serving helper may still owe some from when it was a trial's.
+  if trial.link.trial_searches + @serving.trial_searches >= max_waiting_trial_searches {
     return @respond(
       client,
       problem(:busy, "too many trial searches are waiting, so try again soon"),

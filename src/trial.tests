@@ -1,6 +1,7 @@
 import ./bench { Bench, FakeJournal }
 import ./changes { Change, Matches }
 import ./graves { Mark, Miss, SavedSearch }
+import ./journal { Appended }
 import ./protocol { ReadRules, RulesText, Tried, problem }
 import ./samples { put }
 
@@ -190,4 +191,80 @@ test "16 trial searches may wait beside 448 others, and hold up no correction" {
   bench.settle()
   expect trial.all(search => bench.found(search) == "a")
   expect ordinary.all(search => bench.found(search) == "")
+}
+
+test "a trial goes live with its own helper, and is both a trial and a rebuild until then" {
+  var bench = with_trial()
+  rebuild = bench.rebuild("w -> v")
+  expect activity(edit bench) == (true, true) and bench.children.keys() == [1, 2]
+  for other in [bench.rebuild("w -> v"), bench.try_rules(""), bench.ask(:report)] {
+    expect bench.responses[other] == problem(:busy, "a rebuild is under way")
+  }
+
+  search = bench.search_trial("Novak")
+  expect bench.step(2) and bench.responses[search] is none
+  late = bench.search_trial("Novak")
+  expect activity(edit bench) == (false, true) and bench.error(late) == :not_found
+
+  bench.settle()
+  expect bench.found(search) == "a" and bench.children.keys() == [2]
+  expect bench.responses[rebuild] is some(:switched(switched)) and switched.changes == []
+}
+
+test "a trial that's still being built can't go live" {
+  var bench = with_nowak()
+  _ = bench.try_rules("w -> v")
+  for _ in 0..each(0..4) { expect bench.step(2) }
+  rebuild = bench.rebuild("w -> v")
+  expect bench.responses[rebuild] == problem(:busy, "a trial is under way")
+}
+
+test "a trial that ends while it's going live answers its rebuild and its searches" {
+  var bench = with_trial()
+  _ = bench.save_search("Novak", "a", required: true)
+  waiting = [bench.rebuild("w -> v"), bench.search_trial("Novak")]
+  code = end_trial(edit bench, each(Ending.all))
+  expect waiting.all(request => bench.error(request) == code)
+  expect_no_trace(edit bench)
+}
+
+test "a trial that can't switch stays open, and lets go of the writes that it held" {
+  var bench = with_trial()
+  outcome: Appended? = each(none, :failed, :unknown)
+  rebuild = bench.rebuild("w -> v")
+  _ = bench.save_search("Lis", "a", required: outcome is none)
+  expect bench.step(2)  // That audit is outdated.
+  (held, search) = (bench.correct([put("a", "Lis")]), bench.search_trial("Novak"))
+  expect bench.responses[held] is none
+
+  if outcome is some(fault) { Journal.append.answer_next(fault) }
+  bench.settle()
+  expect bench.responses[rebuild] is some(:refused(_) | :error(_))
+  expect answer(edit bench, :report) == bench.responses[rebuild]
+  expect bench.responses[held] is some(:saved(_)) and bench.found(search) == "a"
+  expect activity(edit bench) == (true, false)
+
+  again = bench.rebuild("w -> v")
+  bench.settle()
+  expect bench.responses[again] is some(:switched(_)) and bench.children.keys() == [2]
+}
+
+test "trial searches that outlast their trial count among the 16, and not among the 448" {
+  var bench = with_trial()
+  _ = bench.rebuild("w -> v")
+  trial = fill_queue(edit bench, is_trial: true)
+  expect bench.step(2)
+  bench.drain(1)
+  ordinary = fill_queue(edit bench, is_trial: false)
+  expect trial.size == 16 and ordinary.size == 448
+
+  _ = bench.try_rules("")
+  bench.drain(3)
+  if each(true, false) { bench.crash(2) }
+  expect fill_queue(edit bench, is_trial: true) == []
+
+  bench.wait(1s)
+  bench.settle()
+  expect (trial + ordinary).all(search => bench.found(search) == "a")
+  expect fill_queue(edit bench, is_trial: true).size == 16
 }
