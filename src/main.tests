@@ -344,6 +344,35 @@ test "volunteers who correct and search at once see their own edits, through a s
   })
 }
 
+test "volunteers who correct and search a trial at once see their own edits" with scenarios {
+  with_daemon(() => {
+    write_file("new.rules", "w -> v")
+    _ = output("try new.rules")
+    simulate(only: [], () => {
+      _ = tasks.map_index(3, n => {
+        for version in 0..2 {
+          _ = output("put g{n} Nowak {version}")
+          expect output("search --trial Novak").lines().has("g{n}\tNowak\t{version}")
+          expect output("search Novak") == ""
+        }
+      })
+    })
+  })
+}
+
+test "whatever fails in a trial, the rules in force stay, and nothing acknowledged is lost"
+    with scenarios {
+  with_daemon(() => {
+    write_file("new.rules", "w -> v")
+    (_, put) = simulate(() => {
+      tasks.all(() => run_command("try new.rules"), () => run_command("put a Nowak ''"))
+    })
+
+    expect output("rules") == "" and output("search Novak") == ""
+    if put.exit_code == 0 { expect found("search Nowak") == "a" }
+  })
+}
+
 test "whatever fails in a rebuild, nothing acknowledged is lost" with scenarios {
   with_daemon(() => {
     _ = output("put a Nowak ''")

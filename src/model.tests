@@ -5,7 +5,7 @@ import ./bench { Bench, FakeJournal }
 import ./changes { Change }
 import ./graves { Mark, Miss, SavedSearch }
 import ./journal { Appended, Journal }
-import ./protocol { Code, Found, Response, Switched }
+import ./protocol { Code, Found, ReadRules, Response, RulesText, Switched }
 import ./samples { Cemetery, Plot, RuleSet, SampleEdit, Surname }
 
 with Journal = FakeJournal {}
@@ -19,7 +19,14 @@ type Step =
   | disk(Appended)
   | restart(replays_doubt: Bool)
 
-type Ask = write(Write) | search(Surname) | rebuild(RuleSet) | cancel
+type Ask =
+  | write(Write)
+  | search(Surname)
+  | rebuild(RuleSet)
+  | try_rules(RuleSet)
+  | search_trial(Surname)
+  | cancel
+
 type Write = correct(Batch) | save(Surname, Plot, required: Bool) | forget(Surname, Plot)
 
 type HelperEvent =
@@ -34,8 +41,23 @@ type FewAsks = List<Ask> where it.size <= 3
 type Failures = List<(FewAsks, Bool)> where it.size <= 3
 
 // `allowed` has what the search should find at each moment since it began. `mishaps` counts the
-// steps since then that could have cost a helper its life.
-type OpenSearch { name: Surname, allowed: List<Found>, mishaps: Int = 0 }
+// steps since then that could have cost a helper its life. A trial search has its trial's
+// rules in `trial` until the switch, and may be turned away unless that trial was surely open.
+type OpenSearch {
+  name: Surname,
+  allowed: List<Found>,
+  mishaps: Int = 0,
+  trial: RuleSet? = none,
+  may_be_turned_away: Bool = false,
+}
+
+// `allowed` has what a switch would have reported when the `try` was taken. In a round, that may be
+// before or after each earlier write. `is_taken` is false until the step is over.
+type OpenTry { rules: RuleSet, allowed: List<Preview>, is_taken: Bool = false }
+type Preview { mark: Mark, missed: Set<Miss>, changes: List<Change> }
+
+// `id` is its `try`.
+type Trial { id: Int, rules: RuleSet }
 
 type OpenRebuild { rules: RuleSet, switch: Switch? = none }
 
@@ -54,6 +76,8 @@ type Model {
   position: Int = 0,
   rules: RuleSet = :exact,
   saved: Map<SavedSearch, Bool> = Map(),
+  trial: Trial? = none,
+  last_cancel: Int = -1,
   in_doubt: Write? = none,
   entries_seen: Size = 0,
   mishaps_unobserved: Int = 0,
@@ -61,6 +85,7 @@ type Model {
   writes: Map<Int, Write> = Map(),
   searches: Map<Int, OpenSearch> = Map(),
   rebuilds: Map<Int, OpenRebuild> = Map(),
+  tries: Map<Int, OpenTry> = Map(),
 }
 
 fn saved_search(name: Surname, plot: Plot) -> SavedSearch {
@@ -73,8 +98,8 @@ fn code_of(response: Response) -> Code? {
 
 fn Model.mark(self) -> Mark { Mark { position: @position, records: @cemetery.graves.size } }
 
-fn Model.found(self, name: Surname) -> Found {
-  Found { position: @position, graves: @cemetery.search(@rules, name.text) }
+fn Model.found(self, name: Surname, trial: RuleSet? = none) -> Found {
+  Found { position: @position, graves: @cemetery.search(trial else @rules, name.text) }
 }
 
 fn Model.misses(self, rules: RuleSet) -> Set<Miss> {
@@ -88,8 +113,23 @@ fn Model.misses(self, rules: RuleSet) -> Set<Miss> {
   }))
 }
 
-fn Model.note_moment(edit self) {
-  for id in @searches.keys() { @searches[id].allowed.push(@found(@searches[id].name)) }
+fn Model.preview(self, rules: RuleSet) -> Preview {
+  changes = @cemetery.report(@rules, rules, @saved.map((search, _) => search.name))
+  Preview { mark: @mark(), missed: @misses(rules), changes }
+}
+
+// `cause` is the write that led to this moment, if one did.
+fn Model.note_moment(edit self, cause: Int = -1) {
+  for id in @searches.keys() {
+    @searches[id].allowed.push(@found(@searches[id].name, @searches[id].trial))
+  }
+
+  for id in @tries.keys() {
+    if cause < id and not @tries[id].is_taken {
+      @tries[id].allowed.push(@preview(@tries[id].rules))
+    }
+  }
+
   for _, edit rebuild in @rebuilds {
     edit switch = rebuild.switch else continue
     names = @saved.map((search, _) => search.name)
@@ -123,7 +163,7 @@ fn Model.refuses(self, write: Write) -> Bool {
   }
 }
 
-fn Model.apply(edit self, write: Write) {
+fn Model.apply(edit self, write: Write, id: Int = -1) {
   match write {
     :save(name, plot, required) => @saved[saved_search(name, plot)] = required
     :forget(name, plot) => @saved.swap_remove(saved_search(name, plot))
@@ -133,40 +173,86 @@ fn Model.apply(edit self, write: Write) {
     }
   }
 
-  @note_moment()
+  @note_moment(id)
 }
 
 // A step's switch or refusal comes before its writes, since replies are taken before requests.
-fn Model.observe(edit self, bench: Bench) {
+fn Model.observe(edit self, edit bench: Bench) {
   for entry in copy Journal.entries[@entries_seen..] {
     if entry is :adopt_rules(source) { @switch_to(source) }
   }
 
+  had_mishap = @mishaps_unobserved > 0
   (@entries_seen, @mishaps_unobserved) = (Journal.entries.size, 0)
   for id, rebuild in @rebuilds {
     if bench.responses[id] is some(response) { @check_rebuild(rebuild, response) }
   }
 
   // Writes are made in the order that they came.
-  for id, write in copy @writes { @check_write(write, bench.responses[id] else break) }
+  for id, write in copy @writes { @check_write(id, write, bench.responses[id] else break) }
   expect @writes.keys().map(id => bench.responses[id] is none).is_sorted()
 
   for id, search in @searches {
-    match bench.responses[id] else continue {
-      :found(found) => expect search.allowed.has(found)
-      response => expect code_of(response) == :unavailable and search.mishaps >= 3
-    }
+    if bench.responses[id] is some(response) { @check_search(id, search, response) }
   }
 
+  for id in @tries.keys() { @check_try(id, bench.responses[id]) }
+  @check_trial(edit bench, had_mishap)
+
+  @tries.retain((id, _) => bench.responses[id] is none)
   @rebuilds.retain((id, _) => bench.responses[id] is none)
   @writes.retain((id, _) => bench.responses[id] is none)
   @searches.retain((id, _) => bench.responses[id] is none)
+}
+
+fn Model.check_search(self, id: Int, search: OpenSearch, response: Response) {
+  if response is :found(found) {
+    expect search.allowed.has(found)
+    return
+  }
+
+  expect match code_of(response) {
+    some(:unavailable) => search.mishaps >= if search.trial is none { 3 } else { 1 }
+    some(:canceled) => search.trial is not none and @last_cancel > id
+    some(:busy | :not_found) => search.may_be_turned_away
+    else => false
+  }
+}
+
+fn Model.check_try(edit self, id: Int, response: Response?) {
+  edit open = @tries[id]
+  if response is some(:error(problem)) and problem.code == :busy { return }
+  if not open.is_taken { @trial = Trial { id, rules: open.rules } }
+  open.is_taken = true
+  match response else return {
+    :tried(tried) => expect open.allowed.has(Preview {
+      mark: tried.mark,
+      missed: Set.of(tried.missed),
+      changes: tried.changes,
+    })
+    other => expect code_of(other) is some(:canceled | :unavailable)
+  }
+}
+
+// A trial lasts until a switch, a restart or a `cancel`, unless its helper may have failed.
+fn Model.check_trial(edit self, edit bench: Bench, had_mishap: Bool) {
+  if @trial is some(trial) and @last_cancel > trial.id { @trial = none }
+  asked = bench.ask(:rules(ReadRules { trial: true }))
+  if had_mishap and bench.error(asked) == :not_found { @trial = none }
+  match @trial {
+    some(trial) => expect bench.responses[asked] == :rules(RulesText { rules: trial.rules.source })
+    none => expect bench.error(asked) == :not_found
+  }
 }
 
 fn Model.switch_to(edit self, source: Str) {
   rules = RuleSet.all.first_where(set => set.source == source) else panic("it's a sample")
   missed = @misses(rules)
   expect not missed.any(each => each.required)
+
+  // Nobody switches past a trial to rules that they haven't seen.
+  if @trial.take() is some(trial) { expect trial.rules == rules }
+  for _, edit search in @searches { search.trial = none }
 
   // There's no open rebuild if a restart has replayed rules that were in doubt.
   if @rebuilds.keys().first() is some(id) {
@@ -199,7 +285,7 @@ fn Switch.allows(self, switched: Switched) -> Bool {
   allowed.any(report => switched.changes_position == report.0 and changes == report.1)
 }
 
-fn Model.check_write(edit self, write: Write, response: Response) {
+fn Model.check_write(edit self, id: Int, write: Write, response: Response) {
   if @refuses(write) {
     expect code_of(response) == :not_found
     return
@@ -207,7 +293,7 @@ fn Model.check_write(edit self, write: Write, response: Response) {
 
   match Journal.outcome {
     :saved => {
-      @apply(write)
+      @apply(write, id)
       expect response == :saved(@mark())
     }
     :failed => expect code_of(response) == :unavailable
@@ -226,7 +312,17 @@ fn Model.ask(edit self, edit bench: Bench, ask: Ask) {
       allowed: [@found(name)],
     }
     :rebuild(rules) => @rebuilds[bench.rebuild(rules.source)] = OpenRebuild { rules }
-    :cancel => _ = bench.ask(:cancel)
+    :try_rules(rules) => @tries[bench.try_rules(rules.source)] = OpenTry {
+      rules,
+      allowed: [@preview(rules)],
+    }
+    :search_trial(name) => @searches[bench.search_trial(name.text)] = OpenSearch {
+      name,
+      allowed: if @trial is some(trial) { [@found(name, trial.rules)] } else { [] },
+      trial: @trial?.rules,
+      may_be_turned_away: @trial is none or not @tries.is_empty() or bench.is_mid_round,
+    }
+    :cancel => @last_cancel = bench.ask(:cancel)
   }
 }
 
@@ -243,7 +339,7 @@ fn Model.befall(edit self, edit bench: Bench, event: HelperEvent) {
   match event {
     :work(is_newest, orders) => for _ in 0..orders {
       if pick(bench, is_newest) is some(id) { _ = bench.step(id) }
-      if not bench.is_mid_round { @observe(bench) }
+      if not bench.is_mid_round { @observe(edit bench) }
     }
     :crash(is_newest) => if pick(bench, is_newest) is some(id) { bench.crash(id) }
     :skip_answer(is_newest) => if pick(bench, is_newest) is some(id) {
@@ -257,7 +353,7 @@ fn pick(bench: Bench, is_newest: Bool) -> Int? {
 }
 
 fn Model.restart(edit self, edit bench: Bench, replays_doubt: Bool) {
-  (@writes, @searches, @rebuilds) = (Map(), Map(), Map())
+  (@writes, @searches, @rebuilds, @tries, @trial) = (Map(), Map(), Map(), Map(), none)
   if Journal.in_doubt.take() is some(entry) and replays_doubt {
     Journal.entries.push(entry)
     if entry is not :adopt_rules(_) { @apply(@in_doubt else panic("its client was told")) }
@@ -284,17 +380,17 @@ fn Model.play(edit self, edit bench: Bench, step: Step) {
     :restart(replays_doubt) => @restart(edit bench, replays_doubt)
   }
 
-  @observe(bench)
+  @observe(edit bench)
 }
 
 fn Model.finish(edit self, edit bench: Bench) {
   for _ in 0..2 {
     @play(edit bench, :wait(is_long: false))
-    while bench.children.keys().any(id => bench.step(id)) { @observe(bench) }
+    while bench.children.keys().any(id => bench.step(id)) { @observe(edit bench) }
   }
 
-  expect @writes.is_empty() and @searches.is_empty() and @rebuilds.is_empty()
-  expect bench.children.size == 1
+  expect @writes.is_empty() and @searches.is_empty() and @rebuilds.is_empty() and @tries.is_empty()
+  expect bench.children.size == if @trial is none { 1 } else { 2 }
 }
 
 fn check(steps: [Step], last_rules: RuleSet) {
@@ -302,13 +398,18 @@ fn check(steps: [Step], last_rules: RuleSet) {
   for step in steps { model.play(edit bench, step) }
   model.finish(edit bench)
 
-  for name in Surname.all { model.play(edit bench, :ask(:search(name))) }
+  for name in Surname.all {
+    model.play(edit bench, :ask(:search(name)))
+    model.play(edit bench, :ask(:search_trial(name)))
+  }
+
   model.finish(edit bench)
 
-  // Once all is well again, a rebuild is refused only for a required search.
+  // Once all is well again, a rebuild is refused only for a required search. If a trial is open,
+  // this takes it live.
   Journal.outcome = :saved
   last = bench.responses.size
-  model.play(edit bench, :ask(:rebuild(last_rules)))
+  model.play(edit bench, :ask(:rebuild(model.trial?.rules else last_rules)))
   model.finish(edit bench)
   expect bench.responses[last] is some(:refused(_))
     or bench.responses[last] is some(:switched(switched)) and switched.changes is not none
@@ -379,4 +480,47 @@ test "the same, starting with a report that one helper after another fails at" (
   }
 
   check(all + steps, after)
+}
+
+// Helper 2 has been told to try these rules, and has yet to do anything.
+fn trying(rules: RuleSet, name: Surname) -> List<Step> {
+  [
+    put(:first, :kowalski),
+    put(:third, :kovalski),
+    :ask(:write(:save(name, :first, required: true))),
+    :ask(:try_rules(rules)),
+    put(:second, :kowalska),
+  ]
+}
+
+test "the same, starting with a trial that's being built or is open" (
+  rules: RuleSet,
+  name: Surname,
+  asks: FewAsks,
+  progress: Orders,
+  steps: List<Step>,
+) {
+  work: List<Step> = [:round([], asks), :helper(:work(is_newest: true, orders: progress))]
+  check(trying(rules, name) + work + steps, rules)
+}
+
+test "the same, starting with a trial that's going live" (
+  rules: RuleSet,
+  name: Surname,
+  waiting: FewAsks,
+  disk: Appended,
+  events: FewEvents,
+  asks: FewAsks,
+  steps: List<Step>,
+) {
+  going_live: List<Step> = [
+    :helper(:work(is_newest: true, orders: 4)),
+    :ask(:rebuild(rules)),
+    :ask(:search_trial(name)),
+    :round([], waiting),
+    :disk(disk),
+    :round(events, asks),
+  ]
+
+  check(trying(rules, name) + going_live + steps, rules)
 }
