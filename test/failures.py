@@ -2,23 +2,13 @@
 """What the commands print when a helper is stuck or dies. Each check begins with the sample."""
 import contextlib
 import os
-import pathlib
 import signal
 import sys
 import tempfile
 import time
 
 sys.dont_write_bytecode = True
-from harness import Client, daemon, helper_pid, read_log, start, wait_for
-
-SAMPLE = pathlib.Path(__file__).resolve().parent.parent / "sample"
-
-
-def lines_of(command):
-    """Waits for a command that has to succeed."""
-    stdout, stderr = command.communicate(timeout=30)
-    assert (command.returncode, stderr) == (0, ""), stderr
-    return stdout.splitlines()
+from harness import SAMPLE, Client, daemon, helper_pid, lines_of, read_log, start, wait_for
 
 
 @contextlib.contextmanager

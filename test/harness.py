@@ -2,12 +2,14 @@
 import contextlib
 import json
 import os
+import pathlib
 import re
 import socket
 import subprocess
 import time
 
 PROGRAM = os.environ["PROGRAM"]
+SAMPLE = pathlib.Path(__file__).resolve().parent.parent / "sample"
 
 
 def wait_for(condition):
@@ -41,6 +43,13 @@ def daemon(*options):
 def start(*arguments):
     pipe = subprocess.PIPE
     return subprocess.Popen([PROGRAM, *arguments], stdout=pipe, stderr=pipe, text=True)
+
+
+def lines_of(command):
+    """Waits for a command that has to succeed."""
+    stdout, stderr = command.communicate(timeout=30)
+    assert (command.returncode, stderr) == (0, ""), stderr
+    return stdout.splitlines()
 
 
 def helper_pid(number):

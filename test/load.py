@@ -1,5 +1,5 @@
 #!/usr/bin/env python3
-"""Rebuilds a large index while volunteers correct and search, and prints how long they waited.
+"""Rebuilds and tries a large index while volunteers work, and prints how long they waited.
 
 Set GRAVES for another size.
 """
@@ -18,6 +18,7 @@ from harness import PROGRAM, Client, daemon, helper_pid, read_log, wait_for
 GRAVES = int(os.environ.get("GRAVES", 200_000))
 SYLLABLES = "ko wa szy mań no lis rze cza bą dro wiś nie ka miń le wan do zie ja łu".split()
 ENDINGS = ["ski", "ska", "k", "kówna"]
+NO_LETTERS = ",".join("abcdefghijklmnopqrstuvwyząłńóś") + " ->"
 
 random.seed(1)
 with open("graves.csv", "w", encoding="utf-8") as rows:
@@ -42,7 +43,7 @@ def volunteer(number, stop):
     return count, put_wait, search_wait
 
 
-def rebuild_under_load(rules):
+def run_under_load(command, rules):
     stop = threading.Event()
     with ThreadPoolExecutor() as pool:
         volunteers = [pool.submit(volunteer, number, stop) for number in range(4)]
@@ -50,7 +51,7 @@ def rebuild_under_load(rules):
             file.write(rules)
         began = time.monotonic()
         try:
-            ran = subprocess.run([PROGRAM, "rebuild", "new.rules"], capture_output=True, timeout=120)
+            ran = subprocess.run([PROGRAM, command, "new.rules"], capture_output=True, timeout=120)
         finally:
             stop.set()
         counts, put_waits, search_waits = zip(*[each.result() for each in volunteers])
@@ -80,9 +81,9 @@ with daemon():
     for rules, outcome in [
         ("ska$ -> ski\nw -> v\nówna$ ->", "switched"),
         ("w -> v", "refused"),
-        (",".join("abcdefghijklmnopqrstuvwyząłńóś") + " ->", "switched"),
+        (NO_LETTERS, "switched"),
     ]:
-        count, lines = rebuild_under_load(rules)
+        count, lines = run_under_load("rebuild", rules)
         position += count
         assert lines[0].startswith(outcome), lines[:5]
 
@@ -94,6 +95,14 @@ with daemon():
     os.kill(helper_pid(4), signal.SIGSTOP)
     with ThreadPoolExecutor() as pool:
         killer = pool.submit(kill_after_switch, old=4, new=5)
-        _, lines = rebuild_under_load("ska$ -> ski\nw -> v")
+        _, lines = run_under_load("rebuild", "ska$ -> ski\nw -> v")
         killer.result()
     assert any(line.startswith("kovalski lost") for line in lines), lines[:5]
+
+    # A trial's reply is as large, and so is its search. Then it goes live.
+    _, lines = run_under_load("try", NO_LETTERS)
+    assert lines[0].startswith("tried"), lines[:5]
+    assert len(client.ask("search", name="Kovalski", trial=True)["graves"]) == GRAVES + 1
+    assert len(client.search("Kovalski")) < GRAVES / 100
+    _, lines = run_under_load("rebuild", NO_LETTERS)
+    assert lines[0].startswith("switched") and "helper 7 took over" in read_log(), lines[:5]
