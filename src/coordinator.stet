@@ -57,10 +57,22 @@ pub type Coordinator {
       and new_rules == @register.rules
       and rebuild.rules == @register.rules
   }
-  // Only the serving helper has searches to answer.
-  claim if @rebuild is some(rebuild) { rebuild.link.askers().is_empty() }
-  // They never take the last 64 connections.
-  claim @serving.askers().size <= protocol.max_connections - 64
+  // A trial is over by its switch. Only an open one has nobody waiting for its outcome.
+  claim if @rebuild is some(rebuild) {
+    (rebuild.client is none) == (rebuild.stage is :open)
+      and if rebuild.is_trial { rebuild.stage is not :reporting(_) } else { @is_rebuilding() }
+  }
+  // Only the serving helper has ordinary searches to answer, and only a trial's has any others.
+  claim if @rebuild is some(rebuild) {
+    rebuild.link.ordinary_searches == 0 and (rebuild.is_trial or rebuild.link.askers().is_empty())
+  }
+  // Ordinary searches never take the last 64 connections, and trial searches take 16 at most.
+  claim @serving.ordinary_searches <= protocol.max_connections - 64
+  claim @waiting_trial_searches() <= 16
+  // So all the searches together leave 48.
+  claim @serving.askers().size
+      + (if @rebuild is some(trial) { trial.link.askers().size } else { 0 })
+    <= protocol.max_connections - 48
   // A reply can't be taken for another helper's.
   claim Int(@serving.id) <= @helper_count
   claim if @rebuild is some(rebuild) {
@@ -71,6 +83,14 @@ pub type Coordinator {
   // No search is dropped, at a switch, a restart or any other time.
   claim every method except [link, take_actions] {
     (old @actions).is_prefix_of(@actions) and keeps_searches(old @serving, @serving, @actions)
+  }
+  // Nor is a trial search, however its trial ends.
+  claim every method except [link, take_actions] {
+    keeps_trial_searches(old @rebuild, @rebuild, @serving, @actions)
+  }
+  // A trial never goes live unasked.
+  claim every method except [link, on_request, begin_rebuild] {
+    (old self).is_rebuilding() or not @is_rebuilding()
   }
   // Graves are sent to a client only for `show`, or from a helper's reply.
   claim every method except [link, respond, on_request, on_reply, take_actions] {
@@ -112,12 +132,13 @@ pub fn Coordinator.new(take register: Register, patience: Duration) -> Coordinat
 pub fn Coordinator.on_request(edit self, client: ClientId, request: Request) {
   // A search waits behind the others for the serving helper, and notes the position at which it
   // began. If 448 are waiting, it's turned away at once, and they keep their turns.
-  claim if request is :search(search) {
-    if (old @serving).askers().size < 448 {
+  claim if request is :search(search) and not search.trial {
+    if old @serving.ordinary_searches < 448 {
       (old @serving).askers().is_prefix_of(@serving.askers())
         and @serving.askers().last() is some(asker)
         and asker.client == client
         and asker.name == search.name
+        and not asker.is_trial
         and asker.began_at == old @register.position
     } else {
       identical(@serving, old @serving)
@@ -125,6 +146,41 @@ pub fn Coordinator.on_request(edit self, client: ClientId, request: Request) {
         and told == client
         and refusal.code == :busy
     }
+  }
+
+  // A trial search waits for the trial's helper in the same way, if and only if the trial has
+  // opened and fewer than 16 are waiting.
+  claim if request is :search(search) and search.trial {
+    if (old @rebuild) is some(before)
+        and before.is_trial
+        and before.stage is not :previewing(_)
+        and (old self).waiting_trial_searches() < 16 {
+      @rebuild is some(trial)
+        and before.link.askers().is_prefix_of(trial.link.askers())
+        and trial.link.askers().last() is some(asker)
+        and asker.client == client
+        and asker.name == search.name
+        and asker.began_at == old @register.position
+    } else {
+      identical(@rebuild, old @rebuild)
+        and @actions.last() is some(:respond(told, :error(refusal)))
+        and told == client
+        and refusal.code == if (old self).is_trying() { :busy } else { :not_found }
+    }
+  }
+
+  // Opening a trial or searching it touches neither what's saved nor the serving helper.
+  claim if request is :try_rules(_) or request is :search(search) and search.trial {
+    Journal.append never called
+      and identical(@register, old @register)
+      and identical(@serving, old @serving)
+  }
+
+  // Only a rebuild of the very same text takes a trial live.
+  claim if @is_rebuilding() and not (old self).is_rebuilding() {
+    request is :rebuild(new)
+      and @rebuild?.rules == new.rules
+      and if (old @rebuild) is some(trial) { trial.stage is :open and trial.rules == new.rules }
   }
 
   claim request is :show(_) or answers_in(@actions) == answers_in(old @actions)
@@ -275,11 +331,11 @@ pub fn Coordinator.on_output(edit self, helper: HelperId) {
 
 // A helper that has been killed may still be heard from, and is ignored.
 pub fn Coordinator.on_reply(edit self, helper: HelperId, take reply: Reply) {
-  // If the serving helper answers the search that's next in its queue, the client gets that answer.
-  // No other reply gives anyone graves.
-  claim if helper == old @serving.id
-      and (old @serving).accepts(reply)
-      and (old @serving).jobs[0].asker is some(asker) {
+  // If a helper answers the search that's next in its queue, the client gets that answer. No other
+  // reply gives anyone graves.
+  claim if (old self).link(helper) is some(link)
+      and link.accepts(reply)
+      and link.jobs[0].asker is some(asker) {
     reply.answer is :found(graves)
       and reply.mark.position >= asker.began_at
       and @actions
@@ -287,6 +343,14 @@ pub fn Coordinator.on_reply(edit self, helper: HelperId, take reply: Reply) {
           + [:respond(asker.client, :found(Found { position: reply.mark.position, graves }))]
   } else {
     answers_in(@actions) == answers_in(old @actions)
+  }
+
+  // Until a rebuild is asked for, nothing that a trial's helper says reaches what's saved or the
+  // serving helper.
+  claim if helper != old @serving.id and not (old self).is_rebuilding() {
+    Journal.append never called
+      and identical(@register, old @register)
+      and identical(@serving, old @serving)
   }
 
   // Nothing but a new helper's passing audit changes the rules, and then that helper is serving.
@@ -316,9 +380,13 @@ pub fn Coordinator.on_reply(edit self, helper: HelperId, take reply: Reply) {
       and helper == rebuild.link.id
       and rebuild.link.accepts(reply)
       and reply.answer is :compared(changes) {
-    @last_outcome is some(:switched(switched))
-      and switched.changes == changes
-      and switched.changes_position == rebuild.link.jobs[0].mark.position
+    if rebuild.is_trial {
+      @last_outcome is some(:tried(tried)) and tried.mark == rebuild.link.jobs[0].mark
+    } else {
+      @last_outcome is some(:switched(switched))
+        and switched.changes == changes
+        and switched.changes_position == rebuild.link.jobs[0].mark.position
+    }
   }
 
   edit link = @link(helper) else return
@@ -343,8 +411,17 @@ fn Coordinator.link(self, helper: HelperId) -> edit Link? {
 
 // The helper has exited, hung or said something wrong. `what` says which, as in "hung".
 pub fn Coordinator.on_failure(edit self, helper: HelperId, what: Str) {
+  claim identical(@register, old @register)
+
   // A new helper is never promoted to fill a gap.
   claim @serving.id == old @serving.id or Int(@serving.id) > old @helper_count
+
+  // Only its own failure touches the serving helper, and that leaves a trial or a rebuild alone.
+  claim if helper == old @serving.id {
+    identical(@rebuild, old @rebuild)
+  } else {
+    identical(@serving, old @serving)
+  }
 
   if @link(helper) is none { return }
   Log.line("helper {Int(helper)} {system.unquoted_line(what)}")
@@ -357,12 +434,16 @@ fn Coordinator.restart_serving(edit self) {
   @serving = @new_link(@register.rules, restart_delay)
   for at, asker in askers {
     invariant every earlier in askers[..at] { is_kept(earlier, @serving, @actions) }
+    invariant @serving.trial_searches <= askers[..at].count(each => each.is_trial)
+    invariant @serving.ordinary_searches <= at - askers[..at].count(each => each.is_trial)
 
     failures = asker.failures + 1
     if failures < max_search_failures {
       @serving.order(:search(asker.name), @register, Asker { ..asker, failures })
     } else {
-      @respond(asker.client, problem(:unavailable, "the search helper keeps failing"))
+      @actions.push(
+        :respond(asker.client, problem(:unavailable, "the search helper keeps failing"))
+      )
     }
   }
 }
@@ -382,6 +463,7 @@ pub fn Coordinator.take_actions(edit self, listened_at: MonotonicTime) -> List<A
   claim (old @actions).is_prefix_of(result) and @actions.is_empty()
   claim answers_in(result) == answers_in(old @actions)
   claim keeps_searches(old @serving, @serving, result)
+  claim keeps_trial_searches(old @rebuild, @rebuild, @serving, result)
 
   // Nobody is told that a write is saved unless it was theirs, and has just been journaled.
   claim every action in result[old @actions.size..] {
@@ -403,27 +485,43 @@ pub fn Coordinator.take_actions(edit self, listened_at: MonotonicTime) -> List<A
     Coordinator.write_now never called and @held == old @held
   }
 
+  @fail_hung_helpers(listened_at)
+  @release_writes(Clock.monotonic())
+  orders = @take_orders(Clock.monotonic())  // Those writes may have been slow.
+  replace(edit @actions, []) + orders
+}
+
+fn Coordinator.fail_hung_helpers(edit self, listened_at: MonotonicTime) {
+  claim @held == old @held
+  claim every action in @actions[old @actions.size..] { action is not :respond(_, :saved(_)) }
+
   for helper in @helpers() {
     invariant keeps_searches(old @serving, @serving, @actions)
+    invariant keeps_trial_searches(old @rebuild, @rebuild, @serving, @actions)
     invariant @held == old @held
 
     if @link(helper)?.hung_at(@patience) is some(time) and listened_at >= time {
       @on_failure(helper, "didn't reply for {@patience}")
     }
   }
+}
 
-  @release_writes(Clock.monotonic())
-  now = Clock.monotonic()  // Those writes may have been slow.
-  spec hold = @held_until()
-  var actions = replace(edit @actions, [])
-  for helper in @helpers() {
-    invariant @held_until() == hold
+fn Coordinator.take_orders(edit self, now: MonotonicTime) -> List<Action> {
+  claim every action in result { action is :start(_) | :send(_, _) }
+  claim @actions == old @actions and @held == old @held and @held_until() == (old self).held_until()
 
-    edit link = @link(helper) else panic("each of the helpers has a link")
-    if link.start_if_due(now) { actions.push(:start(helper)) }
-    while link.next_order(now) is some(order) { actions.push(:send(helper, order)) }
-  }
+  var actions = orders_for(edit @serving, now)
+  if edit @rebuild is some(rebuild) { actions.append(orders_for(edit rebuild.link, now)) }
+  actions
+}
 
+// Starts the helper if that's due, and sends it what it's ready for.
+fn orders_for(edit link: Link, now: MonotonicTime) -> List<Action> {
+  claim every action in result { action is :start(_) | :send(_, _) }
+
+  var actions = List<Action>()
+  if link.start_if_due(now) { actions.push(:start(link.id)) }
+  while link.next_order(now) is some(order) { actions.push(:send(link.id, order)) }
   actions
 }
 

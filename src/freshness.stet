@@ -3,8 +3,8 @@
 // - `record` says `:saved` only once an edit is among the register's `edits`, which only grow.
 // - `on_request` and `take_actions` acknowledge a write only then, and nothing else ever does.
 // - `on_request` queues a search or turns it away, and notes how many edits there were by then.
-// - `keeps_searches` follows the search to any other helper.
-// - `search_is_fresh` says what the serving helper finds when it comes to the search.
+// - `keeps_searches` and `keeps_trial_searches` follow the search to any other helper.
+// - `search_is_fresh` says what that helper finds when it comes to the search.
 // - `on_reply` passes that on to the client.
 part of coordinator
 
@@ -32,6 +32,20 @@ spec fn keeps_searches(before: Link, after: Link, actions: [Action]) -> Bool {
   every asker in before.askers() { is_kept(asker, after, actions) }
 }
 
+// Each search that was waiting for a trial's helper still is, or has gone live with it, or has a
+// response.
+spec fn keeps_trial_searches(
+  before: Rebuild?,
+  after: Rebuild?,
+  serving: Link,
+  actions: [Action],
+) -> Bool {
+  trial = before else return true
+  every asker in trial.link.askers() {
+    is_kept(asker, serving, actions) or after is some(later) and is_kept(asker, later.link, actions)
+  }
+}
+
 // The search is waiting for this helper, or else it has a response.
 spec fn is_kept(asker: Asker, link: Link, actions: [Action]) -> Bool {
   is_waiting = any other in link.askers() {
@@ -41,25 +55,28 @@ spec fn is_kept(asker: Asker, link: Link, actions: [Action]) -> Bool {
   is_waiting or any action in actions { action is :respond(client, _) and client == asker.client }
 }
 
-// Say that a helper has obeyed the orders ahead of a search. Then it finds exactly the graves that
-// match, as they were at some position from when the search began until now.
-pub proof fn search_is_fresh(coordinator: Coordinator, serving: Helper, asker: Asker) {
-  require coordinator.serving.jobs.first()?.asker == asker
-  require serving.orders == coordinator.serving.answered()
+// Say that the serving helper, or a trial's, has obeyed the orders ahead of a search. Then it finds
+// exactly the graves that match, as they were at some position from when the search began until
+// now.
+pub proof fn search_is_fresh(coordinator: Coordinator, link: Link, helper: Helper, asker: Asker) {
+  require identical(link, coordinator.serving)
+    or coordinator.rebuild is some(trial) and trial.is_trial and identical(link, trial.link)
+  require link.jobs.first()?.asker == asker
+  require helper.orders == link.answered()
 
-  spec job = coordinator.serving.jobs[0]
+  spec job = link.jobs[0]
   spec edits = coordinator.register.edits[..job.mark.position]
-  spec found = serving.index.search(asker.name)
-  spec wanted = serving.index.rules.key(asker.name)
+  spec found = helper.index.search(asker.name)
+  spec wanted = helper.index.rules.key(asker.name)
   claim job.order == :search(asker.name)
   claim asker.began_at <= job.mark.position <= coordinator.register.position
   claim every grave in found {
-    after_edits(none, grave.id, edits) == grave and serving.index.rules.key(grave.surname) == wanted
+    after_edits(none, grave.id, edits) == grave and helper.index.rules.key(grave.surname) == wanted
   }
 
   claim every id: Id {
     if after_edits(none, id, edits) is some(grave)
-        and serving.index.rules.key(grave.surname) == wanted {
+        and helper.index.rules.key(grave.surname) == wanted {
       found.has(grave)
     }
   }

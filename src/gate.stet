@@ -63,6 +63,12 @@ pub fn misses(register: Register, audit: Audit) -> List<Miss> {
 // Returns every saved search, as it would be reported now if it were missed. That's for an audit
 // whose answer comes after the register has moved on.
 pub fn possible_misses(register: Register) -> List<Miss> {
+  claim result.map(miss => miss.search) == register.searches.keys()
+  claim every miss in result {
+    register.searches.get(miss.search) == miss.required
+      and miss.surname == register.graves.get(miss.search.grave)?.surname
+  }
+
   register.searches.map((search, required) => {
     Miss { search, required, surname: register.graves.get(search.grave)?.surname }
   })

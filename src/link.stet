@@ -146,6 +146,7 @@ pub fn Link.order(edit self, take order: Order, register: Register, take asker: 
   claim @jobs[old @jobs.size].mark.records == register.graves.size
   claim @edits == register.edits
   claim @askers() == (old self).askers() + if asker is some(waiting) { [waiting] } else { [] }
+  claim @trial_searches == old @trial_searches + if asker?.is_trial == true { 1 } else { 0 }
 
   @orders = proof_only(@orders + [order])
   @edits = register.edits

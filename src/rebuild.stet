@@ -79,7 +79,7 @@ fn Coordinator.cancel_rebuild(edit self, client: ClientId) {
 // The reply is from the new helper for these rules, and is an audit that shows it to be fit.
 spec fn Coordinator.is_passing_audit(self, helper: HelperId, reply: Reply, source: Str) -> Bool {
   @rebuild is some(rebuild)
-    and rebuild.stage is not :reporting(_)
+    and rebuild.stage is :catching_up | :holding_until(_)
     and rebuild.link.id == helper
     and rebuild.rules == source
     and rebuild.link.accepts(reply)
@@ -120,7 +120,7 @@ fn Coordinator.on_audit(edit self, audit: Audit) {
 
   claim if @serving.id != old @serving.id {
     (old @rebuild) is some(rebuild)
-      and rebuild.stage is not :reporting(_)
+      and rebuild.stage is :catching_up | :holding_until(_)
       and @register.rules == rebuild.rules
   }
 
@@ -130,8 +130,15 @@ fn Coordinator.on_audit(edit self, audit: Audit) {
       and Journal.append(:adopt_rules(@register.rules)) returned :saved
   }
 
+  // The audit that follows a `try` changes neither, however fit the helper is.
+  claim if not (old self).is_rebuilding() {
+    Journal.append never called
+      and identical(@register, old @register)
+      and identical(@serving, old @serving)
+  }
+
   // A fit one that has tried every saved search takes over, unless the journal can't be written.
-  claim if gate.judge(old @register, audit) is :take_over {
+  claim if (old self).is_rebuilding() and gate.judge(old @register, audit) is :take_over {
     (old @rebuild) is some(rebuild)
       and Journal.append(:adopt_rules(rebuild.rules)) called
       and (Journal.append returned :saved) == (@serving.id == rebuild.link.id)
@@ -185,6 +192,9 @@ fn Coordinator.switch_over(edit self, audit: Audit) {
 // There's nothing wrong with the new helper, so a trial keeps it.
 fn Coordinator.decline_switch(edit self, take outcome: Response) {
   proved require outcome is not :found(_) | :saved(_)
+  claim if (old @rebuild) is some(before) and before.is_trial {
+    @rebuild is some(trial) and trial.stage is :open and identical(trial.link, before.link)
+  }
 
   if @is_trying() { @leave_trial_open(outcome) } else { @end_rebuild(outcome) }
 }
@@ -195,10 +205,10 @@ fn ask_for_report(edit link: Link, other_rules: Str, register: Register) {
   link.order(:compare(other_rules, register.searches.map((search, _) => search.name)), register)
 }
 
-// Say that the helper that owes the report has obeyed the orders ahead of it. Then it has exactly
-// the graves as they were at the position that its reply has to show.
+// Say that the helper that owes a report, or a trial's reply, has obeyed the orders ahead of it.
+// Then it has exactly the graves as they were at the position that its reply has to show.
 pub proof fn report_has_its_graves(coordinator: Coordinator, rebuild: Rebuild, reporter: Helper) {
-  require identical(coordinator.rebuild, some(rebuild)) and rebuild.stage is :reporting(_)
+  require identical(coordinator.rebuild, some(rebuild))
   require rebuild.link.jobs.first()?.order is some(:compare(_, _))
   require reporter.orders == rebuild.link.answered()
 
@@ -209,6 +219,15 @@ pub proof fn report_has_its_graves(coordinator: Coordinator, rebuild: Rebuild, r
 }
 
 fn Coordinator.on_compared(edit self, take changes: List<Change>, mark: Mark) {
+  claim identical(@register, old @register) and identical(@serving, old @serving)
+  claim if (old self).is_trying() {
+    @last_outcome is some(:tried(tried)) and tried.mark == mark
+  } else {
+    @last_outcome is some(:switched(switched))
+      and switched.changes == changes
+      and switched.changes_position == mark.position
+  }
+
   match @rebuild?.stage {
     some(:previewing(missed)) => @open_trial(mark, missed, changes)
     some(:reporting(reporting)) => @end_rebuild(:switched(Switched {
@@ -250,10 +269,19 @@ fn Coordinator.on_second_helper_failed(edit self, what: Str) {
 // Any trial searches that are waiting get the outcome too.
 fn Coordinator.end_rebuild(edit self, take outcome: Response) {
   proved require outcome is not :found(_) | :saved(_)
+  claim @rebuild is none
+  claim identical(@serving, old @serving) and identical(@register, old @register)
+  claim @last_outcome == if (old @rebuild)?.client is none { old @last_outcome } else { outcome }
 
   var rebuild = @rebuild.take() else panic("only a rebuild that has begun can end")
   @actions.push(:kill(rebuild.link.id))
-  for asker in rebuild.link.take_askers() { @respond(asker.client, outcome) }
+  askers = rebuild.link.take_askers()
+  for at, asker in askers {
+    invariant every earlier in askers[..at] { is_kept(earlier, @serving, @actions) }
+
+    @actions.push(:respond(asker.client, outcome))
+  }
+
   @conclude(rebuild.client, outcome)
 }
 
@@ -284,6 +312,14 @@ fn Coordinator.release_writes(edit self, now: MonotonicTime) {
     Coordinator.write_now.calls.size == old @held.size
       and @held.is_empty()
       and @held_until() is none
+  }
+
+  claim every action in @actions[old @actions.size..] {
+    if action is :respond(client, :saved(_)) {
+      any write in old @held {
+        write.0 == client and Journal.append(write.1) returned :saved
+      }
+    }
   }
 
   if edit @rebuild is some(rebuild) and rebuild.stage is :holding_until(time) {

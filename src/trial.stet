@@ -5,6 +5,16 @@
 part of coordinator
 
 fn Coordinator.begin_trial(edit self, client: ClientId, source: Str) {
+  // Its helper has the new rules, and is asked to compare them with those in force, on the graves
+  // as they are now.
+  claim if (old @rebuild) is none and @rebuild is some(trial) {
+    trial.rules == source
+      and trial.link.jobs.last() is some(job)
+      and job.order is :compare(other_rules, _)
+      and other_rules == @register.rules
+      and job.mark == @register.mark()
+  }
+
   if @objection_to(source) is some(refusal) { return @respond(client, refusal) }
 
   var link = @new_link(source, 0s)
@@ -16,12 +26,15 @@ fn Coordinator.begin_trial(edit self, client: ClientId, source: Str) {
 
 // The trial's helper has compared its own rules with those in force. A switch goes the other way.
 fn Coordinator.open_trial(edit self, mark: Mark, take missed: List<Miss>, take back: List<Change>) {
+  proved require @is_trying()
+
   for edit change in back { swap(edit change.gained, edit change.lost) }
   @leave_trial_open(:tried(Tried { mark, missed, changes: back }))
 }
 
 fn Coordinator.leave_trial_open(edit self, take outcome: Response) {
   proved require outcome is not :found(_) | :saved(_)
+  proved require @is_trying()
 
   edit trial = @rebuild else panic("only a trial that has begun can open")
   trial.stage = :open
@@ -29,14 +42,14 @@ fn Coordinator.leave_trial_open(edit self, take outcome: Response) {
 }
 
 fn Coordinator.search_trial(edit self, client: ClientId, name: Name) {
+  is_full = @waiting_trial_searches() >= max_waiting_trial_searches
   edit trial = @rebuild else return @respond(client, no_trial())
   if not trial.is_trial { return @respond(client, no_trial()) }
   if trial.stage is :previewing(_) {
     return @respond(client, problem(:busy, "the trial is still being built"))
   }
 
-  // The serving helper may still owe some from when it was a trial's.
-  if trial.link.trial_searches + @serving.trial_searches >= max_waiting_trial_searches {
+  if is_full {
     return @respond(
       client,
       problem(:busy, "too many trial searches are waiting, so try again soon"),
@@ -44,6 +57,11 @@ fn Coordinator.search_trial(edit self, client: ClientId, name: Name) {
   }
 
   trial.link.search(client, name, is_trial: true, register: @register)
+}
+
+// The serving helper may still owe some from when it was a trial's.
+fn Coordinator.waiting_trial_searches(self) -> Int {
+  @serving.trial_searches + if @rebuild is some(trial) { trial.link.trial_searches } else { 0 }
 }
 
 fn Coordinator.is_trying(self) -> Bool { @rebuild is some(rebuild) and rebuild.is_trial }
