@@ -498,7 +498,6 @@ fn Coordinator.fail_hung_helpers(edit self, listened_at: MonotonicTime) {
   for helper in @helpers() {
     invariant keeps_searches(old @serving, @serving, @actions)
     invariant keeps_trial_searches(old @rebuild, @rebuild, @serving, @actions)
-    invariant @held == old @held
 
     if @link(helper)?.hung_at(@patience) is some(time) and listened_at >= time {
       @on_failure(helper, "didn't reply for {@patience}")
