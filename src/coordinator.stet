@@ -411,7 +411,7 @@ fn Coordinator.link(self, helper: HelperId) -> edit Link? {
 
 // The helper has exited, hung or said something wrong. `what` says which, as in "hung".
 pub fn Coordinator.on_failure(edit self, helper: HelperId, what: Str) {
-  claim identical(@register, old @register)
+  claim Journal.append never called and identical(@register, old @register)
 
   // A new helper is never promoted to fill a gap.
   claim @serving.id == old @serving.id or Int(@serving.id) > old @helper_count
