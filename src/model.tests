@@ -47,6 +47,7 @@ type OpenSearch {
   name: Surname,
   allowed: List<Found>,
   mishaps: Int = 0,
+  is_trial: Bool = false,
   trial: RuleSet? = none,
   may_be_turned_away: Bool = false,
 }
@@ -316,13 +317,25 @@ fn Model.ask(edit self, edit bench: Bench, ask: Ask) {
       rules,
       allowed: [@preview(rules)],
     }
-    :search_trial(name) => @searches[bench.search_trial(name.text)] = OpenSearch {
-      name,
-      allowed: if @trial is some(trial) { [@found(name, trial.rules)] } else { [] },
-      trial: @trial?.rules,
-      may_be_turned_away: @trial is none or not @tries.is_empty() or bench.is_mid_round,
-    }
+    :search_trial(name) => @search_trial(edit bench, name)
     :cancel => @last_cancel = bench.ask(:cancel)
+  }
+}
+
+fn Model.search_trial(edit self, edit bench: Bench, name: Surname) {
+  is_surely_open = @trial is not none and @tries.is_empty() and not bench.is_mid_round
+  id = bench.search_trial(name.text)
+  if is_surely_open and @searches.count((_, search) => search.is_trial) >= 16 {
+    expect bench.error(id) == :busy
+    return
+  }
+
+  @searches[id] = OpenSearch {
+    name,
+    allowed: if @trial is some(trial) { [@found(name, trial.rules)] } else { [] },
+    is_trial: true,
+    trial: @trial?.rules,
+    may_be_turned_away: not is_surely_open,
   }
 }
 
@@ -523,4 +536,9 @@ test "the same, starting with a trial that's going live" (
   ]
 
   check(trying(rules, name) + going_live + steps, rules)
+}
+
+test "the same, with one trial search too many" {
+  work: List<Step> = [:helper(:work(is_newest: true, orders: 4))]
+  check(trying(:both, :kovalski) + work + List.filled(17, Step.ask(:search_trial(:nowak))), :both)
 }
