@@ -9,9 +9,13 @@
 6. A report lists exactly the names that gained or lost matches, at the position that it gives, whichever helper made it.
 7. However many searches wait for a stuck helper, my correction is still answered.
 8. Until a rebuild switches to it, a trial changes nothing that's saved, and no ordinary search's answer.
+9. A put that differs from its grave in any way is an edit.
+10. A saved correction moves the position by the number of its puts and removals, less `unchanged`.
 
 ## Other rules that a user would notice
-- The edit position counts each put and each removal. Saved searches and new rules don't move it.
+- The edit position counts each removal, and each put that isn't unchanged. Saved searches and new rules don't move it. Unchanged puts that an earlier version journaled still count.
+- An unchanged put waits for an audit like any other write, and is compared with its grave when its turn comes.
+- Edits that undo each other all count. So a file that has two different rows for one id makes edits each time that it's loaded.
 - Writes are made in the order that the daemon took them, even if they had to wait. So if two people put the same grave, the later one wins.
 - Removing a grave that isn't there, or saving a search for one, is refused.
 - Case is ignored by Unicode's default rules, which don't pair Turkish İ with i, or I with ı.
@@ -36,7 +40,8 @@
 - The report counts every grave gained or lost, and gives up to five of their surnames, in lower case and with ss for ß. It's kept until the next `try` or rebuild is answered, or the daemon stops.
 - A helper that owes a reply and is silent for a minute (`--patience`) is killed, and so is one whose reply doesn't fit what it was asked. Time that the daemon loses, as to a slow disk, isn't held against a helper that's waiting for it. The serving one is replaced a second after it dies, and searches wait for that. A search gets an error once three helpers have died while it waited.
 - There's no checksum of a helper's records, and none is wanted.
-- While the journal can't be written, corrections and switches are refused, and searches go on. A disk that's slow to sync delays both.
+- While the journal can't be written, edits and switches are refused, and searches go on. A disk that's slow to sync delays both.
+- A correction that has only unchanged puts, or is empty, writes nothing, so it's saved even on a full disk. But it's refused like any other while a restart might not bring back the graves as they are now: after an `outcome_unknown` that the journal can't yet take back, or after a start with no room for the journal's copy.
 - A request that the daemon stopped before answering may or may not have taken effect. The command says so and exits with 1, however its connection ended.
 - `load` checks its whole file first, and then sends it in pieces. If it stops partway, it says how many rows were loaded, and it can be run again.
 - The journal keeps every edit for good, and is replayed at each start.
