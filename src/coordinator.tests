@@ -125,7 +125,7 @@ test "448 searches may wait, and keep their turns, whatever becomes of the helpe
       :answers(count) => for _ in 0..count { _ = bench.step(serving) }
       :correction => {
         position += 1
-        saved = bench.correct([put("a", "Nowak")])
+        saved = bench.correct([put("a", "Nowak {position}")])
         expect bench.responses[saved] == :saved(Mark { position, records: 1 })
       }
       :crash => {

@@ -64,7 +64,7 @@ test "a correction after the first audit can still cost a required search its gr
 test "a new helper that dies, hangs, loses records or loses an edit doesn't take over" {
   var bench = serving()
   rebuild = bench.rebuild("w -> v")
-  _ = bench.correct([put("a", "Nowak")])
+  _ = bench.correct([put("a", "NOWAK")])
   bench.drain(1)
   match each(0..4) {
     0 => bench.crash(2)

@@ -13,10 +13,10 @@ from harness import Client, daemon
 
 def keep_correcting(number, details, stop):
     client = Client()
-    edits = [{"put": {"id": f"volunteer-{number}", "surname": "Lis", "details": details}}]
+    grave = {"id": f"volunteer-{number}", "surname": "Lis"}
     while not stop.is_set():
-        for _ in range(5):
-            client.send("correct", edits=edits)
+        for version in range(5):
+            client.send("correct", edits=[{"put": {**grave, "details": f"{version}{details}"}}])
         for _ in range(5):
             assert client.receive()["reply"] == "saved"
     client.close()

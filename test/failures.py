@@ -91,8 +91,8 @@ def check_searches_that_stay():
         assert refusal["code"] == "busy" and "try again" in refusal["message"], refusal
 
         # The other connections are all free for corrections.
-        for volunteer in [late] + [Client() for _ in range(63)]:
-            volunteer.put("E-1", "Lis")
+        for number, volunteer in enumerate([late] + [Client() for _ in range(63)]):
+            volunteer.put("E-1", "Lis", str(number))
 
         os.kill(helper, signal.SIGCONT)
         for client in waiting:

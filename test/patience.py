@@ -53,7 +53,7 @@ def check_hung_helper():
         client, helper = Client(), helper_pid(1)
         os.kill(helper, signal.SIGSTOP)
         client.put("a", "Nowak", LONG)
-        wait_for(lambda: client.put("b", "Lis") and not is_running(helper))
+        wait_for(lambda: client.put("b", "Lis", str(time.monotonic())) and not is_running(helper))
         assert client.search("Nowak") == ["a"]
 
 

@@ -50,15 +50,16 @@ with daemon() as process:
 
     # A row that's taken by itself is taken after another too.
     with open("big.csv", "w") as rows:
-        rows.write(f"id,surname,details\ne,Wilk,{'x' * 1000}\nbig,Lis,{'x' * room}\n")
+        rows.write(f"id,surname,details\ne,Wilk,{'x' * 1000}\nbig,Lis,{'y' * room}\n")
     subprocess.run([PROGRAM, "load", "big.csv"], check=True)
 
-    # A file is loaded whole if each row would be taken by itself, and otherwise not at all.
+    # A file is loaded whole if each row would be taken by itself, and otherwise not at all. Each has
+    # a surname of its own, as long as the one that `room` allows for.
     fitting = ["", "x" * 60_000, "x" * 70_000, "x" * room, "\1" * (room // 6)]
     too_long = ["x" * (room + 1), "\1" * (room // 6 + 1)]
-    for first, second in itertools.product(fitting + too_long, repeat=2):
+    for number, (first, second) in enumerate(itertools.product(fitting + too_long, repeat=2)):
         with open("big.csv", "w") as rows:
-            rows.write(f"id,surname,details\none,Kot,{first}\ntwo,Kot,{second}\n")
+            rows.write(f"id,surname,details\none,{number:03},{first}\ntwo,{number:03},{second}\n")
         before = client.ask("status")["position"]
         ran = subprocess.run([PROGRAM, "load", "big.csv"], capture_output=True)
         outcome = ran.returncode, client.ask("status")["position"] - before

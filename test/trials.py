@@ -142,8 +142,8 @@ def check_trial_beside_stuck_serving_helper():
         wait_for(lambda: others[1].ask("status")["is_rebuilding"])
         trial = waiting_searches(16, name="Nowak", trial=True)
         assert run("status")[1:] == ["a trial is under way", "a rebuild is under way"]
-        for volunteer in others[1:] + [Client()]:
-            volunteer.put("E-1", "Lis")
+        for number, volunteer in enumerate(others[1:] + [Client()]):
+            volunteer.put("E-1", "Lis", str(number))
 
         os.kill(helper_pid(2), signal.SIGCONT)
         for client in trial + ordinary:
