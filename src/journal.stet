@@ -26,14 +26,25 @@ pub fn open(folder: Path) -> (JournalFiles, Register) {
 pub JournalFiles is Journal {
   fn append(edit self, entry: Entry) -> Appended {
     // An entry counts as saved only once the log has synced it, in a form that reads back the same.
-    claim (result is :saved) == (wal.BlockingLog.append returned _)
+    // But one with no edits isn't written, if the log is sure of what a restart would replay.
+    claim if entry is :correct([]) and wal.BlockingLog.repair returned true {
+      result is :saved and wal.BlockingLog.append never called
+    } else {
+      (result is :saved) == (wal.BlockingLog.append returned _)
+    }
+
     claim before wal.BlockingLog.append(_, record) { bytes.spells(record, entry) }
 
     // It counts as failed only if the log is sure that a restart won't replay it.
     claim (result is :failed) == any wal.BlockingLog.append failed e { e.had_no_effect() }
 
     // If this doesn't mend an earlier fault, the append fails and says why.
-    _ = @log.repair()
+    is_sure = @log.repair()
+
+    // Even a correction with no edits tells its client that the graves will last as they are.
+    // That's untrue while a restart may replay an entry that isn't in force, or lose one that is.
+    if is_sure and entry is :correct([]) { return :saved }
+
     @log.append(bytes.encode(entry)) catch e {
       Log.line("can't write the journal: {e}")
       return if e.had_no_effect() { :failed } else { :unknown }
