@@ -78,7 +78,10 @@ fn Connection.send_rows(edit self, take edits: List<Edit>, loaded: Int) -> Respo
 // Prints a response for a person, and returns the exit code.
 pub fn print(response: Response) -> u8 {
   match response {
-    :saved(mark) => print_line("saved: position {mark.position}, records {mark.records}")
+    :saved(saved) => {
+      ending = if saved.unchanged == 0 { "" } else { ", unchanged {saved.unchanged}" }
+      print_line("saved: position {saved.position}, records {saved.records}{ending}")
+    }
     :found(found) => for grave in found.graves {
       Console.print([grave.id[..], grave.surname[..], grave.details[..]].map(safe).join("\t"))
     }

@@ -10,8 +10,8 @@ import ./helper { Helper, Order, Reply }
 import ./journal { Journal }
 import ./link { Asker, ClientId, HelperId, Link }
 import ./protocol {
-  Found, Refused, Request, Response, RulesText, Status, Switched, Tried, max_waiting_searches,
-  max_waiting_trial_searches, problem,
+  Found, Refused, Request, Response, RulesText, Saved, Status, Switched, Tried,
+  max_waiting_searches, max_waiting_trial_searches, problem,
 }
 import ./register { Entry, Register }
 import ./rules
@@ -185,10 +185,11 @@ pub fn Coordinator.on_request(edit self, client: ClientId, request: Request) {
 
   claim request is :show(_) or answers_in(@actions) == answers_in(old @actions)
 
-  // A write is acknowledged only if it's been journaled just as it was sent. One that's held isn't.
-  claim if entry_for(request) is some(entry) and Journal.append(entry) returned :saved {
-    acknowledgments_in(@actions)
-      == acknowledgments_in(old @actions) + [:respond(client, :saved(@register.mark()))]
+  // A write is acknowledged only if it's been committed just as it was sent. One that's held isn't.
+  claim if entry_for(request) is some(entry)
+      and last Coordinator.commit(_, entry) returned response
+      and response is :saved(_) {
+    acknowledgments_in(@actions) == acknowledgments_in(old @actions) + [:respond(client, response)]
   } else {
     acknowledgments_in(@actions) == acknowledgments_in(old @actions)
   }
@@ -258,9 +259,8 @@ fn Coordinator.write(edit self, client: ClientId, entry: Entry) {
 
 fn Coordinator.write_now(edit self, client: ClientId, entry: Entry) {
   proved require entry is not :adopt_rules(_)
-  claim if Journal.append(entry) returned :saved {
-    acknowledgments_in(@actions)
-      == acknowledgments_in(old @actions) + [:respond(client, :saved(@register.mark()))]
+  claim if last Coordinator.commit(_, entry) returned response and response is :saved(_) {
+    acknowledgments_in(@actions) == acknowledgments_in(old @actions) + [:respond(client, response)]
   } else {
     acknowledgments_in(@actions) == acknowledgments_in(old @actions)
   }
@@ -287,8 +287,9 @@ fn Coordinator.commit(edit self, entry: Entry) -> Response {
       and queued == edits
   }
 
-  response = record(edit @register, entry)
-  if response is :saved(_) and entry is :correct(edits) {
+  (needed, unchanged) = @register.without_unchanged(entry)
+  response = record(edit @register, needed, unchanged)
+  if response is :saved(_) and needed is :correct(edits) and not edits.is_empty() {
     @serving.order(:apply(edits), @register)
     if edit @rebuild is some(rebuild) and rebuild.stage is not :reporting(_) {
       rebuild.link.order(:apply(edits), @register)
@@ -299,7 +300,7 @@ fn Coordinator.commit(edit self, entry: Entry) -> Response {
 }
 
 // The one way that the register changes: first the journal, and then memory.
-fn record(edit register: Register, entry: Entry) -> Response {
+fn record(edit register: Register, entry: Entry, unchanged: Int = 0) -> Response {
   claim (result is :saved(_)) == (Journal.append(entry) returned :saved)
   claim result is :saved(_) or identical(register, old register)
   claim Journal.append.calls.size == if (old register).objection(entry) is none { 1 } else { 0 }
@@ -321,7 +322,7 @@ fn record(edit register: Register, entry: Entry) -> Response {
   }
 
   register.apply(entry)
-  :saved(register.mark())
+  :saved(Saved { position: register.position, records: register.graves.size, unchanged })
 }
 
 // A long order or reply takes many rounds, and the helper isn't to blame if those are slow.

@@ -1,5 +1,4 @@
 import ./bench { Bench, FakeJournal }
-import ./graves { Mark }
 import ./samples { put }
 
 with Journal = FakeJournal {}
@@ -7,7 +6,7 @@ with Journal = FakeJournal {}
 test "a search sees a correction that the helper hadn't reached when it was acknowledged" {
   var bench = Bench.new()
   saved = bench.correct([put("a", "Nowak")])
-  expect bench.responses[saved] == :saved(Mark { position: 1, records: 1 })
+  expect bench.responses[saved] == :saved(Saved { position: 1, records: 1 })
   search = bench.search("nowak")
   bench.settle()
   expect bench.found(search) == "a"
@@ -22,6 +21,17 @@ test "a correction that the journal didn't confirm is neither acknowledged nor f
   code: protocol.Code = if Journal.outcome is :failed { :unavailable } else { :outcome_unknown }
   expect bench.responses[refused] is some(:error(problem)) and problem.code == code
   expect bench.found(search) == ""
+}
+
+test "neither the journal nor a helper is given an unchanged put" {
+  var bench = Bench.new()
+  _ = bench.correct([put("a", "Nowak")])
+  bench.settle()
+  _ = bench.correct([put("a", "Nowak")])
+  saved = bench.correct([put("a", "Nowak"), put("b", "Lis"), put("b", "Lis")])
+  expect bench.responses[saved] == :saved(Saved { position: 2, records: 2, unchanged: 2 })
+  expect Journal.entries[1..] == [:correct([]), :correct([put("b", "Lis")])]
+  expect bench.children[1].input.map(order => order) == [:apply([put("b", "Lis")])]
 }
 
 test "a batch that removes a missing grave is refused whole" {
@@ -126,7 +136,7 @@ test "448 searches may wait, and keep their turns, whatever becomes of the helpe
       :correction => {
         position += 1
         saved = bench.correct([put("a", "Nowak {position}")])
-        expect bench.responses[saved] == :saved(Mark { position, records: 1 })
+        expect bench.responses[saved] == :saved(Saved { position, records: 1 })
       }
       :crash => {
         bench.crash(serving)

@@ -6,6 +6,7 @@ import net
 import streams
 import system
 import server/scenarios { main_host, run_command, write_file }
+import ./graves { Edit, Grave, Id, Name }
 import ./helper { Helper, Order }
 import ./main
 import ./protocol { Request, Search }
@@ -51,6 +52,29 @@ test "requests that are sent together are answered in order" with scenarios {
       nowak_found,
       nowak_found,
     ]
+  })
+}
+
+fn correction(edits: [Text]) -> Text { `{"op":"correct","edits":[` + edits.join(",") + "]}" }
+
+fn put(id: Id, surname: Name, details: Str = "") -> Text {
+  json.encode(Edit.put(Grave { id, surname, details }))
+}
+
+test "a put is compared with its grave as the edits before it leave it" with scenarios {
+  with_daemon(() => {
+    write_file("graves.csv", sample_graves)
+    expect run_command("load graves.csv").exit_code == 0
+    respellings = [put("E-1", "Lis"), put("E-1", "Lis"), put("E-1", "Lisek"), put("E-1", "Lis")]
+    put_back = [`{"remove":"C-3"}`, put("C-3", "Nowak", "Piotr, 1902-1939")]
+    expect talk([
+      correction(respellings[..] + put_back),
+      correction([put("A-1", "Kowalski", "Jan, 1851-1919"), `{"remove":"Z-9"}`]),
+    ])
+      == [
+        `{"reply":"saved","position":11,"records":7,"unchanged":1}`,
+        `{"reply":"error","code":"not_found","message":"there's no grave Z-9"}`,
+      ]
   })
 }
 

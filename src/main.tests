@@ -1,6 +1,6 @@
 import system
 import tasks
-import server/scenarios { CommandResult, main_host, run_command, start_command, write_file }
+import server/scenarios { CommandResult, main_host, run_command, start_command, wait, write_file }
 import ./samples { polish_rules, sample_graves }
 
 fn with_daemon(scene: fn()) {
@@ -171,6 +171,25 @@ test "a missed grave's surname is the one that it had at the switch" with scenar
 
     _ = output("remove D-9")
     expect output("report") == switched
+  })
+}
+
+test "a put is an edit only if it differs from its grave, even just in case or spacing"
+    with scenarios {
+  with_daemon(() => {
+    load_sample()
+    expect output("put A-1 Kowalski 'Jan, 1851-1919'")
+      == "saved: position 6, records 6, unchanged 1\n"
+    expect output("put A-1 KOWALSKI 'Jan, 1851-1919'") == "saved: position 7, records 6\n"
+    expect output("put A-1 KOWALSKI 'Jan, 1851-1919 '") == "saved: position 8, records 6\n"
+  })
+}
+
+test "an accent that's encoded another way is an edit" with scenarios {
+  with_daemon(() => {
+    _ = output("put a Szyma\u{144}ski \u{f3}")
+    put: Str = each("put a Szyman\u{301}ski \u{f3}", "put a Szyma\u{144}ski o\u{301}")
+    expect output(put) == "saved: position 2, records 1\n"
   })
 }
 
@@ -386,5 +405,49 @@ test "whatever fails in a rebuild, nothing acknowledged is lost" with scenarios 
     if put.exit_code == 0 { expect found == "a\tNowak\t\nb\tNowak\t\n" }
     if rebuild.exit_code == 0 { expect output("search Novak") == found }
     if rebuild.stderr.contains("the old one stays") { expect output("search Novak") == "" }
+  })
+}
+
+// The first put may be in the journal although it failed, or in force although it isn't synced.
+test "whatever became of a put, one that repeats or undoes it lasts if it's acknowledged"
+    with scenarios {
+  surname: Str = each("Lis", "Nowak")
+  with_daemon(() => {
+    _ = output("put a Nowak ''")
+    second = simulate(() => {
+      _ = run_command("put a Lis ''")
+      wait(1m)  // The daemon is started again if it was killed.
+      run_command("put a {surname} ''")
+    })
+
+    main_host().power_loss()
+    main_host().start()
+    if second.exit_code == 0 { expect output("show a") == "a\t{surname}\t\n" }
+  })
+}
+
+test "a put that undoes one that's in doubt is refused until it can last" with scenarios {
+  with_daemon(() => {
+    _ = output("put a Nowak ''")
+    main_host().set_disk_fault(:error_after(0))
+    expect run_command("put a Lis ''") == refusal("the journal may or may not have been written")
+    expect run_command("put a Nowak ''").exit_code == 1
+    main_host().set_disk_fault(:ok)
+    expect output("put a Nowak ''") == "saved: position 1, records 1, unchanged 1\n"
+
+    if each(true, false) { main_host().kill() } else { main_host().power_loss() }
+    main_host().start()
+    expect output("show a") == "a\tNowak\t\n"
+  })
+}
+
+test "of volunteers who make the same put at once, just one makes an edit" with scenarios {
+  with_daemon(() => {
+    replies = simulate(only: [], () => tasks.map_index(3, _ => output("put a Nowak ''")))
+    expect replies.sorted() == [
+      "saved: position 1, records 1\n",
+      "saved: position 1, records 1, unchanged 1\n",
+      "saved: position 1, records 1, unchanged 1\n",
+    ]
   })
 }

@@ -5,7 +5,7 @@ import ./bench { Bench, FakeJournal }
 import ./changes { Change }
 import ./graves { Mark, Miss, SavedSearch }
 import ./journal { Appended, Journal }
-import ./protocol { Code, Found, ReadRules, Response, RulesText, Switched }
+import ./protocol { Code, Found, ReadRules, Response, RulesText, Saved, Switched }
 import ./samples { Cemetery, Plot, RuleSet, SampleEdit, Surname }
 
 with Journal = FakeJournal {}
@@ -164,17 +164,24 @@ fn Model.refuses(self, write: Write) -> Bool {
   }
 }
 
-fn Model.apply(edit self, write: Write, id: Int = -1) {
+// Returns the number of puts that were unchanged.
+fn Model.apply(edit self, write: Write, id: Int = -1) -> Int {
+  var unchanged = 0
   match write {
     :save(name, plot, required) => @saved[saved_search(name, plot)] = required
     :forget(name, plot) => @saved.swap_remove(saved_search(name, plot))
     :correct(batch) => {
-      for sample in batch { @cemetery.apply(sample.to_edit()) }
-      @position += batch.size
+      for change in batch.map(sample => sample.to_edit()) {
+        if change is :put(grave) and @cemetery.graves.has(grave) { unchanged += 1 }
+        @cemetery.apply(change)
+      }
+
+      @position += batch.size - unchanged
     }
   }
 
   @note_moment(id)
+  unchanged
 }
 
 // A step's switch or refusal comes before its writes, since replies are taken before requests.
@@ -294,8 +301,9 @@ fn Model.check_write(edit self, id: Int, write: Write, response: Response) {
 
   match Journal.outcome {
     :saved => {
-      @apply(write, id)
-      expect response == :saved(@mark())
+      unchanged = @apply(write, id)
+      records = @cemetery.graves.size
+      expect response == :saved(Saved { position: @position, records, unchanged })
     }
     :failed => expect code_of(response) == :unavailable
     :unknown => {
@@ -369,7 +377,7 @@ fn Model.restart(edit self, edit bench: Bench, replays_doubt: Bool) {
   (@writes, @searches, @rebuilds, @tries, @trial) = (Map(), Map(), Map(), Map(), none)
   if Journal.in_doubt.take() is some(entry) and replays_doubt {
     Journal.entries.push(entry)
-    if entry is not :adopt_rules(_) { @apply(@in_doubt else panic("its client was told")) }
+    if entry is not :adopt_rules(_) { _ = @apply(@in_doubt else panic("its client was told")) }
   }
 
   bench.restart(copy Journal.entries)

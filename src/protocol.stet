@@ -40,7 +40,7 @@ pub data ReadRules { trial: Bool = false }
 pub Search is Json { omits_defaults = true }
 
 pub type Response =
-  | saved(Mark)
+  | saved(Saved)
   | found(Found)
   | switched(Switched)
   | refused(Refused)
@@ -51,6 +51,10 @@ pub type Response =
   | error(Problem)
 
 pub Response is Json { tag = :member("reply") }
+
+// `unchanged` counts the puts whose graves were just like that already. They aren't edits.
+pub data Saved { position: Int, records: Int, unchanged: Int = 0 }
+pub Saved is Json { omits_defaults = true }
 
 // The graves as they were after the edit at `position`.
 pub data Found { position: Int, graves: List<Grave> }

@@ -146,7 +146,7 @@ test "a new helper that stalls in its last audit holds corrections for a second,
   expect bench.coordinator.deadline() == Clock.monotonic() + 1s
 
   bench.wait(1s)
-  expect bench.responses[held] == :saved(Mark { position: 3, records: 3 })
+  expect bench.responses[held] == :saved(Saved { position: 3, records: 3 })
   bench.settle()
   expect bench.responses[rebuild] is some(:switched(switched)) and switched.mark.position == 3
 }
@@ -271,8 +271,8 @@ test "a held put is made before a later one, however the hold ends" {
 
   later = bench.correct([put("c", "Sowa")])
   bench.end_round()
-  expect bench.responses[earlier] == :saved(Mark { position: 3, records: 3 })
-  expect bench.responses[later] == :saved(Mark { position: 4, records: 3 })
+  expect bench.responses[earlier] == :saved(Saved { position: 3, records: 3 })
+  expect bench.responses[later] == :saved(Saved { position: 4, records: 3 })
 
   search = bench.search("Sowa")
   bench.settle()
@@ -280,11 +280,21 @@ test "a held put is made before a later one, however the hold ends" {
   expect bench.children.keys() == [if end is :switch | :time_up { 2 } else { 1 }]
 }
 
+test "a held put is compared with its grave as the writes ahead of it leave it" {
+  var bench = holding("ck -> k")
+  held = ["Nowak", "Lis", "Lis", "Nowak"].map(surname => bench.correct([put("b", surname)]))
+  expect held.all(request => bench.responses[request] is none)
+  bench.settle()
+  for at, (position, unchanged) in [(2, 1), (3, 0), (3, 1), (4, 0)] {
+    expect bench.responses[held[at]] == :saved(Saved { position, records: 2, unchanged })
+  }
+}
+
 test "a new helper that doesn't answer its audit in full neither takes over nor holds up writes" {
   var bench = holding("ck -> k")
   held = bench.correct([put("c", "Lis")])
   expect bench.step(2, instead: each(:done, :found([]), :audited(Map()), :compared([])))
-  expect bench.responses[held] == :saved(Mark { position: 3, records: 3 })
+  expect bench.responses[held] == :saved(Saved { position: 3, records: 3 })
   report = bench.ask(:report)
   expect bench.responses[report] == problem(
     :unavailable,

@@ -56,6 +56,34 @@ fn Register.first_missing(self, edits: [Edit]) -> Text? {
   none
 }
 
+// Returns the entry less its unchanged puts, and how many those are. Replay doesn't use this, since
+// an older journal has such puts, and they count.
+pub fn Register.without_unchanged(self, entry: Entry) -> (Entry, Size) {
+  :correct(edits) = entry else return (entry, 0)
+  kept = @real_edits(edits)
+  (:correct(kept), edits.size - kept.size)
+}
+
+fn Register.real_edits(self, edits: [Edit]) -> List<Edit> {
+  var kept = List<Edit>()
+  var latest = Map<Id, Size>()  // Where each grave's last edit is in `kept`.
+  for change in edits {
+    if change is :put(grave) {
+      is_unchanged = match latest.get(grave.id) {
+        some(at) => kept[at] == change
+        none => @graves.get(grave.id) is some(held) and held.value == grave
+      }
+
+      if is_unchanged { continue }
+    }
+
+    latest[change.id()] = kept.size
+    kept.push(change)
+  }
+
+  kept
+}
+
 pub fn Register.apply(edit self, entry: Entry) {
   claim @position == old @position + if entry is :correct(edits) { edits.size } else { 0 }
   claim @edits == if entry is :correct(edits) { old @edits + edits } else { old @edits }
