@@ -9,7 +9,7 @@ import streams
 import system
 import ./changes { Change, Matches }
 import ./graves { Edit, Grave, Miss, SavedSearch }
-import ./protocol { Correct, Request, Response, Status, max_request_bytes, problem }
+import ./protocol { Correct, Request, Response, Saved, Status, max_request_bytes, problem }
 
 // A CSV file is sent in pieces of up to this size, so that searches are answered between them. A
 // longer row goes by itself.
@@ -41,26 +41,29 @@ pub fn Connection.ask(edit self, request: Request) -> Response {
 }
 
 // Reads the whole file first, so that one with a mistake in it changes nothing. Returns the
-// response to the last piece that was sent.
+// response to the last piece that was sent, but with `unchanged` for the whole file.
 pub fn Connection.load_csv(edit self, file: Path) -> Response {
   rows = csv.decode<Grave>(io.read_text(file), ',')
   if rows.first_where(is_too_long) is some(grave) {
     return problem(:invalid, "grave {grave.id} is over {max_request_bytes >> 20} MiB as a request")
   }
 
-  var edits = List<Edit>(), size = 0, loaded = 0
+  var edits = List<Edit>(), size = 0, loaded = 0, unchanged = 0
   for at, grave in rows {
     if not edits.is_empty() and size + grave.text_bytes() > load_batch_bytes {
       response = @send_rows(replace(edit edits, []), loaded)
-      if response is not :saved(_) { return response }
+      :saved(piece) = response else return response
       (size, loaded) = (0, at)
+      unchanged += piece.unchanged
     }
 
     size += grave.text_bytes()
     edits.push(:put(grave))
   }
 
-  @send_rows(edits, loaded)
+  response = @send_rows(edits, loaded)
+  :saved(piece) = response else return response
+  :saved(Saved { ..piece, unchanged: unchanged + piece.unchanged })
 }
 
 fn is_too_long(grave: Grave) -> Bool {

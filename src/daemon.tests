@@ -55,6 +55,42 @@ test "requests that are sent together are answered in order" with scenarios {
   })
 }
 
+// Returns what the command prints.
+fn load(rows: [u8]) -> Text {
+  write_file("graves.csv", rows)
+  ran = run_command("load graves.csv")
+  expect ran.exit_code == 0
+  ran.stdout
+}
+
+fn revised_sample() -> List<u8> {
+  concat([sample_graves.replace("Szymański", "Szymańska"), "E-1,Lis,\n"])
+}
+
+const revised_found = `{"reply":"found","position":8,"graves":`
+  + `[{"id":"D-9","surname":"Szymańska","details":"Ignacy, 1833-1897"}]}`
+
+test "only the rows that are new or changed are edits" with scenarios {
+  with_daemon(() => {
+    _ = load(sample_graves)
+    expect load(revised_sample()) == "saved: position 8, records 7, unchanged 5\n"
+    expect talk([`{"op":"search","name":"Szymańska"}`]) == [revised_found]
+  })
+}
+
+test "a trial keeps in step through unchanged rows, and goes live" with scenarios {
+  with_daemon(() => {
+    _ = load(sample_graves)
+    write_file("polish.rules", polish_rules)
+    expect run_command("try polish.rules").exit_code == 0
+    _ = load(revised_sample())
+    expect load(revised_sample()) == "saved: position 8, records 7, unchanged 7\n"
+    expect talk([`{"op":"search","name":"Szymanski","trial":true}`]) == [revised_found]
+    expect run_command("rebuild polish.rules").stdout
+      .starts_with("switched: position 8, records 7\n")
+  })
+}
+
 fn correction(edits: [Text]) -> Text { `{"op":"correct","edits":[` + edits.join(",") + "]}" }
 
 fn put(id: Id, surname: Name, details: Str = "") -> Text {
@@ -63,8 +99,7 @@ fn put(id: Id, surname: Name, details: Str = "") -> Text {
 
 test "a put is compared with its grave as the edits before it leave it" with scenarios {
   with_daemon(() => {
-    write_file("graves.csv", sample_graves)
-    expect run_command("load graves.csv").exit_code == 0
+    _ = load(sample_graves)
     respellings = [put("E-1", "Lis"), put("E-1", "Lis"), put("E-1", "Lisek"), put("E-1", "Lis")]
     put_back = [`{"remove":"C-3"}`, put("C-3", "Nowak", "Piotr, 1902-1939")]
     expect talk([

@@ -408,6 +408,34 @@ test "whatever fails in a rebuild, nothing acknowledged is lost" with scenarios 
   })
 }
 
+test "loading a file again makes no edit" with scenarios {
+  with_daemon(() => {
+    load_sample()
+    expect output("load graves.csv") == "saved: position 6, records 6, unchanged 6\n"
+    main_host().kill()
+    main_host().start()
+    expect output("status") == "position 6, records 6\n"
+  })
+}
+
+test "a load counts unchanged rows in all its pieces, and among those that it loaded"
+    with scenarios {
+  with_daemon(() => {
+    long = "x".repeat(70_000)
+    rows = "id,surname,details\na,Lis,{long}\nb,Lis,{long}\nc,Lis,\n"
+    write_file("big.csv", rows)
+    _ = output("load big.csv")
+    write_file("big.csv", rows + "d,Lis,{long}\n")
+    main_host().set_disk_fault(:full)
+    expect run_command("load big.csv")
+      == refusal("after loading 3 rows: the journal can't be written")
+
+    main_host().set_disk_fault(:ok)
+    expect output("load big.csv") == "saved: position 4, records 4, unchanged 3\n"
+    expect output("load big.csv") == "saved: position 4, records 4, unchanged 4\n"
+  })
+}
+
 // The first put may be in the journal although it failed, or in force although it isn't synced.
 test "whatever became of a put, one that repeats or undoes it lasts if it's acknowledged"
     with scenarios {
