@@ -47,6 +47,8 @@ pub fn Register.objection(self, entry: Entry) -> Text? {
 
 // Returns the first id that would be removed when there's no such grave.
 fn Register.first_missing(self, edits: [Edit]) -> Text? {
+  if edits.all(change => change is :put(_)) { return none }  // As in each piece of a load.
+
   var exists_by_then = Map<Text, Bool>()
   for change in edits {
     if change is :remove(id) and not (exists_by_then.get(id) else @graves.has(id)) { return id }
