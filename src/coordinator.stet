@@ -5,7 +5,7 @@ part rebuild, trial, freshness
 import system
 import ./changes { Change }
 import ./gate { Audit }
-import ./graves { Expectation, Id, Mark, Miss, Name, after_edits }
+import ./graves { Expectation, Id, Mark, Miss, Name, after_edits, counted_edits }
 import ./helper { Helper, Order, Reply }
 import ./journal { Journal }
 import ./link { Asker, ClientId, HelperId, Link }
@@ -274,19 +274,47 @@ fn Coordinator.commit(edit self, entry: Entry) -> Response {
   proved require entry is not :adopt_rules(_)
 
   // Nothing is acknowledged unless the journal has it, and what's refused isn't put into effect.
-  claim (result is :saved(_)) == (Journal.append(entry) returned :saved)
+  claim (result is :saved(_)) == (Journal.append returned :saved)
   claim result is :saved(_) or identical(self, old self)
-  claim if (old @register).objection(entry) is none { Journal.append(entry) called }
+  claim Journal.append.calls.size == if (old @register).objection(entry) is none { 1 } else { 0 }
   claim @held_until() == (old self).held_until()
 
-  // A correction that's acknowledged is queued for the serving helper, behind all it had before.
-  claim if result is :saved(_) and entry is :correct(edits) {
-    @register.position == old @register.position + edits.size
-      and @serving.jobs.size == old @serving.jobs.size + 1
-      and @serving.jobs[old @serving.jobs.size].order is :apply(queued)
-      and queued == edits
+  // The journal is given the write just as it was sent, but for its unchanged puts.
+  claim before Journal.append(written) {
+    if entry is :correct(sent) {
+      written is :correct(edits) and edits == counted_edits(old @register.edits, sent)
+    } else {
+      written == entry
+    }
   }
 
+  // The reply says how things stand, and accounts for each put and removal that was sent.
+  claim if result is :saved(saved) {
+    saved.position == @register.position
+      and saved.records == @register.graves.size
+      and saved.position + saved.unchanged
+        == old @register.position + if entry is :correct(sent) { sent.size } else { 0 }
+  }
+
+  // A correction that's acknowledged leaves each grave as if all of it had been made.
+  claim if result is :saved(_) and entry is :correct(sent) {
+    every id: Id {
+      @register.graves.get(id)?.value == after_edits(none, id, old @register.edits + sent)
+    }
+  }
+
+  // Its edits, if it has any, are queued for the serving helper, behind all it had before.
+  claim if result is :saved(_) and entry is :correct(sent) {
+    edits = counted_edits(old @register.edits, sent)
+    @register.edits == old @register.edits + edits
+      and if not edits.is_empty() {
+        @serving.jobs.size == old @serving.jobs.size + 1
+          and @serving.jobs[old @serving.jobs.size].order is :apply(queued)
+          and queued == edits
+      }
+  }
+
+  if @register.objection(entry) is some(reason) { return problem(:not_found, reason) }
   (needed, unchanged) = @register.without_unchanged(entry)
   response = record(edit @register, needed, unchanged)
   if response is :saved(_) and needed is :correct(edits) and not edits.is_empty() {
@@ -303,18 +331,17 @@ fn Coordinator.commit(edit self, entry: Entry) -> Response {
 fn record(edit register: Register, entry: Entry, unchanged: Int = 0) -> Response {
   claim (result is :saved(_)) == (Journal.append(entry) returned :saved)
   claim result is :saved(_) or identical(register, old register)
-  claim Journal.append.calls.size == if (old register).objection(entry) is none { 1 } else { 0 }
+  claim Journal.append.calls.size == 1
   claim register.rules == match (result, entry) {
     (:saved(_), :adopt_rules(source)) => source
     else => old register.rules
   }
 
-  claim if result is :saved(mark) {
-    mark.position == register.position
+  claim if result is :saved(saved) {
+    saved == Saved { position: register.position, records: register.graves.size, unchanged }
       and register.edits == old register.edits + if entry is :correct(edits) { edits } else { [] }
   }
 
-  if register.objection(entry) is some(reason) { return problem(:not_found, reason) }
   match Journal.append(entry) {
     :saved => {}
     :failed => return problem(:unavailable, "the journal can't be written")
@@ -466,11 +493,11 @@ pub fn Coordinator.take_actions(edit self, listened_at: MonotonicTime) -> List<A
   claim keeps_searches(old @serving, @serving, result)
   claim keeps_trial_searches(old @rebuild, @rebuild, @serving, result)
 
-  // Nobody is told that a write is saved unless it was theirs, and has just been journaled.
+  // Nobody is told that a write is saved unless it was theirs, and has just been committed.
   claim every action in result[old @actions.size..] {
     if action is :respond(client, :saved(_)) {
       any write in old @held {
-        write.0 == client and Journal.append(write.1) returned :saved
+        write.0 == client and Coordinator.commit(_, write.1) returned :saved(_)
       }
     }
   }

@@ -1,6 +1,7 @@
 // Why a search reflects every correction that was acknowledged before it began. This has no code.
 //
 // - `record` says `:saved` only once an edit is among the register's `edits`, which only grow.
+// - `commit` leaves a put out of those only if they already leave its grave just like that.
 // - `on_request` and `take_actions` acknowledge a write only then, and nothing else ever does.
 // - `on_request` queues a search or turns it away, and notes how many edits there were by then.
 // - `keeps_searches` and `keeps_trial_searches` follow the search to any other helper.

@@ -50,6 +50,20 @@ pub proof fn edits_join(id: Id, earlier: [Edit], later: [Edit]) {
     == after_edits(none, id, earlier + later)
 }
 
+// Those of a correction's `edits` that count, after `history`. That's all but each put whose grave
+// is exactly like that already, as the edits before it leave it.
+pub spec fn counted_edits(history: [Edit], edits: [Edit]) -> [Edit] {
+  last = edits.last() else return []
+  earlier = edits[..edits.size - 1]
+  is_unchanged = last is :put(grave)
+    and after_edits(after_edits(none, grave.id, history), grave.id, earlier) == grave
+  if is_unchanged {
+    counted_edits(history, earlier)
+  } else {
+    counted_edits(history, earlier) + [last]
+  }
+}
+
 // How far a copy of the graves has come: the edits that it reflects, and the records that it holds.
 pub data Mark is Json { position: Int, records: Int }
 

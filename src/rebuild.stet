@@ -317,7 +317,7 @@ fn Coordinator.release_writes(edit self, now: MonotonicTime) {
   claim every action in @actions[old @actions.size..] {
     if action is :respond(client, :saved(_)) {
       any write in old @held {
-        write.0 == client and Journal.append(write.1) returned :saved
+        write.0 == client and Coordinator.commit(_, write.1) returned :saved(_)
       }
     }
   }

@@ -1,7 +1,7 @@
 // What the journal adds up to. The daemon keeps this in memory, and it's the truth that each helper
 // is held to.
 import bytes { Bytes }
-import ./graves { Edit, Grave, Id, Mark, SavedSearch, after_edits }
+import ./graves { Edit, Grave, Id, Mark, SavedSearch, after_edits, counted_edits }
 
 // One record of the journal, which takes effect whole or not at all.
 pub type Entry =
@@ -61,15 +61,51 @@ fn Register.first_missing(self, edits: [Edit]) -> Text? {
 // Returns the entry less its unchanged puts, and how many those are. Replay doesn't use this, since
 // an older journal has such puts, and they count.
 pub fn Register.without_unchanged(self, entry: Entry) -> (Entry, Size) {
+  claim if entry is :correct(sent) {
+    result.0 is :correct(counted)
+      and counted == counted_edits(@edits, sent)
+      and result.1 == sent.size - counted.size
+  } else {
+    result.0 == entry and result.1 == 0
+  }
+
+  // Leaving them out loses nothing: each grave ends up as if every edit had been made.
+  claim if entry is :correct(sent) and result.0 is :correct(counted) {
+    every id: Id {
+      after_edits(none, id, @edits + counted) == after_edits(none, id, @edits + sent)
+    }
+  }
+
   :correct(edits) = entry else return (entry, 0)
   kept = @real_edits(edits)
   (:correct(kept), edits.size - kept.size)
 }
 
 fn Register.real_edits(self, edits: [Edit]) -> List<Edit> {
+  claim result == counted_edits(@edits, edits)
+  claim every id: Id {
+    after_edits(@graves.get(id)?.value, id, result)
+      == after_edits(@graves.get(id)?.value, id, edits)
+  }
+
   var kept = List<Edit>()
   var latest = Map<Id, Size>()  // Where each grave's last edit is in `kept`.
-  for change in edits {
+  for done, change in edits {
+    invariant kept == counted_edits(@edits, edits[..done])
+    invariant every id: Id {
+      after_edits(@graves.get(id)?.value, id, kept)
+        == after_edits(@graves.get(id)?.value, id, edits[..done])
+    }
+
+    invariant every id: Id {
+      after_edits(@graves.get(id)?.value, id, kept) == match latest.get(id) {
+        some(at) => if kept.get(at) is some(:put(grave)) { some(grave) } else { none }
+        none => @graves.get(id)?.value
+      }
+    }
+
+    invariant every _, at in latest { at < kept.size }
+
     if change is :put(grave) {
       is_unchanged = match latest.get(grave.id) {
         some(at) => kept[at] == change
