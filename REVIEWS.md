@@ -47,3 +47,43 @@ I saw each of these. They're named in README.md or NOTES.md, or neither rules th
 - Requests at 4 MiB and a byte either side, malformed JSON, every character as an argument, odd CSV and rules files, and `rules` piped into `rebuild`.
 
 I didn't try a real power cut, or corrupting a helper's memory, for which NOTES.md says that no check is wanted.
+
+## 2027-01-07, a second review, at dcc2ca6
+One small bug, which loses no data. The code hasn't changed since the review above, so I looked where that didn't, and its three bugs still stand.
+
+### 1. Suspending a busy daemon can get its healthy helpers killed, which ends a trial
+With a daemon that has the default patience, and a big.csv of 100,000 new graves:
+
+    reindex load sample/graves.csv
+    reindex try sample/polish.rules
+    reindex load big.csv &
+    kill -STOP $daemon; sleep 62; kill -CONT $daemon   # once the load has moved the position
+    wait $!
+    reindex search --trial Kowalski
+
+**The right answer** is three graves. Only the daemon was suspended, and both helpers sat idle, waiting for it. NOTES.md says that time that the daemon loses "isn't held against a helper that's waiting for it", and README.md lists that as tested.
+
+**The program** usually gets it right. But sometimes, on waking, it logs "helper 1 didn't reply for 60s" and the same of helper 2, and kills both. The search then prints "no trial is under way", and exits with 1. The load is saved whole, and a new serving helper answers ordinary searches rightly.
+
+It depends on the instant of the signal. One or both helpers were killed in 4 of 70 such runs, in 3 of 70 with a client that made single puts without a pause, and in none of 10 with an idle daemon. To see it sooner, serve with `--patience 1s`, keep such a client going, and suspend the daemon for 1.2 s at random moments. That killed the helper 3 times in 80. Slow syncs didn't do it, in 98 that each outlasted the patience.
+
+### For the owner to decide
+I saw each of these, and neither README.md nor NOTES.md rules them out.
+- **Loading the spreadsheet again undoes other people's corrections, and doesn't say which.** Load the sample, correct D-9 and remove B-7. A reload prints `saved: position 10, records 6, unchanged 4`, and both are as they first were. README.md shows this for D-9. Among rows that were meant to change, nobody would notice, and no command shows what a grave used to be.
+- **Empty input replaces all the rules.** If the trial has ended, `reindex rules --trial | reindex rebuild /dev/stdin` prints the first command's error, switches to no rules, and exits with 0. Only a required search would stop it, and no command prints the earlier rules.
+- **An id with a space after it is another grave.** A row for `A-1 ` is added beside A-1, which stays uncorrected.
+- **Names that the rules drop entirely all match each other.** Under `^von$, ^de$ ->`, a search for Von also finds the surnames De and `-`.
+- **`show` prints a line break in the details as U+FFFD, even into a pipe.** So an inscription of several lines is damaged if its text is taken from there for a `put`, which needs the whole record.
+- **Many broad searches at once take a lot of memory.** With 100,000 of a million graves called "N.N.", 448 searches for that took the daemon to 2.9 GB, and held up the next search for 15 s. With 5,000 matches each, it was 0.35 GB and 0.4 s.
+
+### What else I tried, and found right
+- Kills and I/O errors at the reads, writes, syncs and opens of a start that follows a crash, in 224 runs. The next start always had every acknowledged edit.
+- Sixty stops by SIGTERM, SIGINT, SIGHUP and SIGQUIT, while clients put, rebuilt, and saved and forgot searches. Each restart had the acknowledged position, rules and saved searches, and no helper was left running.
+- A flipped bit in each byte of a small journal, and zeros over each length of its start. It was refused, or opened with everything. A correction of 136,000 edits, and graves of 4 MB, were replayed too.
+- A live journal that was backed up by copies or hard links, touched, given another mode, moved and put back, or whose parent folder was renamed.
+- A report on 29,860 names, made from the characters that have a case or a decomposition, with stacked accents. Every count agreed with real searches under both sets of rules.
+- Starting under `nohup`, with SIGCHLD ignored, with the standard streams closed, with a log that can't be written, with too few file descriptors, and with extreme values of `--patience`. A socket path that's a file, is too long, or belongs to a running or suspended daemon.
+- 2,800 rebuilds, as many canceled trials, and 56,000 abandoned searches, with no growth in the daemon's memory.
+- A request at the end of a line of up to 100 MiB, repeated and unknown JSON members, and details and names that look like options.
+
+I didn't try a real power cut, or clients that run as other users.
