@@ -52,6 +52,13 @@ def lines_of(command):
     return stdout.splitlines()
 
 
+def error_of(command):
+    """Waits for a command that has to be refused."""
+    stdout, stderr = command.communicate(timeout=30)
+    assert (command.returncode, stdout) == (1, ""), stdout
+    return stderr.removeprefix("reindex: ").removesuffix("\n")
+
+
 def helper_pid(number):
     return int(wait_for(lambda: re.search(rf"helper {number} is process (\d+)\n", read_log()))[1])
 
