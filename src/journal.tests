@@ -1,5 +1,8 @@
+import file_details
+import io
 import sim
 import system { FakeDisk, FakeLog }
+import tasks
 import server/wal
 import ./samples { put }
 
@@ -89,4 +92,88 @@ test "a correction with no edits isn't saved while what was replayed has no safe
   Fs.free_bytes = 0
   var (files, _) = open("data")
   with Journal = edit files { expect Journal.append(:correct([])) == :failed }
+}
+
+table Target | names: List<Text> {
+  first      | ["journal.0"]
+  second     | ["journal.1"]
+  both       | ["journal.0", "journal.1"]
+}
+
+// What someone else may do to a running daemon's files.
+type Meddling =
+  | back_up
+  | restore(Target)
+  | empty(Target)
+  | remove(Target)
+  | garble(Target, at: u8)
+  | move_away
+  | move_back
+
+// Writes in place, as cp does.
+fn overwrite(path: Path, contents: [u8]) {
+  file = io.open_to_write(path)
+  file.resize(0)
+  file.write_at(0, contents)
+}
+
+fn copy_files(target: Target, from: Path, to: Path) {
+  for name in target.names { overwrite("{to}/{name}", io.read("{from}/{name}")) }
+}
+
+fn Meddling.carry_out(self) {
+  _ = tasks.sleep(10ms)  // The disk's clock moves on.
+  match self {
+    :back_up => {
+      io.make_folders("backup")
+      copy_files(:both, "data", "backup")
+    }
+    :restore(target) => copy_files(target, "backup", "data")
+    :empty(target) => for name in target.names { overwrite("data/{name}", []) }
+    :remove(target) => for name in target.names { io.remove("data/{name}") }
+    :garble(target, at) => for name in target.names {
+      io.open_to_write("data/{name}").write_at(at, "?")
+    }
+    :move_away => io.rename("data", "elsewhere")
+    :move_back => io.rename("elsewhere", "data")
+  }
+}
+
+type Step = put | unchanged_put | meddle(Meddling)
+type Steps = List<Step> where it.size <= 8
+
+test "whatever is done to the files, a restart after any `saved` has all that was saved" (
+  steps: Steps,
+  last_is_edit: Bool,
+) {
+  var (files, _) = open("data")
+  var saved = List<Text>(), outcome = Appended.saved, is_harmed = false, is_away = false
+  last: Step = if last_is_edit { :put } else { :unchanged_put }
+  with Journal = edit files {
+    for n, step in [Step.put, :meddle(:back_up), :put][..] + steps + [last] {
+      if step is :meddle(meddling) {
+        meddling.carry_out() catch io.Error { reason: :missing, .. } {}
+        match meddling {
+          :back_up => {}
+          :move_away | :move_back => is_away = meddling is :move_away
+          else => is_harmed = true
+        }
+
+        continue
+      }
+
+      outcome = Journal.append(:correct(if step is :put { [put("{n}", "Nowak")] } else { [] }))
+      if not is_harmed {
+        expect outcome == if is_away { :failed } else { :saved }
+      }
+
+      if outcome is :saved and step is :put { saved.push("{n}") }
+    }
+  }
+
+  if outcome is not :saved { return }
+  wal.ended(files.log)
+  Fs.kill_process()
+  (_, replayed) = open("data")
+  expect replayed.graves.keys().map(id => "{id}") == saved
 }
