@@ -11,6 +11,7 @@
 8. Until a rebuild switches to it, a trial changes nothing that's saved, and no ordinary search's answer.
 9. A put that differs from its grave in any way is an edit.
 10. A saved correction moves the position by the number of its puts and removals, less `unchanged`.
+11. When a correction is answered `saved`, even one that changes nothing, a restart at that moment would bring back the graves as they are.
 
 ## Other rules that a user would notice
 - The edit position counts each removal, and each put that isn't unchanged. Saved searches and new rules don't move it. Unchanged puts that an earlier version journaled still count.
@@ -41,7 +42,9 @@
 - A helper that owes a reply and is silent for a minute (`--patience`) is killed, and so is one whose reply doesn't fit what it was asked. Time that the daemon loses, as to a slow disk, isn't held against a helper that's waiting for it. The serving one is replaced a second after it dies, and searches wait for that. A search gets an error once three helpers have died while it waited.
 - There's no checksum of a helper's records, and none is wanted.
 - While the journal can't be written, edits and switches are refused, and searches go on. A disk that's slow to sync delays both.
-- A correction that has only unchanged puts, or is empty, writes nothing, so it's saved even on a full disk. But it's refused like any other while a restart might not bring back the graves as they are now: after an `outcome_unknown` that the journal can't yet take back, or after a start with no room for the journal's copy.
+- A correction that has only unchanged puts, or is empty, writes nothing, so it's saved even on a full disk. But it's refused like any other while a restart might not bring back the graves as they are now: after an `outcome_unknown` that the journal can't yet take back, after a start with no room for the journal's copy, or while the journal's files are missing or don't hold what was saved.
+- Writes and switches are also refused while the daemon can't look at those files, as when it has run out of file descriptors.
+- Taking a backup causes no refusal, and once a moved folder is back, corrections are saved again. If a copy takes the folder's place, as after a move to another disk and back, edits are refused until a restart.
 - A request that the daemon stopped before answering may or may not have taken effect. The command says so and exits with 1, however its connection ended.
 - `load` checks its whole file first, and then sends it in pieces. If it stops partway, it says how many rows were loaded, and it can be run again.
 - The journal keeps every edit for good, and is replayed at each start.

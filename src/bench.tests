@@ -3,10 +3,12 @@ import tasks
 import ./coordinator { Coordinator }
 import ./graves { Edit, Expectation, Id, Name, SavedSearch }
 import ./helper { Answer, Helper, Order }
-import ./journal { Appended, Journal }
+import ./journal { Journal }
 import ./link { ClientId, HelperId }
 import ./protocol { Code, Correct, NewRules, Request, Response, Search }
 import ./register { Entry, Register }
+
+pub type Appended = saved | failed | unknown
 
 // `in_doubt` is an entry whose outcome was unknown, which a restart may or may not replay.
 pub shared type FakeJournal {
@@ -16,17 +18,19 @@ pub shared type FakeJournal {
 }
 
 pub FakeJournal is Journal {
-  fn append(edit self, entry: Entry) -> Appended {
+  fn append(edit self, entry: Entry) -> Journal.append {
     match @outcome {
       :saved => {
         @entries.push(entry)
         @in_doubt = none
+        :saved
       }
-      :unknown => @in_doubt = entry
-      :failed => {}
+      :unknown => {
+        @in_doubt = entry
+        :unknown
+      }
+      :failed => :failed
     }
-
-    @outcome
   }
 }
 

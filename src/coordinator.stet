@@ -345,7 +345,9 @@ fn record(edit register: Register, entry: Entry, unchanged: Int = 0) -> Response
   match Journal.append(entry) {
     :saved => {}
     :failed => return problem(:unavailable, "the journal can't be written")
-    :unknown => return problem(:outcome_unknown, "the journal may or may not have been written")
+    :unknown | :timed_out | :canceled | :malformed => {
+      return problem(:outcome_unknown, "the journal may or may not have been written")
+    }
   }
 
   register.apply(entry)

@@ -1,55 +1,81 @@
 // The journal, which has every change that was ever accepted. It's never compacted.
 import bytes
+import error
 import server/wal
 import ./register { Entry, Register }
-
-// After `:unknown` the entry isn't in force, but a restart before the next append may replay it.
-pub type Appended = saved | failed | unknown
+import ./witness { Witness, log_name }
 
 pub port Journal {
-  append(entry: Entry) keeps -> Appended
+  // After `:unknown` the entry isn't in force, but a restart before the next append may replay it.
+  append(entry: Entry) keeps within forever -> saved | failed | unknown
 }
 
-pub type JournalFiles { log: wal.BlockingLog }
+pub type JournalFiles { log: wal.BlockingLog, witness: Witness }
 
 // Replays the journal in `folder`, and locks it against other daemons.
 pub fn open(folder: Path) -> (JournalFiles, Register) {
-  var register = Register.new()
-  log = wal.open_blocking(folder, "journal", record => {
+  var register = Register.new(), witness = Witness.new(folder)
+  log = wal.open_blocking(folder, log_name, record => {
     register.apply(bytes.try_decode<Entry>(record) else return false)
+    witness.note_record(record)
     true
   })
 
-  (JournalFiles { log }, register)
+  (JournalFiles { log, witness }, register)
 }
 
 pub JournalFiles is Journal {
-  fn append(edit self, entry: Entry) -> Appended {
+  fn append(edit self, entry: Entry) -> Journal.append {
+    // Nothing counts as saved unless the log is sure of what it holds, and its files are intact.
+    claim if result is :saved {
+      wal.BlockingLog.repair returned true and Witness.is_intact returned true
+    }
+
     // An entry counts as saved only once the log has synced it, in a form that reads back the same.
-    // But one with no edits isn't written, if the log is sure of what a restart would replay.
-    claim if entry is :correct([]) and wal.BlockingLog.repair returned true {
-      result is :saved and wal.BlockingLog.append never called
+    // But one with no edits isn't written.
+    claim if entry is :correct([]) {
+      (result is :saved) == (Witness.is_intact returned true)
+        and wal.BlockingLog.append never called
     } else {
       (result is :saved) == (wal.BlockingLog.append returned _)
     }
 
     claim before wal.BlockingLog.append(_, record) { bytes.spells(record, entry) }
 
-    // It counts as failed only if the log is sure that a restart won't replay it.
-    claim (result is :failed) == any wal.BlockingLog.append failed e { e.had_no_effect() }
-
-    // If this doesn't mend an earlier fault, the append fails and says why.
-    is_sure = @log.repair()
+    // Unless it was refused unwritten, it counts as failed only if the log is sure that a restart
+    // won't replay it.
+    claim if wal.BlockingLog.repair returned true and Witness.is_intact returned true {
+      (result is :failed) == any wal.BlockingLog.append failed e { e.had_no_effect() }
+    } else {
+      result is :failed and wal.BlockingLog.append never called
+    }
 
     // Even a correction with no edits tells its client that the graves will last as they are.
-    // That's untrue while a restart may replay an entry that isn't in force, or lose one that is.
-    if is_sure and entry is :correct([]) { return :saved }
+    @check_restart() catch e {
+      Log.line("can't write the journal: {e}")
+      return :failed
+    }
 
-    @log.append(bytes.encode(entry)) catch e {
+    if entry is :correct([]) { return :saved }
+
+    record = bytes.encode(entry)
+    @log.append(record) catch e {
+      @witness.note_append()
       Log.line("can't write the journal: {e}")
       return if e.had_no_effect() { :failed } else { :unknown }
     }
 
+    @witness.note_append()
+    @witness.note_record(record)
     :saved
   }
+}
+
+// Fails if a restart might replay an entry that isn't in force, or lose one that is.
+fn JournalFiles.check_restart(edit self) {
+  if not @log.repair() {
+    fail error.other("it can't yet recover from a crash or a failed write")
+  }
+
+  if not @witness.is_intact() { fail error.other("its files no longer hold what was saved") }
 }

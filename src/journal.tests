@@ -1,4 +1,3 @@
-import file_details
 import io
 import sim
 import system { FakeDisk, FakeLog }
@@ -26,20 +25,20 @@ test "what was saved is replayed after a power cut, and what was refused isn't" 
 test "whatever the disk does, a restart has what was saved, and at most one entry that's in doubt" {
   var (files, _) = open("data")
   var saved = List<Text>(), in_doubt = List<Text>()
-  with Journal = edit files {
-    simulate(
-      () => for n in 0..4 {
-        match Journal.append(:correct([put("{n}", "Nowak")])) {
-          :saved => {
-            saved.push("{n}")
-            in_doubt.clear()
-          }
-          :unknown => in_doubt.push("{n}")
-          :failed => {}
+
+  // This skips the port, whose calls the simulation would lose as if they went over a network.
+  simulate(
+    () => for n in 0..4 {
+      match files.append(:correct([put("{n}", "Nowak")])) {
+        :saved => {
+          saved.push("{n}")
+          in_doubt.clear()
         }
+        :unknown => in_doubt.push("{n}")
+        outcome => expect outcome == :failed
       }
-    )
-  }
+    }
+  )
 
   wal.ended(files.log)
   Disk.restart(Sim.below(10))
@@ -147,7 +146,7 @@ test "whatever is done to the files, a restart after any `saved` has all that wa
   last_is_edit: Bool,
 ) {
   var (files, _) = open("data")
-  var saved = List<Text>(), outcome = Appended.saved, is_harmed = false, is_away = false
+  var saved = List<Text>(), outcome: Journal.append = :saved, is_harmed = false, is_away = false
   last: Step = if last_is_edit { :put } else { :unchanged_put }
   with Journal = edit files {
     for n, step in [Step.put, :meddle(:back_up), :put][..] + steps + [last] {
@@ -176,4 +175,25 @@ test "whatever is done to the files, a restart after any `saved` has all that wa
   Fs.kill_process()
   (_, replayed) = open("data")
   expect replayed.graves.keys().map(id => "{id}") == saved
+}
+
+test "what's done to the files during a write isn't taken for that write" {
+  var (files, _) = open("data")
+  expect files.append(:correct([put("a", "Nowak")])) == :saved
+  Meddling.back_up.carry_out()
+
+  record = bytes.encode(Entry.correct([put("b", "Lis")]))
+  files.log.append(record)
+  meddling: Meddling = each(:restore(:both), :empty(:first), :remove(:first), :move_away)
+  meddling.carry_out()
+  files.witness.note_append()
+  files.witness.note_record(record)
+  expect files.append(:correct([])) == :failed
+}
+
+test "the journal isn't read back after the daemon's own writes" {
+  var (files, _) = open("data")
+  expect files.append(:correct([put("a", "Nowak")])) == :saved
+  reads = Disk.read_at.calls.size
+  expect files.append(:correct([])) == :saved and Disk.read_at.calls.size == reads
 }

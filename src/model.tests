@@ -1,10 +1,10 @@
 // Random mixes of requests, slow and broken helpers, disk faults and restarts, checked against a
 // plain model. The model learns only what clients could, apart from when new rules reach the
 // journal.
-import ./bench { Bench, FakeJournal }
+import ./bench { Appended, Bench, FakeJournal }
 import ./changes { Change }
 import ./graves { Mark, Miss, SavedSearch }
-import ./journal { Appended, Journal }
+import ./journal { Journal }
 import ./protocol { Code, Found, ReadRules, Response, RulesText, Saved, Switched }
 import ./samples { Cemetery, Plot, RuleSet, SampleEdit, Surname }
 

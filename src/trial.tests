@@ -1,7 +1,6 @@
 import ./bench { Bench, FakeJournal }
 import ./changes { Change, Matches }
 import ./graves { Mark, Miss, SavedSearch }
-import ./journal { Appended }
 import ./protocol { ReadRules, RulesText, Tried, problem }
 import ./samples { put }
 
@@ -230,7 +229,7 @@ test "a trial that ends while it's going live answers its rebuild and its search
 
 test "a trial that can't switch stays open, and lets go of the writes that it held" {
   var bench = with_trial()
-  outcome: Appended? = each(none, :failed, :unknown)
+  outcome: Journal.append? = each(none, :failed, :unknown)
   rebuild = bench.rebuild("w -> v")
   _ = bench.save_search("Lis", "a", required: outcome is none)
   expect bench.step(2)  // That audit is outdated.
