@@ -113,6 +113,16 @@ test "a put is compared with its grave as the edits before it leave it" with sce
   })
 }
 
+test "a file may repeat a row, and a correction may put one id in two ways" with scenarios {
+  with_daemon(() => {
+    _ = load(sample_graves)
+    expect load("id,surname,details\nX-1,Lis,first\nX-1,Lis,first\n")
+      == "saved: position 7, records 7, unchanged 1\n"
+    expect talk([correction([put("X-1", "Wilk"), put("X-1", "Sowa")])])
+      == [`{"reply":"saved","position":9,"records":7}`]
+  })
+}
+
 test "a bad request gets an error, and the connection carries on" with scenarios {
   with_daemon(() => {
     bad: Str = each("", "nonsense", `{"op":"dig"}`, `{"op":"search","name":" "}`, `{"op":"search"}`)

@@ -479,3 +479,15 @@ test "of volunteers who make the same put at once, just one makes an edit" with 
     ]
   })
 }
+
+test "a file with two different rows for one id is refused whole" with scenarios {
+  second: Str = each("Wilk,second", "Lis,first ")
+  with_daemon(() => {
+    load_sample()
+    rows = "E-1,Sowa,\nX-1,Lis,first\nX-1,{second}\nE-1,Sowa,third\n"
+    write_file("new.csv", "id,surname,details\n{rows}")
+    expect run_command("load new.csv")
+      == refusal("two rows for grave X-1 differ, so nothing was loaded")
+    expect output("status") == "position 6, records 6\n"
+  })
+}

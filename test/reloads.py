@@ -6,7 +6,7 @@ import shutil
 import sys
 
 sys.dont_write_bytecode = True
-from harness import SAMPLE, Client, daemon, lines_of, start
+from harness import SAMPLE, Client, daemon, error_of, lines_of, start
 
 # The sample was loaded into this twice, when every put was an edit. Its unused end is cut off.
 OLD_JOURNAL = pathlib.Path(__file__).resolve().parent / "loaded-twice"
@@ -54,6 +54,19 @@ def check_longest_correction():
         assert client.search("B") == ["a"]
 
 
+def check_rows_that_clash_far_apart():
+    with open("clash.csv", "w") as rows:
+        rows.write("id,surname,details\nE-1,Sowa,\nX-1,Lis,first\n")
+        rows.writelines(f"grave-{n},Nowak,\n" for n in range(100_000))
+        rows.write("X-1,Wilk,second\nE-1,Sowa,third\n")
+    with daemon("--dir", "clash"):
+        load(SAMPLE / "graves.csv")
+        error = error_of(start("load", "clash.csv"))
+        assert error == "two rows for grave X-1 differ, so nothing was loaded"
+        assert lines_of(start("status")) == ["position 6, records 6"]
+
+
 check_journal_stays_as_it_is()
 check_old_journal_keeps_its_position()
 check_longest_correction()
+check_rows_that_clash_far_apart()
