@@ -491,3 +491,44 @@ test "a file with two different rows for one id is refused whole" with scenarios
     expect output("status") == "position 6, records 6\n"
   })
 }
+
+// Rows like these often share an id, or differ only by case, a space or how an accent is encoded.
+type Pick = Int where 0 <= it < 3
+type Row { id: Pick, surname: Pick, details: Pick }
+type Rows = List<Row> where it.size <= 4
+
+fn Row.cells(self) -> List<Text> {
+  [
+    ["a", "a ", "A"][@id],
+    ["Ko\u{144}", "Kon\u{301}", "ko\u{144}"][@surname],
+    ["", " ", "x"][@details],
+  ]
+}
+
+test "a load makes each row a grave just as written, or else loads nothing" (rows: Rows)
+    with scenarios {
+  with_daemon(() => {
+    write_file(
+      "new.csv",
+      "id,surname,details\n" + rows.map(row => row.cells().join(",")).join("\n"),
+    )
+    ran = run_command("load new.csv")
+    if ran.exit_code == 0 {
+      for row in rows {
+        expect output("show '{row.cells()[0]}'") == row.cells().join("\t") + "\n"
+      }
+
+      return
+    }
+
+    expect output("status") == "position 0, records 0\n"
+    for at, row in rows {
+      if rows[..at].any(earlier => earlier.id == row.id and earlier != row) {
+        expect ran == refusal("two rows for grave {row.cells()[0]} differ, so nothing was loaded")
+        return
+      }
+    }
+
+    panic("a file whose rows agree was refused")
+  })
+}
