@@ -12,11 +12,12 @@
 9. A put that differs from its grave in any way is an edit.
 10. A saved correction moves the position by the number of its puts and removals, less `unchanged`.
 11. When a correction is answered `saved`, even one that changes nothing, a restart at that moment would bring back the graves as they are.
+12. After a load that's saved, every row of its file is a grave just as written, unless someone else has edited it.
 
 ## Other rules that a user would notice
 - The edit position counts each removal, and each put that isn't unchanged. Saved searches and new rules don't move it. Unchanged puts that an earlier version journaled still count.
 - An unchanged put waits for an audit like any other write, and is compared with its grave when its turn comes.
-- Edits that undo each other all count. So a file that has two different rows for one id makes edits each time that it's loaded.
+- Edits that undo each other all count. So a correction on the socket that puts one id in two ways makes edits each time that it's sent.
 - Writes are made in the order that the daemon took them, even if they had to wait. So if two people put the same grave, the later one wins.
 - Removing a grave that isn't there, or saving a search for one, is refused.
 - Case is ignored by Unicode's default rules, which don't pair Turkish İ with i, or I with ı.
@@ -47,6 +48,7 @@
 - Taking a backup causes no refusal, and once a moved folder is back, corrections are saved again. If a copy takes the folder's place, as after a move to another disk and back, edits are refused until a restart.
 - A request that the daemon stopped before answering may or may not have taken effect. The command says so and exits with 1, however its connection ended.
 - `load` checks its whole file first, and then sends it in pieces. If it stops partway, it says how many rows were loaded, and it can be run again.
+- `load` refuses a file in which two rows have the same id, and differ in any cell, even in a column that isn't loaded. How a cell is quoted makes no difference.
 - The journal keeps every edit for good, and is replayed at each start.
 - `rules` adds no line ending of its own. On a terminal it keeps tabs, LF and CR LF, and replaces a CR that stands alone.
 - Text has to be in UTF-8, on the command line too.

@@ -8,6 +8,7 @@ import printf
 import streams
 import system
 import ./changes { Change, Matches }
+import ./clashes
 import ./graves { Edit, Grave, Miss, SavedSearch }
 import ./protocol { Correct, Request, Response, Saved, Status, max_request_bytes, problem }
 
@@ -43,7 +44,12 @@ pub fn Connection.ask(edit self, request: Request) -> Response {
 // Reads the whole file first, so that one with a mistake in it changes nothing. Returns the
 // response to the last piece that was sent, but with `unchanged` for the whole file.
 pub fn Connection.load_csv(edit self, file: Path) -> Response {
-  rows = csv.decode<Grave>(io.read_text(file), ',')
+  text = io.read_text(file)
+  rows = csv.decode<Grave>(text, ',')
+  if clashes.find(text, rows) is some(id) {
+    return problem(:invalid, "two rows for grave {id} differ, so nothing was loaded")
+  }
+
   if rows.first_where(is_too_long) is some(grave) {
     return problem(:invalid, "grave {grave.id} is over {max_request_bytes >> 20} MiB as a request")
   }
