@@ -532,3 +532,21 @@ test "a load makes each row a grave just as written, or else loads nothing" (row
     panic("a file whose rows agree was refused")
   })
 }
+
+fn no_rule() -> CommandResult {
+  refusal(
+    "no rule was found in the file, so nothing was changed. To have no rules, add --allow-empty"
+  )
+}
+
+test "a file with no rules in it doesn't replace ours" with scenarios {
+  text: List<u8> = each([], concat(["# none"]), polish_rules.replace("\n", "\r"))
+  with_daemon(() => {
+    load_sample()
+    _ = output("rebuild polish.rules")
+    write_file("new.rules", text)
+    for command in ["rebuild", "try"] { expect run_command("{command} new.rules") == no_rule() }
+    expect output("status") == "position 6, records 6\n" and output("rules").bytes == polish_rules
+    expect found("search Kowalski") == "A-1 A-2 B-7"
+  })
+}
