@@ -550,3 +550,38 @@ test "a file with no rules in it doesn't replace ours" with scenarios {
     expect found("search Kowalski") == "A-1 A-2 B-7"
   })
 }
+
+table Line | text: Str           | is_rule: Bool {
+  empty    | ""                  | false
+  spaces   | " \t\u{a0}\u{200b}" | false
+  comment  | "# w -> v"          | false
+  indented | " # none\rw -> v"   | false
+  rule     | "w -> v # German"   | true
+  dropping | "^von$ ->"          | true
+}
+
+type Lines = List<Line> where it.size <= 3
+
+test "a command takes a file only if it has a rule, or is allowed to be empty" (
+  lines: Lines,
+  is_from_windows: Bool,
+  is_trial: Bool,
+  is_allowed: Bool,
+) with scenarios {
+  with_daemon(() => {
+    write_file("new.rules", "a -> b")
+    _ = output("rebuild new.rules")
+    texts = lines.map(line => line.text)
+    text = if is_from_windows { "\u{feff}" + texts.join("\r\n") } else { texts.join("\n") }
+    write_file("new.rules", text)
+
+    command: Str = if is_trial { "try" } else { "rebuild" }
+    ran = run_command("{command} new.rules" + if is_allowed { " --allow-empty" } else { "" })
+    if is_allowed or lines.any(line => line.is_rule) {
+      expect ran.exit_code == 0 and output(if is_trial { "rules --trial" } else { "rules" }) == text
+    } else {
+      expect output("rules") == "a -> b" and output("status") == "position 0, records 0\n"
+      expect ran == no_rule()
+    }
+  })
+}
