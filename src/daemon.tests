@@ -123,6 +123,27 @@ test "a file may repeat a row, and a correction may put one id in two ways" with
   })
 }
 
+test "the rules can be emptied by --allow-empty, or on the socket" with scenarios {
+  with_daemon(() => {
+    _ = load(sample_graves)
+    write_file("polish.rules", polish_rules)
+    write_file("empty.rules", "")
+    expect run_command("rebuild polish.rules").exit_code == 0
+    for (file, matches) in [("empty.rules", 1), ("polish.rules", 3)] {
+      switched = run_command("rebuild --allow-empty {file}").stdout
+      expect switched.starts_with("switched: position 6, records 6\n")
+      found = run_command("search Kowalski").stdout
+      expect found.starts_with("A-1\t") and found.lines().size == matches
+
+      main_host().kill()
+      main_host().start()
+      expect run_command("search Kowalski").stdout == found
+    }
+
+    expect talk([`{"op":"rebuild","rules":""}`])[0].starts_with(`{"reply":"switched"`)
+  })
+}
+
 test "a bad request gets an error, and the connection carries on" with scenarios {
   with_daemon(() => {
     bad: Str = each("", "nonsense", `{"op":"dig"}`, `{"op":"search","name":" "}`, `{"op":"search"}`)

@@ -1,4 +1,5 @@
 import cli
+import error
 import io
 import system
 import ./client { Connection }
@@ -8,6 +9,7 @@ import ./graves { Expectation, Grave, Id, Name, SavedSearch }
 import ./helper
 import ./journal
 import ./protocol { Correct, NewRules, ReadRules, Request, Search, Show }
+import ./rules
 
 // There's no way to the journal but the one that the coordinator's claims are about.
 claim never uses journal.Journal.append except [coordinator.record]
@@ -34,8 +36,8 @@ type Command =
   | search(name: TypedName, WhichRules)  // print the graves whose surnames match
   | save_search(name: TypedName, id: Id, SaveSearch)  // check that new rules find ID by NAME
   | forget_search(name: Name, id: Id)  // stop checking that
-  | rebuild(rules: cli.File)  // index under new rules, and switch over if they pass
-  | try_rules(rules: cli.File)  // index under new rules as a trial, without switching
+  | rebuild(rules: cli.File, RulesFile)  // index under new rules, and switch over if they pass
+  | try_rules(rules: cli.File, RulesFile)  // index under new rules as a trial, without switching
   | cancel  // give up the trial or rebuild that's under way
   | report  // print the reply to the last try or rebuild
   | rules(WhichRules)  // print the rules in force
@@ -55,6 +57,10 @@ data SaveSearch is cli.Cli {
   optional: Bool,  // only report it if new rules don't find the grave
 }
 
+data RulesFile is cli.Cli {
+  allow_empty: Bool,  // take the file even if it has no rule
+}
+
 data WhichRules is cli.Cli {
   trial: Bool,  // use the trial's rules, and not those in force
 }
@@ -71,6 +77,19 @@ fn is_utf8(argument: Str) -> Bool { system.raw_name_bytes(argument).utf8() is no
 fn ask(socket: Path, request: Request) -> u8 {
   var connection = Connection.open(socket)
   client.print(connection.ask(request))
+}
+
+// An empty file is more often a mistake, such as a failed command's output, than a wish for no
+// rules.
+fn read_rules(file: Path, options: RulesFile) -> NewRules {
+  source = io.read_text(file)
+  if rules.is_empty(source) and not options.allow_empty {
+    fail error.other(
+      "no rule was found in the file, so nothing was changed. To have no rules, add --allow-empty"
+    )
+  }
+
+  NewRules { rules: source }
 }
 
 fn run(socket: Path, command: Command) -> u8 {
@@ -95,8 +114,8 @@ fn run(socket: Path, command: Command) -> u8 {
       ask(socket, :save_search(Expectation { search, required: not options.optional }))
     }
     :forget_search(name, grave) => ask(socket, :forget_search(SavedSearch { name, grave }))
-    :rebuild(file) => ask(socket, :rebuild(NewRules { rules: io.read_text(file.path()) }))
-    :try_rules(file) => ask(socket, :try_rules(NewRules { rules: io.read_text(file.path()) }))
+    :rebuild(file, options) => ask(socket, :rebuild(read_rules(file.path(), options)))
+    :try_rules(file, options) => ask(socket, :try_rules(read_rules(file.path(), options)))
     :cancel => ask(socket, :cancel)
     :report => ask(socket, :report)
     :rules(which) => ask(socket, :rules(ReadRules { trial: which.trial }))

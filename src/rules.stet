@@ -40,13 +40,19 @@ pub fn Rules.new() -> Rules { Rules { by_pattern: Map(), longest_pattern: 0 } }
 
 pub fn parse(source: Str) -> Rules {
   var rules = Rules.new()
-  for index, line in source.trim_prefix("\u{feff}").lines() {
-    (text, _) = line.cut('#')
+  for index, text in uncommented_lines(source) {
     if text.is_blank() { continue }
     rules.add_line(text) catch mistake { fail BadRule { line_number: index + 1, mistake } }
   }
 
   rules
+}
+
+// Returns whether it has nothing but blank lines and comments.
+pub fn is_empty(source: Str) -> Bool { uncommented_lines(source).all(text => text.is_blank()) }
+
+fn uncommented_lines(source: Str) -> List<Str> {
+  source.trim_prefix("\u{feff}").lines().map(line => line.cut('#').0)
 }
 
 fn Rules.add_line(edit self, line: Str) {
