@@ -585,3 +585,26 @@ test "a command takes a file only if it has a rule, or is allowed to be empty" (
     }
   })
 }
+
+test "after a start on a full disk, writes are saved once there's room" with scenarios {
+  refusals = each(0, 32, 100)
+  write: Str = each("put E-2 Lis ''", "save-search Nowak C-3", "rebuild polish.rules")
+  with_daemon(() => {
+    load_sample()
+    main_host().power_loss()  // As after a kill during a sync, the log has to copy itself.
+    main_host().set_disk_fault(:full)
+    main_host().start()
+    for _ in 0..refusals {
+      expect run_command("put E-2 Lis ''") == refusal("the journal can't be written")
+    }
+
+    expect found("search Nowak") == "C-3"
+    main_host().set_disk_fault(:ok)
+    wait(5s)
+    for command in [write, "put E-2 Lis ''"] { _ = output(command) }
+
+    main_host().power_loss()
+    main_host().start()
+    expect found("show E-2") == "E-2"
+  })
+}
