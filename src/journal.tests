@@ -197,3 +197,41 @@ test "the journal isn't read back after the daemon's own writes" {
   reads = Disk.read_at.calls.size
   expect files.append(:correct([])) == :saved and Disk.read_at.calls.size == reads
 }
+
+type Tries = Int where 0 <= it <= 100
+type Pause = Int where 0 <= it <= 3000
+type Trouble = refusals(Tries) | pause(ms: Pause) | failed_sync | kill | power_cut
+type Troubles = List<Trouble> where it.size <= 5
+
+test "whatever happened on a full disk, any entry is saved five seconds after there's room" (
+  troubles: Troubles,
+  entry: Entry,
+) {
+  var (files, _) = open("data")
+  expect files.append(:correct([put("a", "Nowak")])) == :saved
+  for trouble in troubles {
+    Fs.free_bytes = 0
+    match trouble {
+      :refusals(count) => for _ in 0..count {
+        expect files.append(:correct([put("b", "Lis".repeat(300))])) != :saved
+      }
+      :pause(ms) => _ = tasks.sleep(Duration.from_ms(ms))
+      :failed_sync => {
+        Fs.free_bytes = 100
+        Fs.syncs_before_failure = 0
+        expect files.append(:correct([put("b", "Lis")])) != :saved
+        Fs.syncs_before_failure = none
+      }
+      :kill | :power_cut => {
+        wal.ended(files.log)
+        if trouble is :kill { Fs.kill_process() } else { Disk.restart(0) }
+        Fs.free_bytes = 0
+        files = open("data").0
+      }
+    }
+  }
+
+  Fs.free_bytes = 1 << 30
+  _ = tasks.sleep(5s)
+  expect files.append(entry) == :saved
+}
