@@ -43,6 +43,7 @@
 - A helper that owes a reply and is silent for a minute (`--patience`) is killed, and so is one whose reply doesn't fit what it was asked. Time that the daemon loses, as to a slow disk, isn't held against a helper that's waiting for it. The serving one is replaced a second after it dies, and searches wait for that. A search gets an error once three helpers have died while it waited.
 - There's no checksum of a helper's records, and none is wanted.
 - While the journal can't be written, edits and switches are refused, and searches go on. A disk that's slow to sync delays both.
+- Five seconds after a full disk has room, writes and switches are no longer refused for lack of it, however many were tried before.
 - A correction that has only unchanged puts, or is empty, writes nothing, so it's saved even on a full disk. But it's refused like any other while a restart might not bring back the graves as they are now: after an `outcome_unknown` that the journal can't yet take back, after a start with no room for the journal's copy, or while the journal's files are missing or don't hold what was saved.
 - Writes and switches are also refused while the daemon can't look at those files, as when it has run out of file descriptors.
 - Taking a backup causes no refusal, and once a moved folder is back, corrections are saved again. If a copy takes the folder's place, as after a move to another disk and back, edits are refused until a restart.
