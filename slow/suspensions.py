@@ -1,0 +1,45 @@
+#!/usr/bin/env python3
+"""Suspends a busy daemon 150 times, for longer than its patience. That takes over three minutes.
+
+Run it in an empty folder, with the built program's whole path in PROGRAM.
+"""
+import concurrent.futures
+import os
+import pathlib
+import random
+import signal
+import sys
+import time
+
+sys.dont_write_bytecode = True
+sys.path.insert(0, str(pathlib.Path(__file__).resolve().parent.parent / "test"))
+from harness import (
+    SAMPLE, Client, daemon, error_of, helper_pid, is_running, lines_of, start, wait_for,
+)
+
+
+def keep_putting():
+    """Ends when the daemon does."""
+    client = Client()
+    while True:
+        client.put("E-1", "Lis", str(time.monotonic()))
+
+
+with concurrent.futures.ThreadPoolExecutor() as threads, daemon("--patience", "1s") as process:
+    lines_of(start("load", SAMPLE / "graves.csv"))
+    lines_of(start("try", SAMPLE / "polish.rules"))
+    serving, trial = helper_pid(1), helper_pid(2)
+    putting = threads.submit(keep_putting)
+
+    for number in range(150):
+        process.send_signal(signal.SIGSTOP)
+        time.sleep(1.2)
+        process.send_signal(signal.SIGCONT)
+        time.sleep(random.uniform(0.02, 0.05))
+        assert is_running(serving) and is_running(trial), f"killed at suspension {number + 1}"
+        assert len(lines_of(start("search", "--trial", "Kowalski"))) == 3
+
+    os.kill(trial, signal.SIGSTOP)
+    wait_for(lambda: not is_running(trial))
+    assert error_of(start("search", "--trial", "Kowalski")) == "no trial is under way"
+    assert is_running(serving) and putting.running()
