@@ -3,8 +3,10 @@ import error
 import io
 import json
 import net
+import sim
 import streams
 import system
+import tasks
 import server/scenarios { main_host, run_command, write_file }
 import ./graves { Edit, Grave, Id, Name }
 import ./helper { Helper, Order }
@@ -280,6 +282,50 @@ test "if no helper can make the report, the switch stands and another may begin"
         found = run_command("search Kowalski").stdout
         expect found.lines().map(line => line.cut('\t').0) == ["A-1", "A-2", "B-7"]
       }
+    },
+  )
+}
+
+// Suspends the daemon just before it reads the clock, or just after. `chances` counts those down.
+shared type SuspendingClock { chances: Int }
+
+SuspendingClock is Clock {
+  forward now, monotonic_micros
+
+  fn monotonic(edit self) -> MonotonicTime {
+    if @chances == 0 { sim.block_core(1.2s) }
+    now = Clock.monotonic()
+    if @chances == 1 { sim.block_core(1.2s) }
+    @chances -= 2
+    now
+  }
+}
+
+// It takes most of the daemon's patience over each order, so it has no time to spare.
+fn slow_helper() -> u8 {
+  var helper = Helper.new()
+  io.each_stdin_line(input => {
+    _ = tasks.sleep(950ms)
+    io.write_stdout("{json.encode(helper.obey(json.decode<Order>(input)))}\n")
+  }) catch _ {
+    return 1
+  }
+
+  0
+}
+
+test "wherever the daemon is suspended, no healthy helper is killed" with scenarios {
+  chances = each(0..300)
+  scenarios.run(
+    () => with Clock = SuspendingClock { chances } { main.main() },
+    autostart: false,
+    other_programs: _ => slow_helper(),
+    () => {
+      main_host().start_service("serve --patience 1s")
+      find_novak = `{"op":"search","name":"Novak","trial":true}`
+      responses = talk([`{"op":"try","rules":"w -> v"}`, put_nowak, find_nowak, find_novak])
+      expect responses[2..] == [nowak_found, nowak_found]
+      expect not scenarios.server_log(0).any(line => line.contains("didn't reply"))
     },
   )
 }
