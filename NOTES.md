@@ -13,6 +13,7 @@
 10. A saved correction moves the position by the number of its puts and removals, less `unchanged`.
 11. When a correction is answered `saved`, even one that changes nothing, a restart at that moment would bring back the graves as they are.
 12. After a load that's saved, every row of its file is a grave just as written, unless someone else has edited it.
+13. A helper is never killed for time that it spent waiting for the daemon.
 
 ## Other rules that a user would notice
 - The edit position counts each removal, and each put that isn't unchanged. Saved searches and new rules don't move it. Unchanged puts that an earlier version journaled still count.
@@ -40,7 +41,7 @@
 - The report covers the surnames on graves and the names of saved searches.
 - If the helper that owes the report fails, the switch stands, and another is started a second later. It compares the same two sets of rules, on the graves and saved searches as they were at that failure. The rebuild is under way until there's a report, or until three helpers, counting the old one, have failed at it.
 - The report counts every grave gained or lost, and gives up to five of their surnames, in lower case and with ss for ß. It's kept until the next `try` or rebuild is answered, or the daemon stops.
-- A helper that owes a reply and is silent for a minute (`--patience`) is killed, and so is one whose reply doesn't fit what it was asked. Time that the daemon loses, as to a slow disk, isn't held against a helper that's waiting for it. The serving one is replaced a second after it dies, and searches wait for that. A search gets an error once three helpers have died while it waited.
+- A helper that owes a reply and is silent for a minute (`--patience`) is killed, and so is one whose reply doesn't fit what it was asked. The serving one is replaced a second after it dies, and searches wait for that. A search gets an error once three helpers have died while it waited.
 - There's no checksum of a helper's records, and none is wanted.
 - While the journal can't be written, edits and switches are refused, and searches go on. A disk that's slow to sync delays both.
 - Five seconds after a full disk has room, writes and switches are no longer refused for lack of it, however many were tried before.

@@ -1,5 +1,5 @@
 #!/usr/bin/env python3
-"""Suspends a busy daemon 150 times, for longer than its patience. That takes over three minutes.
+"""Suspends a busy daemon again and again, for longer than its patience. That takes six minutes.
 
 Run it in an empty folder, with the built program's whole path in PROGRAM.
 """
@@ -9,6 +9,7 @@ import pathlib
 import random
 import signal
 import sys
+import tempfile
 import time
 
 sys.dont_write_bytecode = True
@@ -18,28 +19,37 @@ from harness import (
 )
 
 
-def keep_putting():
+def keep_putting(length):
     """Ends when the daemon does."""
     client = Client()
     while True:
-        client.put("E-1", "Lis", str(time.monotonic()))
+        client.put("E-1", "Lis", str(time.monotonic()) + "x" * random.choice([0, length]))
 
 
-with concurrent.futures.ThreadPoolExecutor() as threads, daemon("--patience", "1s") as process:
-    lines_of(start("load", SAMPLE / "graves.csv"))
-    lines_of(start("try", SAMPLE / "polish.rules"))
-    serving, trial = helper_pid(1), helper_pid(2)
-    putting = threads.submit(keep_putting)
+def check(patience_ms, suspensions, length):
+    with (
+        tempfile.TemporaryDirectory(dir=".") as folder,
+        concurrent.futures.ThreadPoolExecutor() as threads,
+        daemon("--dir", folder, "--patience", f"{patience_ms}ms") as process,
+    ):
+        lines_of(start("load", SAMPLE / "graves.csv"))
+        lines_of(start("try", SAMPLE / "polish.rules"))
+        serving, trial = helper_pid(1), helper_pid(2)
+        putting = threads.submit(keep_putting, length)
 
-    for number in range(150):
-        process.send_signal(signal.SIGSTOP)
-        time.sleep(1.2)
-        process.send_signal(signal.SIGCONT)
-        time.sleep(random.uniform(0.02, 0.05))
-        assert is_running(serving) and is_running(trial), f"killed at suspension {number + 1}"
-        assert len(lines_of(start("search", "--trial", "Kowalski"))) == 3
+        for number in range(suspensions):
+            process.send_signal(signal.SIGSTOP)
+            time.sleep(1.2 * patience_ms / 1000)
+            process.send_signal(signal.SIGCONT)
+            time.sleep(random.uniform(0.002, 0.006))
+            assert is_running(serving) and is_running(trial), f"killed at suspension {number + 1}"
+            assert len(lines_of(start("search", "--trial", "Kowalski"))) == 3
 
-    os.kill(trial, signal.SIGSTOP)
-    wait_for(lambda: not is_running(trial))
-    assert error_of(start("search", "--trial", "Kowalski")) == "no trial is under way"
-    assert is_running(serving) and putting.running()
+        os.kill(trial, signal.SIGSTOP)
+        wait_for(lambda: not is_running(trial))
+        assert error_of(start("search", "--trial", "Kowalski")) == "no trial is under way"
+        assert is_running(serving) and putting.running()
+
+
+check(patience_ms=1000, suspensions=150, length=0)
+check(patience_ms=100, suspensions=1000, length=300_000)  # These orders overfill a pipe.

@@ -79,6 +79,8 @@ fn Bench.act(edit self) {
       :kill(id) => @children.swap_remove(Int(id))
     }
   }
+
+  @coordinator.on_orders_written()
 }
 
 // Returns the request's place in `responses`.

@@ -354,6 +354,14 @@ fn record(edit register: Register, entry: Entry, unchanged: Int = 0) -> Response
   :saved(Saved { position: register.position, records: register.graves.size, unchanged })
 }
 
+// The orders that were taken have been written, as far as the pipes had room. A helper's silence
+// only counts from here, since the daemon may have been suspended at any moment before.
+pub fn Coordinator.on_orders_written(edit self) {
+  now = Clock.monotonic()
+  @serving.start_clock(now)
+  if edit @rebuild is some(rebuild) { rebuild.link.start_clock(now) }
+}
+
 // A long order or reply takes many rounds, and the helper isn't to blame if those are slow.
 pub fn Coordinator.on_output(edit self, helper: HelperId) {
   if edit @link(helper) is some(link) { link.hear(Clock.monotonic()) }
@@ -529,10 +537,16 @@ fn Coordinator.fail_hung_helpers(edit self, listened_at: MonotonicTime) {
     invariant keeps_searches(old @serving, @serving, @actions)
     invariant keeps_trial_searches(old @rebuild, @rebuild, @serving, @actions)
 
-    if @link(helper)?.hung_at(@patience) is some(time) and listened_at >= time {
-      @on_failure(helper, "didn't reply for {@patience}")
-    }
+    if @is_overdue(helper, listened_at) { @on_failure(helper, "didn't reply for {@patience}") }
   }
+}
+
+fn Coordinator.is_overdue(self, helper: HelperId, now: MonotonicTime) -> Bool {
+  @link(helper)?.hung_at(@patience) is some(time) and now >= time
+}
+
+pub fn Coordinator.has_overdue_helper(self, now: MonotonicTime) -> Bool {
+  @helpers().any(helper => @is_overdue(helper, now))
 }
 
 fn Coordinator.take_orders(edit self, now: MonotonicTime) -> List<Action> {

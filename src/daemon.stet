@@ -13,12 +13,16 @@ import ./helper { Reply }
 import ./journal { Journal }
 import ./link { HelperId }
 
+// How long the daemon listens to its helpers alone, before it kills one for being silent.
+const last_chance = 20ms
+
 type Daemon {
   coordinator: Coordinator,
   clients: Clients,
   helpers: children.Children<HelperId>,
   output: Map<HelperId, streams.LineReader> = Map(),
-  // When the loop last began to wait. It has since read from each helper that had written by then.
+  // When the loop last began to wait. If a deadline had passed, it has since read from each helper
+  // that had written by then.
   listened_at: MonotonicTime,
 }
 
@@ -50,14 +54,26 @@ fn Daemon.run_round(edit self) {
 
   @listened_at = Clock.monotonic()
   time_left = @coordinator.deadline().map(time => max(time - @listened_at, 0s)) else forever
+  is_due = time_left == 0s
+  if is_due { @look_afresh() }
   tasks.cancel_when_with(edit @helpers, () => @clients.wait(time_left), (edit all) => all.wait())
   if tasks.is_canceled() { return }
 
+  if is_due { @coordinator.on_orders_written() }
   while @helpers.next() is some(event) { @on_helper_event(event) }
 
   // Only so much passes to and from a helper in a round. With more requests than one, a crowd of
   // clients could queue orders faster than that, and searches would wait longer and longer.
   if @clients.take_request() is some((client, request)) { @coordinator.on_request(client, request) }
+}
+
+// A wait that ends at once may go by what the runtime last learned of the pipes, and miss a reply,
+// or room for an order. So this comes before a helper's time starts or runs out.
+fn Daemon.look_afresh(edit self) {
+  _ = tasks.sleep(1ms)  // The runtime asks the system again whenever it has nothing to run.
+  if @coordinator.has_overdue_helper(@listened_at) {
+    tasks.limit_waits(last_chance, () => @helpers.wait())
+  }
 }
 
 fn Daemon.perform(edit self, action: Action) {

@@ -315,7 +315,7 @@ fn slow_helper() -> u8 {
 }
 
 test "wherever the daemon is suspended, no healthy helper is killed" with scenarios {
-  chances = each(0..300)
+  chances = each(0..500)  // That's more than the scene has.
   scenarios.run(
     () => with Clock = SuspendingClock { chances } { main.main() },
     autostart: false,

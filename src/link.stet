@@ -11,6 +11,9 @@ const max_unanswered_bulky = 4
 const max_load_bytes = 32 << 10
 const max_light_edits = 100
 
+// Starting a helper's clock takes the daemon a millisecond, so it waits until most have replied.
+const clock_delay = 50ms
+
 pub type HelperId = distinct Int
 pub type ClientId = distinct Int
 
@@ -32,7 +35,9 @@ pub table Fault | message: Str {
   wrong_answer  | "sent an answer that doesn't fit its order"
 }
 
-type Process = starts_at(MonotonicTime) | quiet_since(MonotonicTime)
+// A helper that has just been given work, or heard from, may be waiting for the daemon to write its
+// orders. It only counts as quiet once the daemon has been through its pipes.
+type Process = starts_at(MonotonicTime) | waiting_since(MonotonicTime) | quiet_since(MonotonicTime)
 
 // A helper that has obeyed these orders holds exactly the graves that these edits leave.
 pub spec fn agree(orders: [Order], edits: [Edit]) -> Bool {
@@ -169,7 +174,7 @@ pub fn Link.search(edit self, client: ClientId, name: Name, is_trial: Bool, regi
 pub fn Link.start_if_due(edit self, now: MonotonicTime) -> Bool {
   :starts_at(time) = @process else return false
   if now < time { return false }
-  @process = :quiet_since(now)
+  @process = :waiting_since(now)
   true
 }
 
@@ -184,7 +189,7 @@ pub fn Link.next_order(edit self, now: MonotonicTime) -> Order? {
 
   if @process is :starts_at(_) or @sent == min(max_unanswered, @jobs.size) { return none }
   if @sent >= max_unanswered_bulky and is_bulky(@jobs[@sent].order) { return none }
-  if @sent == 0 { @process = :quiet_since(now) }
+  if @sent == 0 { @process = :waiting_since(now) }
   @sent += 1
   @jobs[@sent - 1].order
 }
@@ -218,7 +223,7 @@ pub fn Link.receive(edit self, reply: Reply, now: MonotonicTime) -> Job {
     if answered.is_trial { @trial_searches -= 1 } else { @ordinary_searches -= 1 }
   }
 
-  @process = :quiet_since(now)
+  @process = :waiting_since(now)
   @jobs.pop_front() else panic("a job that was sent is in the queue")
 }
 
@@ -249,7 +254,12 @@ pub fn Link.take_over_searches(edit self, edit other: Link, register: Register) 
 
 // The helper has written something, if only a part of a reply.
 pub fn Link.hear(edit self, now: MonotonicTime) {
-  if @process is :quiet_since(_) { @process = :quiet_since(now) }
+  if @process is :quiet_since(_) { @process = :waiting_since(now) }
+}
+
+// The daemon has written all of the helper's orders that fit in its pipe.
+pub fn Link.start_clock(edit self, now: MonotonicTime) {
+  if @process is :waiting_since(_) { @process = :quiet_since(now) }
 }
 
 // Returns when the helper will count as hung, if it owes a reply.
@@ -259,5 +269,9 @@ pub fn Link.hung_at(self, patience: Duration) -> MonotonicTime? {
 
 // Returns when this link next needs attention, even if nothing arrives.
 pub fn Link.deadline(self, patience: Duration) -> MonotonicTime? {
-  if @process is :starts_at(time) { time } else { @hung_at(patience) }
+  match @process {
+    :starts_at(time) => time
+    :waiting_since(time) if @sent > 0 => time + clock_delay
+    else => @hung_at(patience)
+  }
 }

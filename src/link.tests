@@ -82,7 +82,7 @@ test "hundreds of small corrections may be out at once, but only a few large one
   expect sent == expected
 }
 
-test "a helper's time only runs while it owes a reply" {
+test "a helper's time only runs while it owes a reply to an order that's been written" {
   register = register_of(0)
   var link = started(register)
   _ = work_through(edit link)
@@ -91,5 +91,7 @@ test "a helper's time only runs while it owes a reply" {
   later = Clock.monotonic() + 1h
   link.order(:search("Nowak"), register)
   _ = link.next_order(later)
-  expect link.hung_at(1m) == later + 1m
+  expect link.hung_at(1m) is none and link.deadline(1m) == later + 50ms
+  for time in [later + 1h, later + 2h] { link.start_clock(time) }
+  expect link.hung_at(1m) == later + 1h + 1m
 }
