@@ -48,7 +48,7 @@ def check_every_ending():
     with open("long.csv", "w") as rows:
         rows.write(f"id,surname,details\na,Lis,{'x' * (3 << 20)}\n")
     with open("long.rules", "w") as rules:
-        rules.write("#" * (3 << 20))
+        rules.write("w -> v " + "#" * (3 << 20))
     commands = ["put a Lis x", "remove a", "search Lis", "rebuild long.rules", "load long.csv"]
     replies = [b"", b'{"reply":"sa', b'{"reply":"saved","position":1,"records":1}']
 
