@@ -2,49 +2,19 @@
 import error
 import io
 import json
-import net
 import sim
-import streams
-import system
 import tasks
 import server/scenarios { main_host, run_command, write_file }
-import ./graves { Edit, Grave, Id, Name }
 import ./helper { Helper, Order }
+import ./machine {
+  correction, find_nowak, found, load, load_sample, nowak_found, output, put_nowak, talk,
+  with_daemon, with_helpers, with_sample,
+}
 import ./main
 import ./protocol { Request, Search }
-import ./samples { polish_rules, sample_graves }
+import ./samples { put, sample_graves }
 
-fn with_daemon(scene: fn()) {
-  scenarios.run(main.main, autostart: false, other_programs: _ => main.main(), () => {
-    main_host().start_service("serve")
-    scene()
-  })
-}
-
-// Sends all the requests at once on one connection, and returns the lines that come back.
-fn talk(requests: [Str]) -> List<Text> {
-  var responses = List<Text>()
-  main_host().run_function(() => {
-    exchange(requests, edit responses) catch _ {}  // The caller sees that responses are missing.
-  })
-
-  responses
-}
-
-fn exchange(requests: [Str], edit responses: List<Text>) {
-  connection = net.connect_at("./reindex.sock")
-  connection.add(requests.join("\n"))
-  _ = Net.shutdown(connection)
-  var lines = streams.LineReader.new(system.no_limit)
-  while connection.next_line(edit lines) { responses.push(lines.line().utf8_lossy()) }
-}
-
-const put_nowak = `{"op":"correct","edits":[{"put":{"id":"a","surname":"Nowak","details":""}}]}`
 const gave_up = `{"reply":"error","code":"unavailable","message":"the search helper keeps failing"}`
-const find_nowak = `{"op":"search","name":"NOWAK"}`
-
-const nowak_found =
-  `{"reply":"found","position":1,"graves":[{"id":"a","surname":"Nowak","details":""}]}`
 
 test "requests that are sent together are answered in order" with scenarios {
   with_daemon(() => {
@@ -57,14 +27,6 @@ test "requests that are sent together are answered in order" with scenarios {
   })
 }
 
-// Returns what the command prints.
-fn load(rows: [u8]) -> Text {
-  write_file("graves.csv", rows)
-  ran = run_command("load graves.csv")
-  expect ran.exit_code == 0
-  ran.stdout
-}
-
 fn revised_sample() -> List<u8> {
   concat([sample_graves.replace("Szymański", "Szymańska"), "E-1,Lis,\n"])
 }
@@ -73,17 +35,14 @@ const revised_found = `{"reply":"found","position":8,"graves":`
   + `[{"id":"D-9","surname":"Szymańska","details":"Ignacy, 1833-1897"}]}`
 
 test "only the rows that are new or changed are edits" with scenarios {
-  with_daemon(() => {
-    _ = load(sample_graves)
+  with_sample(() => {
     expect load(revised_sample()) == "saved: position 8, records 7, unchanged 5\n"
     expect talk([`{"op":"search","name":"Szymańska"}`]) == [revised_found]
   })
 }
 
 test "a trial keeps in step through unchanged rows, and goes live" with scenarios {
-  with_daemon(() => {
-    _ = load(sample_graves)
-    write_file("polish.rules", polish_rules)
+  with_sample(() => {
     expect run_command("try polish.rules").exit_code == 0
     _ = load(revised_sample())
     expect load(revised_sample()) == "saved: position 8, records 7, unchanged 7\n"
@@ -93,20 +52,12 @@ test "a trial keeps in step through unchanged rows, and goes live" with scenario
   })
 }
 
-fn correction(edits: [Text]) -> Text { `{"op":"correct","edits":[` + edits.join(",") + "]}" }
-
-fn put(id: Id, surname: Name, details: Str = "") -> Text {
-  json.encode(Edit.put(Grave { id, surname, details }))
-}
-
 test "a put is compared with its grave as the edits before it leave it" with scenarios {
-  with_daemon(() => {
-    _ = load(sample_graves)
-    respellings = [put("E-1", "Lis"), put("E-1", "Lis"), put("E-1", "Lisek"), put("E-1", "Lis")]
-    put_back = [`{"remove":"C-3"}`, put("C-3", "Nowak", "Piotr, 1902-1939")]
+  with_sample(() => {
+    respellings = ["Lis", "Lis", "Lisek", "Lis"].map(surname => put("E-1", surname))
     expect talk([
-      correction(respellings[..] + put_back),
-      correction([put("A-1", "Kowalski", "Jan, 1851-1919"), `{"remove":"Z-9"}`]),
+      correction(respellings + [:remove("C-3"), put("C-3", "Nowak", "Piotr, 1902-1939")]),
+      correction([put("A-1", "Kowalski", "Jan, 1851-1919"), :remove("Z-9")]),
     ])
       == [
         `{"reply":"saved","position":11,"records":7,"unchanged":1}`,
@@ -116,8 +67,7 @@ test "a put is compared with its grave as the edits before it leave it" with sce
 }
 
 test "a file may repeat a row, and a correction may put one id in two ways" with scenarios {
-  with_daemon(() => {
-    _ = load(sample_graves)
+  with_sample(() => {
     expect load("id,surname,details\nX-1,Lis,first\nX-1,Lis,first\n")
       == "saved: position 7, records 7, unchanged 1\n"
     expect talk([correction([put("X-1", "Wilk"), put("X-1", "Sowa")])])
@@ -126,20 +76,18 @@ test "a file may repeat a row, and a correction may put one id in two ways" with
 }
 
 test "the rules can be emptied by --allow-empty, or on the socket" with scenarios {
-  with_daemon(() => {
-    _ = load(sample_graves)
-    write_file("polish.rules", polish_rules)
+  with_sample(() => {
     write_file("empty.rules", "")
     expect run_command("rebuild polish.rules").exit_code == 0
     for (file, matches) in [("empty.rules", 1), ("polish.rules", 3)] {
       switched = run_command("rebuild --allow-empty {file}").stdout
       expect switched.starts_with("switched: position 6, records 6\n")
-      found = run_command("search Kowalski").stdout
-      expect found.starts_with("A-1\t") and found.lines().size == matches
+      graves = output("search Kowalski")
+      expect graves.starts_with("A-1\t") and graves.lines().size == matches
 
       main_host().kill()
       main_host().start()
-      expect run_command("search Kowalski").stdout == found
+      expect output("search Kowalski") == graves
     }
 
     expect talk([`{"op":"rebuild","rules":""}`])[0].starts_with(`{"reply":"switched"`)
@@ -210,7 +158,7 @@ test "whatever fails, a correction that was acknowledged is found" with scenario
     responses = simulate(() => talk([put_nowak, find_nowak]))
     if responses.first() == `{"reply":"saved","position":1,"records":1}` {
       // If three helpers in a row are killed, the search is refused. It's never out of date.
-      if responses.get(1) is some(found) { expect found == nowak_found or found == gave_up }
+      if responses.get(1) is some(answer) { expect answer == nowak_found or answer == gave_up }
       expect talk([find_nowak]) == [nowak_found]
     }
   })
@@ -223,67 +171,61 @@ test "a second daemon leaves the first one alone" with scenarios {
   })
 }
 
-// A helper that works until it's given rules, and from then on replies with `line`.
-fn helper_that_breaks(line: Str) -> u8 {
-  var helper = Helper.new(), is_broken = false
+// Runs a real helper, whose replies pass through `tamper`. If that fails, the helper dies.
+fn fake_helper(tamper: fn(Order, Text) -> Text fails error.Error) -> u8 {
+  var helper = Helper.new()
   io.each_stdin_line(input => {
     order = json.decode<Order>(input)
-    if order is :begin(rules, _) { is_broken = rules != "" }
-    reply = json.encode(helper.obey(order))
-    io.write_stdout("{if is_broken { line } else { reply[..] }}\n")
+    io.write_stdout("{tamper(order, json.encode(helper.obey(order)))}\n")
   }) catch _ {
     return 1
   }
 
   0
+}
+
+// A helper that works until it's given rules, and from then on replies with `line`.
+fn helper_that_breaks(line: Str) -> u8 {
+  var is_broken = false
+  fake_helper((order, reply) => {
+    if order is :begin(rules, _) { is_broken = rules != "" }
+    if is_broken { line } else { reply }
+  })
 }
 
 test "a new helper that talks nonsense costs only its rebuild" with scenarios {
   line: Str = each("nonsense", `{"mark":{"position":1,"records":0},"answer":{"compared":[]}}`)
-  scenarios.run(main.main, autostart: false, other_programs: _ => helper_that_breaks(line), () => {
-    main_host().start_service("serve")
-    responses = talk([put_nowak, `{"op":"rebuild","rules":"w -> v"}`, find_nowak])
-    expect responses[1].starts_with(`{"reply":"error","code":"unavailable"`)
-      and responses[1].contains("the new helper sent")
-    expect responses[2] == nowak_found
-  })
+  with_helpers(
+    () => helper_that_breaks(line),
+    () => {
+      responses = talk([put_nowak, `{"op":"rebuild","rules":"w -> v"}`, find_nowak])
+      expect responses[1].starts_with(`{"reply":"error","code":"unavailable"`)
+        and responses[1].contains("the new helper sent")
+      expect responses[2] == nowak_found
+    },
+  )
 }
 
 fn helper_that_never_reports() -> u8 {
-  var helper = Helper.new()
-  io.each_stdin_line(input => {
-    order = json.decode<Order>(input)
+  fake_helper((order, reply) => {
     if order is :compare(_, _) { fail error.other("it dies here") }
-    io.write_stdout("{json.encode(helper.obey(order))}\n")
-  }) catch _ {
-    return 1
-  }
-
-  0
+    reply
+  })
 }
 
 test "if no helper can make the report, the switch stands and another may begin" with scenarios {
-  scenarios.run(
-    main.main,
-    autostart: false,
-    other_programs: _ => helper_that_never_reports(),
-    () => {
-      main_host().start_service("serve")
-      write_file("graves.csv", sample_graves)
-      write_file("polish.rules", polish_rules)
-      expect run_command("load graves.csv").exit_code == 0
-      for _ in 0..2 {
-        expect run_command("rebuild polish.rules").stdout.lines() == [
-          "switched: position 6, records 6",
-          "the old helper failed before it could list what changed",
-        ]
-        expect talk([`{"op":"report"}`])
-          == [`{"reply":"switched","mark":{"position":6,"records":6},"missed":[]}`]
-        found = run_command("search Kowalski").stdout
-        expect found.lines().map(line => line.cut('\t').0) == ["A-1", "A-2", "B-7"]
-      }
-    },
-  )
+  with_helpers(helper_that_never_reports, () => {
+    load_sample()
+    for _ in 0..2 {
+      expect output("rebuild polish.rules").lines() == [
+        "switched: position 6, records 6",
+        "the old helper failed before it could list what changed",
+      ]
+      expect talk([`{"op":"report"}`])
+        == [`{"reply":"switched","mark":{"position":6,"records":6},"missed":[]}`]
+      expect found("search Kowalski") == "A-1 A-2 B-7"
+    }
+  })
 }
 
 // Suspends the daemon just before it reads the clock, or just after. `chances` counts those down.
@@ -303,15 +245,10 @@ SuspendingClock is Clock {
 
 // It takes most of the daemon's patience over each order, so it has no time to spare.
 fn slow_helper() -> u8 {
-  var helper = Helper.new()
-  io.each_stdin_line(input => {
+  fake_helper((_, reply) => {
     _ = tasks.sleep(950ms)
-    io.write_stdout("{json.encode(helper.obey(json.decode<Order>(input)))}\n")
-  }) catch _ {
-    return 1
-  }
-
-  0
+    reply
+  })
 }
 
 test "wherever the daemon is suspended, no healthy helper is killed" with scenarios {

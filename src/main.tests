@@ -1,21 +1,8 @@
 import system
 import tasks
 import server/scenarios { CommandResult, main_host, run_command, start_command, wait, write_file }
-import ./samples { polish_rules, sample_graves }
-
-fn with_daemon(scene: fn()) {
-  scenarios.run(main, autostart: false, other_programs: _ => main(), () => {
-    main_host().start_service("serve")
-    scene()
-  })
-}
-
-// Runs a command that has to succeed.
-fn output(arguments: Str) -> Text {
-  ran = run_command(arguments)
-  expect ran.exit_code == 0 and ran.stderr == ""
-  ran.stdout
-}
+import ./machine { found, output, refusal, with_daemon, with_sample }
+import ./samples { polish_rules }
 
 test "a grave is added, corrected and removed" with scenarios {
   with_daemon(() => {
@@ -134,16 +121,8 @@ test "a switch reports the names that gained or lost matches, and can be asked a
   })
 }
 
-fn load_sample() {
-  write_file("graves.csv", sample_graves)
-  write_file("polish.rules", polish_rules)
-  write_file("few.rules", "w -> v\n")
-  _ = output("load graves.csv")
-}
-
 test "a refusal says what became of each grave that was missed" with scenarios {
-  with_daemon(() => {
-    load_sample()
+  with_sample(() => {
     _ = output("rebuild polish.rules")
     _ = output("save-search Kovalsky A-1")
     _ = output("save-search Nowak C-4")
@@ -160,8 +139,7 @@ test "a refusal says what became of each grave that was missed" with scenarios {
 }
 
 test "a missed grave's surname is the one that it had at the switch" with scenarios {
-  with_daemon(() => {
-    load_sample()
+  with_sample(() => {
     _ = output("save-search Szymanowski D-9 --optional")
     switched = output("rebuild polish.rules")
     expect switched.lines().first_items(2) == [
@@ -176,8 +154,7 @@ test "a missed grave's surname is the one that it had at the switch" with scenar
 
 test "a put is an edit only if it differs from its grave, even just in case or spacing"
     with scenarios {
-  with_daemon(() => {
-    load_sample()
+  with_sample(() => {
     expect output("put A-1 Kowalski 'Jan, 1851-1919'")
       == "saved: position 6, records 6, unchanged 1\n"
     expect output("put A-1 KOWALSKI 'Jan, 1851-1919'") == "saved: position 7, records 6\n"
@@ -188,8 +165,8 @@ test "a put is an edit only if it differs from its grave, even just in case or s
 test "an accent that's encoded another way is an edit" with scenarios {
   with_daemon(() => {
     _ = output("put a Szyma\u{144}ski \u{f3}")
-    put: Str = each("put a Szyman\u{301}ski \u{f3}", "put a Szyma\u{144}ski o\u{301}")
-    expect output(put) == "saved: position 2, records 1\n"
+    command: Str = each("put a Szyman\u{301}ski \u{f3}", "put a Szyma\u{144}ski o\u{301}")
+    expect output(command) == "saved: position 2, records 1\n"
   })
 }
 
@@ -201,18 +178,8 @@ const polish_changes: List<Text> = [
   "nowakówna gained 1 grave: nowak",
 ]
 
-// Returns the ids that a search prints.
-fn found(arguments: Str) -> Text {
-  output(arguments).lines().map(line => line.cut('\t').0).join(" ")
-}
-
-fn refusal(message: Str) -> CommandResult {
-  CommandResult { exit_code: 1, stderr: "reindex: {message}\n" }
-}
-
 test "a trial says what a switch would do, and doesn't switch" with scenarios {
-  with_daemon(() => {
-    load_sample()
+  with_sample(() => {
     expect run_command(each("rules --trial", "search --trial Lis"))
       == refusal("no trial is under way")
     tried = output("try polish.rules")
@@ -225,8 +192,8 @@ test "a trial says what a switch would do, and doesn't switch" with scenarios {
 }
 
 test "a trial follows corrections, and a rebuild of the same text takes it live" with scenarios {
-  with_daemon(() => {
-    load_sample()
+  with_sample(() => {
+    write_file("few.rules", "w -> v\n")
     for command in ["try polish.rules", "put E-1 Kowalsky ''", "remove A-2"] { _ = output(command) }
     expect found("search --trial Kowalski") == "A-1 B-7 E-1"
     for command in ["try few.rules", "rebuild few.rules", "try polish.rules"] {
@@ -252,8 +219,8 @@ test "a trial follows corrections, and a rebuild of the same text takes it live"
 
 test "a trial that misses a required search opens, and stays open when it's refused"
     with scenarios {
-  with_daemon(() => {
-    load_sample()
+  with_sample(() => {
+    write_file("few.rules", "w -> v\n")
     for command in ["rebuild polish.rules", "save-search Kovalsky A-1"] { _ = output(command) }
     expect output("try few.rules").lines() == [
       "tried: position 6, records 6",
@@ -274,8 +241,7 @@ test "a trial that misses a required search opens, and stays open when it's refu
 }
 
 test "a trial that missed nothing is judged afresh when it goes live" with scenarios {
-  with_daemon(() => {
-    load_sample()
+  with_sample(() => {
     _ = output("save-search Kovalsky A-1")
     expect not output("try polish.rules").contains("missed")
     _ = output("put A-1 Lis ''")
@@ -400,17 +366,16 @@ test "whatever fails in a rebuild, nothing acknowledged is lost" with scenarios 
       tasks.all(() => run_command("rebuild new.rules"), () => run_command("put b Nowak ''"))
     })
 
-    found = output("search Nowak")
-    expect found.starts_with("a\t")
-    if put.exit_code == 0 { expect found == "a\tNowak\t\nb\tNowak\t\n" }
-    if rebuild.exit_code == 0 { expect output("search Novak") == found }
+    graves = output("search Nowak")
+    expect graves.starts_with("a\t")
+    if put.exit_code == 0 { expect graves == "a\tNowak\t\nb\tNowak\t\n" }
+    if rebuild.exit_code == 0 { expect output("search Novak") == graves }
     if rebuild.stderr.contains("the old one stays") { expect output("search Novak") == "" }
   })
 }
 
 test "loading a file again makes no edit" with scenarios {
-  with_daemon(() => {
-    load_sample()
+  with_sample(() => {
     expect output("load graves.csv") == "saved: position 6, records 6, unchanged 6\n"
     main_host().kill()
     main_host().start()
@@ -482,8 +447,7 @@ test "of volunteers who make the same put at once, just one makes an edit" with 
 
 test "a file with two different rows for one id is refused whole" with scenarios {
   second: Str = each("Wilk,second", "Lis,first ")
-  with_daemon(() => {
-    load_sample()
+  with_sample(() => {
     rows = "E-1,Sowa,\nX-1,Lis,first\nX-1,{second}\nE-1,Sowa,third\n"
     write_file("new.csv", "id,surname,details\n{rows}")
     expect run_command("load new.csv")
@@ -541,8 +505,7 @@ fn no_rule() -> CommandResult {
 
 test "a file with no rules in it doesn't replace ours" with scenarios {
   text: List<u8> = each([], concat(["# none"]), polish_rules.replace("\n", "\r"))
-  with_daemon(() => {
-    load_sample()
+  with_sample(() => {
     _ = output("rebuild polish.rules")
     write_file("new.rules", text)
     for command in ["rebuild", "try"] { expect run_command("{command} new.rules") == no_rule() }
@@ -589,8 +552,7 @@ test "a command takes a file only if it has a rule, or is allowed to be empty" (
 test "after a start on a full disk, writes are saved once there's room" with scenarios {
   refusals = each(0, 32, 100)
   write: Str = each("put E-2 Lis ''", "save-search Nowak C-3", "rebuild polish.rules")
-  with_daemon(() => {
-    load_sample()
+  with_sample(() => {
     main_host().power_loss()  // As after a kill during a sync, the log has to copy itself.
     main_host().set_disk_fault(:full)
     main_host().start()

@@ -1,6 +1,5 @@
+import ./samples { polish_rules }
 import ./spellings { SampleName, SampleRules }
-
-const polish: [u8] = embed "../sample/polish.rules"
 
 fn key_by(source: Str, name: Str) -> Text { parse(source).key(name).utf8_lossy() }
 
@@ -45,7 +44,7 @@ test "a mistake is reported with its line" {
 }
 
 test "the sample rules match a family, and not its neighbors" {
-  rules = parse(polish.utf8_lossy())
+  rules = parse(polish_rules.utf8_lossy())
   expect rules.key(each("Kowalska", "Kovalsky", "Kowalscy")) == rules.key("Kowalski")
   expect rules.key(each("Schymanski", "Szymańska")) == rules.key("Szymański")
   expect rules.key("Nowakówna") == rules.key("Novak")

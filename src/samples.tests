@@ -38,7 +38,9 @@ pub fn SampleEdit.to_edit(self) -> Edit {
 
 pub fn grave(id: Id, surname: Name) -> Grave { Grave { id, surname, details: "" } }
 
-pub fn put(id: Id, surname: Name) -> Edit { :put(grave(id, surname)) }
+pub fn put(id: Id, surname: Name, details: Str = "") -> Edit {
+  :put(Grave { id, surname, details })
+}
 
 // The plain way to match, which knows nothing of the program's rules.
 pub trait Matcher { matches(self, a: Str, b: Str) -> Bool }
