@@ -7,6 +7,7 @@ import ./journal { Journal }
 import ./link { ClientId, HelperId }
 import ./protocol { Code, Correct, NewRules, Request, Response, Search }
 import ./register { Entry, Register }
+import ./samples { put }
 
 pub type Appended = saved | failed | unknown
 
@@ -47,6 +48,14 @@ pub data Bench {
 pub fn Bench.new(take register: Register = Register.new()) -> Bench {
   var bench = Bench { coordinator: Coordinator.new(register, patience: 1m) }
   bench.act()
+  bench
+}
+
+// Helper 1 serves, with no rules, and has the grave a of a Nowak.
+pub fn Bench.with_nowak() -> Bench {
+  var bench = Bench.new()
+  _ = bench.correct([put("a", "Nowak")])
+  bench.settle()
   bench
 }
 
@@ -134,6 +143,17 @@ pub fn Bench.wait(edit self, time: Duration) {
   @act()
 }
 
+pub type Failure = crash | hang | wrong_reply
+
+// The helper has to owe a reply, and `wrong_answer` mustn't fit its order.
+pub fn Bench.fail_helper(edit self, id: Int, failure: Failure, wrong_answer: Answer) {
+  match failure {
+    :crash => @crash(id)
+    :hang => @wait(1m)
+    :wrong_reply => expect @step(id, instead: wrong_answer)
+  }
+}
+
 // Returns the ids that a search found, or none if it hasn't been answered with any list.
 pub fn Bench.found(self, request: Int) -> Text? {
   some(:found(found)) = @responses[request] else return none
@@ -141,6 +161,8 @@ pub fn Bench.found(self, request: Int) -> Text? {
 }
 
 // Returns the code of the error that a request got, if it got one.
-pub fn Bench.error(self, request: Int) -> Code? {
-  if @responses[request] is some(:error(problem)) { problem.code } else { none }
+pub fn Bench.error(self, request: Int) -> Code? { code_of(try @responses[request]) }
+
+pub fn code_of(response: Response) -> Code? {
+  if response is :error(problem) { problem.code } else { none }
 }

@@ -19,14 +19,12 @@ test "a correction that the journal didn't confirm is neither acknowledged nor f
   search = bench.search("Nowak")
   bench.settle()
   code: protocol.Code = if Journal.outcome is :failed { :unavailable } else { :outcome_unknown }
-  expect bench.responses[refused] is some(:error(problem)) and problem.code == code
+  expect bench.error(refused) == code
   expect bench.found(search) == ""
 }
 
 test "neither the journal nor a helper is given an unchanged put" {
-  var bench = Bench.new()
-  _ = bench.correct([put("a", "Nowak")])
-  bench.settle()
+  var bench = Bench.with_nowak()
   _ = bench.correct([put("a", "Nowak")])
   saved = bench.correct([put("a", "Nowak"), put("b", "Lis"), put("b", "Lis")])
   expect bench.responses[saved] == :saved(Saved { position: 2, records: 2, unchanged: 2 })
@@ -80,9 +78,7 @@ test "a search gets an error once three helpers have died on it" {
 }
 
 test "a search that gets another kind of answer goes to a new helper" {
-  var bench = Bench.new()
-  _ = bench.correct([put("a", "Nowak")])
-  bench.settle()
+  var bench = Bench.with_nowak()
   search = bench.search("Nowak")
   expect bench.step(1, instead: each(:done, :audited(Map()), :compared([])))
   bench.wait(1s)
@@ -118,7 +114,7 @@ fn join_queue(edit bench: Bench, waiting: Int) -> Int? {
     return search
   }
 
-  expect bench.responses[search] is some(:error(problem)) and problem.code == :busy
+  expect bench.error(search) == :busy
   none
 }
 

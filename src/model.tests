@@ -1,11 +1,11 @@
 // Random mixes of requests, slow and broken helpers, disk faults and restarts, checked against a
 // plain model. The model learns only what clients could, apart from when new rules reach the
 // journal.
-import ./bench { Appended, Bench, FakeJournal }
+import ./bench { Appended, Bench, FakeJournal, code_of }
 import ./changes { Change }
 import ./graves { Mark, Miss, SavedSearch }
 import ./journal { Journal }
-import ./protocol { Code, Found, ReadRules, Response, RulesText, Saved, Switched }
+import ./protocol { Found, ReadRules, Response, RulesText, Saved, Switched }
 import ./samples { Cemetery, Plot, RuleSet, SampleEdit, Surname }
 
 with Journal = FakeJournal {}
@@ -91,10 +91,6 @@ type Model {
 
 fn saved_search(name: Surname, plot: Plot) -> SavedSearch {
   SavedSearch { name: name.text, grave: plot.id }
-}
-
-fn code_of(response: Response) -> Code? {
-  if response is :error(problem) { problem.code } else { none }
 }
 
 fn Model.mark(self) -> Mark { Mark { position: @position, records: @cemetery.graves.size } }
@@ -436,15 +432,15 @@ fn check(steps: [Step], last_rules: RuleSet) {
     or bench.responses[last] is some(:switched(switched)) and switched.changes is not none
 }
 
-fn put(plot: Plot, name: Surname) -> Step { :ask(:write(:correct([:put(plot, name)]))) }
+fn put_step(plot: Plot, name: Surname) -> Step { :ask(:write(:correct([:put(plot, name)]))) }
 
 // A rebuild has begun, and its first audit is going to be outdated.
 fn opening(rules: RuleSet, name: Surname) -> List<Step> {
   [
-    put(:first, :kowalski),
+    put_step(:first, :kowalski),
     :ask(:write(:save(name, :first, required: true))),
     :ask(:rebuild(rules)),
-    put(:second, :kowalska),
+    put_step(:second, :kowalska),
   ]
 }
 
@@ -491,7 +487,11 @@ test "the same, starting with a report that one helper after another fails at" (
   steps: List<Step>,
 ) {
   (new_works, old_works) = (Step.helper(:work(true, 4)), Step.helper(:work(false, 4)))
-  var all: List<Step> = [put(:first, :kowalski), put(:second, :kowalska), put(:third, :kovalski)]
+  var all: List<Step> = [
+    put_step(:first, :kowalski),
+    put_step(:second, :kowalska),
+    put_step(:third, :kovalski),
+  ]
   all.extend([:ask(:rebuild(before)), new_works, old_works, old_works])
   all.extend([:ask(:rebuild(after)), new_works])
   for at, (asks, is_hang) in failures {
@@ -506,11 +506,11 @@ test "the same, starting with a report that one helper after another fails at" (
 // Helper 2 has been told to try these rules, and has yet to do anything.
 fn trying(rules: RuleSet, name: Surname) -> List<Step> {
   [
-    put(:first, :kowalski),
-    put(:third, :kovalski),
+    put_step(:first, :kowalski),
+    put_step(:third, :kovalski),
     :ask(:write(:save(name, :first, required: true))),
     :ask(:try_rules(rules)),
-    put(:second, :kowalska),
+    put_step(:second, :kowalska),
   ]
 }
 

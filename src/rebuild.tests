@@ -1,17 +1,9 @@
-import ./bench { Bench, FakeJournal }
+import ./bench { Bench, Failure, FakeJournal }
 import ./graves { Mark, Miss, SavedSearch }
 import ./protocol { Refused, Switched, problem }
 import ./samples { put }
 
 with Journal = FakeJournal {}
-
-// Helper 1 serves, with no rules, and has the grave a of a Nowak.
-fn serving() -> Bench {
-  var bench = Bench.new()
-  _ = bench.correct([put("a", "Nowak")])
-  bench.settle()
-  bench
-}
 
 fn expect_old_helper_stays(edit bench: Bench) {
   search = bench.search("Novak")
@@ -21,7 +13,7 @@ fn expect_old_helper_stays(edit bench: Bench) {
 }
 
 test "the old helper answers during a rebuild, and the new one has the edits made meanwhile" {
-  var bench = serving()
+  var bench = Bench.with_nowak()
   rebuild = bench.rebuild("w -> v")
   _ = bench.correct([put("b", "Novak"), put("c", "Nowak"), :remove("a")])
   during = bench.search("Nowak")
@@ -37,7 +29,7 @@ test "the old helper answers during a rebuild, and the new one has the edits mad
 }
 
 test "a search that the old helper still owes is answered by the new one" {
-  var bench = serving()
+  var bench = Bench.with_nowak()
   search = bench.search("Novak")
   _ = bench.rebuild("w -> v")
   bench.drain(2)
@@ -46,7 +38,7 @@ test "a search that the old helper still owes is answered by the new one" {
 }
 
 test "a correction after the first audit can still cost a required search its grave" {
-  var bench = serving()
+  var bench = Bench.with_nowak()
   _ = bench.save_search("Novak", "a", required: true)
   rebuild = bench.rebuild("w -> v")
   _ = bench.correct([put("a", "Lis")])
@@ -62,7 +54,7 @@ test "a correction after the first audit can still cost a required search its gr
 }
 
 test "a new helper that dies, hangs, loses records or loses an edit doesn't take over" {
-  var bench = serving()
+  var bench = Bench.with_nowak()
   rebuild = bench.rebuild("w -> v")
   _ = bench.correct([put("a", "NOWAK")])
   bench.drain(1)
@@ -74,12 +66,12 @@ test "a new helper that dies, hangs, loses records or loses an edit doesn't take
   }
 
   bench.settle()
-  expect bench.responses[rebuild] is some(:error(failure)) and failure.code == :unavailable
+  expect bench.error(rebuild) == :unavailable
   expect_old_helper_stays(edit bench)
 }
 
 test "the old helper stays if the new rules can't be journaled" {
-  var bench = serving()
+  var bench = Bench.with_nowak()
   rebuild = bench.rebuild("w -> v")
   Journal.outcome = :failed
   bench.settle()
@@ -88,18 +80,18 @@ test "the old helper stays if the new rules can't be journaled" {
 }
 
 test "there's one rebuild at a time, and it can be canceled" {
-  var bench = serving()
+  var bench = Bench.with_nowak()
   first = bench.rebuild("w -> v")
   second = bench.rebuild("")
   expect bench.responses[second] == problem(:busy, "a rebuild is under way")
   cancel = bench.ask(:cancel)
   expect bench.responses[cancel] == :canceled
-  expect bench.responses[first] is some(:error(failure)) and failure.code == :canceled
+  expect bench.error(first) == :canceled
   expect_old_helper_stays(edit bench)
 }
 
 test "rules with a mistake start no helper" {
-  var bench = serving()
+  var bench = Bench.with_nowak()
   rebuild = bench.rebuild("w -> v\nw")
   expect bench.responses[rebuild]
     == problem(:invalid, "line 2 of the rules: expected PATTERN -> REPLACEMENT")
@@ -107,7 +99,7 @@ test "rules with a mistake start no helper" {
 }
 
 test "a helper that's restarted after a switch has the new rules" {
-  var bench = serving()
+  var bench = Bench.with_nowak()
   _ = bench.rebuild("w -> v")
   bench.settle()
   bench.crash(2)
@@ -118,7 +110,7 @@ test "a helper that's restarted after a switch has the new rules" {
 }
 
 test "a steady stream of corrections doesn't put the switch off for ever" {
-  var bench = serving()
+  var bench = Bench.with_nowak()
   rebuild = bench.rebuild("w -> v")
   corrections = List.filled_by(10, n => {
     _ = bench.step(2)
@@ -134,7 +126,7 @@ test "a steady stream of corrections doesn't put the switch off for ever" {
 }
 
 test "a new helper that stalls in its last audit holds corrections for a second, and no search" {
-  var bench = serving()
+  var bench = Bench.with_nowak()
   rebuild = bench.rebuild("w -> v")
   _ = bench.correct([put("b", "Nowak")])
   for _ in 0..3 { expect bench.step(2) }  // It gets as far as its first audit.
@@ -152,7 +144,7 @@ test "a new helper that stalls in its last audit holds corrections for a second,
 }
 
 test "the report is of the moment of the switch, and nobody waits for it" {
-  var bench = serving()
+  var bench = Bench.with_nowak()
   rebuild = bench.rebuild("w -> v")
   bench.drain(2)
   _ = bench.correct([put("b", "Novak")])
@@ -168,7 +160,7 @@ test "the report is of the moment of the switch, and nobody waits for it" {
 
 // Helper 2 has taken over under "w -> v", and helper 1 owes the report.
 fn reporting() -> (Bench, Int) {
-  var bench = serving()
+  var bench = Bench.with_nowak()
   _ = bench.correct([put("b", "Novak")])
   bench.settle()
   rebuild = bench.rebuild("w -> v")
@@ -176,16 +168,9 @@ fn reporting() -> (Bench, Int) {
   (bench, rebuild)
 }
 
-type Failure = crash | hang | wrong_reply
-
 // Another helper has been started by the time that this returns, if one is going to be.
-fn fail_helper(edit bench: Bench, id: Int, failure: Failure) {
-  match failure {
-    :crash => bench.crash(id)
-    :hang => bench.wait(1m)
-    :wrong_reply => expect bench.step(id, instead: :found([]))
-  }
-
+fn fail_and_wait(edit bench: Bench, id: Int, failure: Failure) {
+  bench.fail_helper(id, failure, wrong_answer: :found([]))
   bench.wait(1s)
 }
 
@@ -194,8 +179,8 @@ test "a report is made again from the old rules, with the graves and searches of
   _ = bench.correct([put("c", "Sowa")])
   _ = bench.save_search("Sova", "c", required: true)
   bench.drain(2)
-  fail_helper(edit bench, 1, each(Failure.all))
-  if each(true, false) { fail_helper(edit bench, 3, each(Failure.all)) }
+  fail_and_wait(edit bench, 1, each(Failure.all))
+  if each(true, false) { fail_and_wait(edit bench, 3, each(Failure.all)) }
 
   // The rebuild is still under way, and holds nobody up.
   saved = bench.correct([:remove("b")])
@@ -203,7 +188,7 @@ test "a report is made again from the old rules, with the graves and searches of
   bench.drain(2)
   expect bench.responses[saved] is some(:saved(_)) and bench.found(search) == "a"
   for request in [bench.rebuild(""), bench.ask(:report), bench.ask(:cancel)] {
-    expect bench.responses[request] is some(:error(failure)) and failure.code == :busy
+    expect bench.error(request) == :busy
   }
 
   bench.settle()
@@ -219,7 +204,7 @@ test "a switch stands without its report once three helpers have failed at it" {
   var (bench, rebuild) = reporting()
   for id in [1, 3, 4] {
     expect bench.responses[rebuild] is none
-    fail_helper(edit bench, id, each(Failure.all))
+    fail_and_wait(edit bench, id, each(Failure.all))
   }
 
   expect bench.responses[rebuild]
@@ -229,7 +214,7 @@ test "a switch stands without its report once three helpers have failed at it" {
 
 test "a serving helper's deaths don't count against the report" {
   var (bench, rebuild) = reporting()
-  for id in [2, 3, 4, 1, 6] { fail_helper(edit bench, id, :crash) }
+  for id in [2, 3, 4, 1, 6] { fail_and_wait(edit bench, id, :crash) }
   bench.settle()
   expect bench.responses[rebuild] is some(:switched(switched)) and switched.changes?.size == 2
   expect bench.children.keys() == [5]
@@ -237,7 +222,7 @@ test "a serving helper's deaths don't count against the report" {
 
 // Helper 2 owes its last audit, and writes are waiting for it.
 fn holding(rules: Str) -> Bench {
-  var bench = serving()
+  var bench = Bench.with_nowak()
   _ = bench.save_search("Nowack", "a", required: true)
   _ = bench.rebuild(rules)
   _ = bench.correct([put("b", "Nowak")])
@@ -304,7 +289,7 @@ test "a new helper that doesn't answer its audit in full neither takes over nor 
 }
 
 test "an old helper that answers with an audit in place of its report can't switch back" {
-  var bench = serving()
+  var bench = Bench.with_nowak()
   rebuild = bench.rebuild("w -> v")
   bench.drain(2)
   expect bench.step(1, instead: each(:done, :found([]), :audited(Map())))

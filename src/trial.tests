@@ -1,4 +1,4 @@
-import ./bench { Bench, FakeJournal }
+import ./bench { Bench, Failure, FakeJournal }
 import ./changes { Change, Matches }
 import ./graves { Mark, Miss, SavedSearch }
 import ./protocol { ReadRules, RulesText, Tried, problem }
@@ -6,17 +6,9 @@ import ./samples { put }
 
 with Journal = FakeJournal {}
 
-// Helper 1 serves, with no rules, and has the grave a of a Nowak.
-fn with_nowak() -> Bench {
-  var bench = Bench.new()
-  _ = bench.correct([put("a", "Nowak")])
-  bench.settle()
-  bench
-}
-
 // Helper 2 has an open trial of "w -> v".
 fn with_trial() -> Bench {
-  var bench = with_nowak()
+  var bench = Bench.with_nowak()
   tried = bench.try_rules("w -> v")
   bench.settle()
   expect bench.responses[tried] is some(:tried(_))
@@ -48,7 +40,7 @@ fn expect_no_trace(edit bench: Bench) {
 }
 
 test "a trial's reply is of the moment of the try, and needs no serving helper" {
-  var bench = with_nowak()
+  var bench = Bench.with_nowak()
   _ = bench.save_search("Novak", "a", required: false)
   _ = bench.save_search("Nowack", "a", required: true)
   tried = bench.try_rules("w -> v")
@@ -71,7 +63,7 @@ test "a trial's reply is of the moment of the try, and needs no serving helper" 
 }
 
 test "a trial is under way from the try, and keeps other work out" {
-  var bench = with_nowak()
+  var bench = Bench.with_nowak()
   busy = problem(:busy, "a trial is under way")
   _ = bench.try_rules("w -> v")
   expect answer(edit bench, :report) == busy
@@ -85,7 +77,7 @@ test "a trial is under way from the try, and keeps other work out" {
 }
 
 test "a rebuild keeps a trial out until its report is made, and isn't one" {
-  var bench = with_nowak()
+  var bench = Bench.with_nowak()
   _ = bench.rebuild("w -> v")
   if each(true, false) { bench.drain(2) }
   tried = bench.try_rules("w -> v")
@@ -97,35 +89,32 @@ test "a rebuild keeps a trial out until its report is made, and isn't one" {
 }
 
 test "rules with a mistake open no trial" {
-  var bench = with_nowak()
+  var bench = Bench.with_nowak()
   tried = bench.try_rules("w")
   expect bench.responses[tried]
     == problem(:invalid, "line 1 of the rules: expected PATTERN -> REPLACEMENT")
   expect_no_trace(edit bench)
 }
 
-type Ending = cancel | crash | hang | wrong_reply
-
-// Ends helper 2's trial, and returns the code that's due to whoever was waiting for it. The helper
-// has to owe a reply.
-fn end_trial(edit bench: Bench, ending: Ending) -> protocol.Code {
+// Ends helper 2's trial by a `cancel` or by each failure, and returns the code that's due to
+// whoever was waiting for it. The helper has to owe a reply.
+fn end_trial(edit bench: Bench) -> protocol.Code {
   bench.drain(1)
-  match ending {
-    :cancel => expect answer(edit bench, :cancel) == :canceled
-    :crash => bench.crash(2)
-    :hang => bench.wait(1m)
-    :wrong_reply => expect bench.step(2, instead: :audited(Map()))
+  if each(true, false) {
+    expect answer(edit bench, :cancel) == :canceled
+    return :canceled
   }
 
-  if ending is :cancel { :canceled } else { :unavailable }
+  bench.fail_helper(2, each(Failure.all), wrong_answer: :audited(Map()))
+  :unavailable
 }
 
 test "a trial that ends while it's being built answers its try" {
-  var bench = with_nowak()
+  var bench = Bench.with_nowak()
   _ = bench.save_search("Novak", "a", required: false)
   tried = bench.try_rules("w -> v")
   for _ in 0..each(0..4) { expect bench.step(2) }
-  code = end_trial(edit bench, each(Ending.all))
+  code = end_trial(edit bench)
   expect bench.error(tried) == code and answer(edit bench, :report) == bench.responses[tried]
   expect_no_trace(edit bench)
 }
@@ -133,7 +122,7 @@ test "a trial that ends while it's being built answers its try" {
 test "an open trial that ends answers its searches, isn't restarted, and leaves its reply" {
   var bench = with_trial()
   searches = [bench.search_trial("Novak"), bench.search_trial("Lis")]
-  code = end_trial(edit bench, each(Ending.all))
+  code = end_trial(edit bench)
   expect searches.all(search => bench.error(search) == code)
   expect answer(edit bench, :report) is some(:tried(_))
   expect_no_trace(edit bench)
@@ -151,7 +140,7 @@ test "a trial stays open if it's unused, or the serving helper is replaced" {
 }
 
 test "a trial is searched only once it's open, and has the edits made while it was built" {
-  var bench = with_nowak()
+  var bench = Bench.with_nowak()
   tried = bench.try_rules("w -> v")
   _ = bench.correct([put("b", "Novak"), put("c", "Nowak"), :remove("a")])
   while bench.responses[tried] is none {
@@ -211,7 +200,7 @@ test "a trial goes live with its own helper, and is both a trial and a rebuild u
 }
 
 test "a trial that's still being built can't go live" {
-  var bench = with_nowak()
+  var bench = Bench.with_nowak()
   _ = bench.try_rules("w -> v")
   for _ in 0..each(0..4) { expect bench.step(2) }
   rebuild = bench.rebuild("w -> v")
@@ -222,7 +211,7 @@ test "a trial that ends while it's going live answers its rebuild and its search
   var bench = with_trial()
   _ = bench.save_search("Novak", "a", required: true)
   waiting = [bench.rebuild("w -> v"), bench.search_trial("Novak")]
-  code = end_trial(edit bench, each(Ending.all))
+  code = end_trial(edit bench)
   expect waiting.all(request => bench.error(request) == code)
   expect_no_trace(edit bench)
 }
