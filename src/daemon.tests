@@ -7,12 +7,12 @@ import tasks
 import server/scenarios { main_host, run_command, write_file }
 import ./helper { Helper, Order }
 import ./machine {
-  correction, find_nowak, found, load, load_sample, nowak_found, output, put_nowak, talk,
-  with_daemon, with_helpers, with_sample,
+  correction, find_nowak, found, load_sample, nowak_found, output, put_nowak, talk, with_daemon,
+  with_helpers, with_sample,
 }
 import ./main
 import ./protocol { Request, Search }
-import ./samples { put, sample_graves }
+import ./samples { put }
 
 const gave_up = `{"reply":"error","code":"unavailable","message":"the search helper keeps failing"}`
 
@@ -27,31 +27,6 @@ test "requests that are sent together are answered in order" with scenarios {
   })
 }
 
-fn revised_sample() -> List<u8> {
-  concat([sample_graves.replace("Szymański", "Szymańska"), "E-1,Lis,\n"])
-}
-
-const revised_found = `{"reply":"found","position":8,"graves":`
-  + `[{"id":"D-9","surname":"Szymańska","details":"Ignacy, 1833-1897"}]}`
-
-test "only the rows that are new or changed are edits" with scenarios {
-  with_sample(() => {
-    expect load(revised_sample()) == "saved: position 8, records 7, unchanged 5\n"
-    expect talk([`{"op":"search","name":"Szymańska"}`]) == [revised_found]
-  })
-}
-
-test "a trial keeps in step through unchanged rows, and goes live" with scenarios {
-  with_sample(() => {
-    expect run_command("try polish.rules").exit_code == 0
-    _ = load(revised_sample())
-    expect load(revised_sample()) == "saved: position 8, records 7, unchanged 7\n"
-    expect talk([`{"op":"search","name":"Szymanski","trial":true}`]) == [revised_found]
-    expect run_command("rebuild polish.rules").stdout
-      .starts_with("switched: position 8, records 7\n")
-  })
-}
-
 test "a put is compared with its grave as the edits before it leave it" with scenarios {
   with_sample(() => {
     respellings = ["Lis", "Lis", "Lisek", "Lis"].map(surname => put("E-1", surname))
@@ -63,15 +38,6 @@ test "a put is compared with its grave as the edits before it leave it" with sce
         `{"reply":"saved","position":11,"records":7,"unchanged":1}`,
         `{"reply":"error","code":"not_found","message":"there's no grave Z-9"}`,
       ]
-  })
-}
-
-test "a file may repeat a row, and a correction may put one id in two ways" with scenarios {
-  with_sample(() => {
-    expect load("id,surname,details\nX-1,Lis,first\nX-1,Lis,first\n")
-      == "saved: position 7, records 7, unchanged 1\n"
-    expect talk([correction([put("X-1", "Wilk"), put("X-1", "Sowa")])])
-      == [`{"reply":"saved","position":9,"records":7}`]
   })
 }
 

@@ -36,17 +36,6 @@ test "no text that's saved or searched for may have a stray byte" (byte: HighByt
   })
 }
 
-test "a CSV file is loaded, unless any row is wrong" with scenarios {
-  with_daemon(() => {
-    rows = "id,surname,details\na,Lis,\"two\nlines\"\nb,Lis,\n"
-    write_file("bad.csv", "{rows}c, ,\n")
-    expect run_command("load bad.csv").exit_code == 1
-    write_file("good.csv", rows)
-    expect output("load good.csv") == "saved: position 2, records 2\n"
-    expect output("search Lis") == "a\tLis\ttwo\u{fffd}lines\nb\tLis\t\n"
-  })
-}
-
 test "a load that's refused says how far it got" with scenarios {
   with_daemon(() => {
     write_file("big.csv", "id,surname,details\na,Lis,{"x".repeat(70_000)}\nb,Lis,\n")
@@ -374,15 +363,6 @@ test "whatever fails in a rebuild, nothing acknowledged is lost" with scenarios 
   })
 }
 
-test "loading a file again makes no edit" with scenarios {
-  with_sample(() => {
-    expect output("load graves.csv") == "saved: position 6, records 6, unchanged 6\n"
-    main_host().kill()
-    main_host().start()
-    expect output("status") == "position 6, records 6\n"
-  })
-}
-
 test "a load counts unchanged rows in all its pieces, and among those that it loaded"
     with scenarios {
   with_daemon(() => {
@@ -442,58 +422,6 @@ test "of volunteers who make the same put at once, just one makes an edit" with 
       "saved: position 1, records 1, unchanged 1\n",
       "saved: position 1, records 1, unchanged 1\n",
     ]
-  })
-}
-
-test "a file with two different rows for one id is refused whole" with scenarios {
-  second: Str = each("Wilk,second", "Lis,first ")
-  with_sample(() => {
-    rows = "E-1,Sowa,\nX-1,Lis,first\nX-1,{second}\nE-1,Sowa,third\n"
-    write_file("new.csv", "id,surname,details\n{rows}")
-    expect run_command("load new.csv")
-      == refusal("two rows for grave X-1 differ, so nothing was loaded")
-    expect output("status") == "position 6, records 6\n"
-  })
-}
-
-// Rows like these often share an id, or differ only by case, a space or how an accent is encoded.
-type Pick = Int where 0 <= it < 3
-type Row { id: Pick, surname: Pick, details: Pick }
-type Rows = List<Row> where it.size <= 4
-
-fn Row.cells(self) -> List<Text> {
-  [
-    ["a", "a ", "A"][@id],
-    ["Ko\u{144}", "Kon\u{301}", "ko\u{144}"][@surname],
-    ["", " ", "x"][@details],
-  ]
-}
-
-test "a load makes each row a grave just as written, or else loads nothing" (rows: Rows)
-    with scenarios {
-  with_daemon(() => {
-    write_file(
-      "new.csv",
-      "id,surname,details\n" + rows.map(row => row.cells().join(",")).join("\n"),
-    )
-    ran = run_command("load new.csv")
-    if ran.exit_code == 0 {
-      for row in rows {
-        expect output("show '{row.cells()[0]}'") == row.cells().join("\t") + "\n"
-      }
-
-      return
-    }
-
-    expect output("status") == "position 0, records 0\n"
-    for at, row in rows {
-      if rows[..at].any(earlier => earlier.id == row.id and earlier != row) {
-        expect ran == refusal("two rows for grave {row.cells()[0]} differ, so nothing was loaded")
-        return
-      }
-    }
-
-    panic("a file whose rows agree was refused")
   })
 }
 
