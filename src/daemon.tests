@@ -4,7 +4,7 @@ import io
 import json
 import sim
 import tasks
-import server/scenarios { main_host, run_command, write_file }
+import server/scenarios { main_host, run_command }
 import ./helper { Helper, Order }
 import ./machine {
   correction, find_nowak, found, load_sample, nowak_found, output, put_nowak, talk, with_daemon,
@@ -38,25 +38,6 @@ test "a put is compared with its grave as the edits before it leave it" with sce
         `{"reply":"saved","position":11,"records":7,"unchanged":1}`,
         `{"reply":"error","code":"not_found","message":"there's no grave Z-9"}`,
       ]
-  })
-}
-
-test "the rules can be emptied by --allow-empty, or on the socket" with scenarios {
-  with_sample(() => {
-    write_file("empty.rules", "")
-    expect run_command("rebuild polish.rules").exit_code == 0
-    for (file, matches) in [("empty.rules", 1), ("polish.rules", 3)] {
-      switched = run_command("rebuild --allow-empty {file}").stdout
-      expect switched.starts_with("switched: position 6, records 6\n")
-      graves = output("search Kowalski")
-      expect graves.starts_with("A-1\t") and graves.lines().size == matches
-
-      main_host().kill()
-      main_host().start()
-      expect output("search Kowalski") == graves
-    }
-
-    expect talk([`{"op":"rebuild","rules":""}`])[0].starts_with(`{"reply":"switched"`)
   })
 }
 

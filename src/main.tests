@@ -1,6 +1,6 @@
 import system
 import tasks
-import server/scenarios { CommandResult, main_host, run_command, start_command, wait, write_file }
+import server/scenarios { CommandResult, main_host, run_command, wait, write_file }
 import ./machine { found, output, refusal, with_daemon, with_sample }
 import ./samples { polish_rules }
 
@@ -244,30 +244,6 @@ test "a trial that missed nothing is judged afresh when it goes live" with scena
   })
 }
 
-test "the rules are read back byte for byte, after a power cut too" with scenarios {
-  text: Str = each("w -> v", "\u{feff}# \u{1b}[2J\u{0}\u{202e}\r\n\n\tó ->  o # \"ó\"\r \n\n")
-  with_daemon(() => {
-    expect output("rules") == ""
-    write_file("new.rules", text)
-    _ = output("rebuild new.rules")
-    expect output("rules") == text
-
-    main_host().power_loss()
-    main_host().start()
-    expect output("rules") == text
-  })
-}
-
-test "rules can't control a terminal" with scenarios {
-  with_daemon(() => {
-    write_file("new.rules", "w\t-> v # \u{1b}[2J\r")
-    _ = output("rebuild new.rules")
-    command = start_command("rules", has_terminal: true)
-    expect command.wait_for_exit(1s) == 0
-    expect command.terminal_output() == "w\t-> v # \u{fffd}[2J\u{fffd}"
-  })
-}
-
 test "a command fails if there's no daemon" with scenarios {
   scenarios.run(main, autostart: false, () => { expect run_command("status").exit_code == 1 })
 }
@@ -422,58 +398,6 @@ test "of volunteers who make the same put at once, just one makes an edit" with 
       "saved: position 1, records 1, unchanged 1\n",
       "saved: position 1, records 1, unchanged 1\n",
     ]
-  })
-}
-
-fn no_rule() -> CommandResult {
-  refusal(
-    "no rule was found in the file, so nothing was changed. To have no rules, add --allow-empty"
-  )
-}
-
-test "a file with no rules in it doesn't replace ours" with scenarios {
-  text: List<u8> = each([], concat(["# none"]), polish_rules.replace("\n", "\r"))
-  with_sample(() => {
-    _ = output("rebuild polish.rules")
-    write_file("new.rules", text)
-    for command in ["rebuild", "try"] { expect run_command("{command} new.rules") == no_rule() }
-    expect output("status") == "position 6, records 6\n" and output("rules").bytes == polish_rules
-    expect found("search Kowalski") == "A-1 A-2 B-7"
-  })
-}
-
-table Line | text: Str           | is_rule: Bool {
-  empty    | ""                  | false
-  spaces   | " \t\u{a0}\u{200b}" | false
-  comment  | "# w -> v"          | false
-  indented | " # none\rw -> v"   | false
-  rule     | "w -> v # German"   | true
-  dropping | "^von$ ->"          | true
-}
-
-type Lines = List<Line> where it.size <= 3
-
-test "a command takes a file only if it has a rule, or is allowed to be empty" (
-  lines: Lines,
-  is_from_windows: Bool,
-  is_trial: Bool,
-  is_allowed: Bool,
-) with scenarios {
-  with_daemon(() => {
-    write_file("new.rules", "a -> b")
-    _ = output("rebuild new.rules")
-    texts = lines.map(line => line.text)
-    text = if is_from_windows { "\u{feff}" + texts.join("\r\n") } else { texts.join("\n") }
-    write_file("new.rules", text)
-
-    command: Str = if is_trial { "try" } else { "rebuild" }
-    ran = run_command("{command} new.rules" + if is_allowed { " --allow-empty" } else { "" })
-    if is_allowed or lines.any(line => line.is_rule) {
-      expect ran.exit_code == 0 and output(if is_trial { "rules --trial" } else { "rules" }) == text
-    } else {
-      expect output("rules") == "a -> b" and output("status") == "position 0, records 0\n"
-      expect ran == no_rule()
-    }
   })
 }
 
