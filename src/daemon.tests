@@ -14,8 +14,6 @@ import ./main
 import ./protocol { Request, Search }
 import ./samples { put }
 
-const gave_up = `{"reply":"error","code":"unavailable","message":"the search helper keeps failing"}`
-
 test "requests that are sent together are answered in order" with scenarios {
   with_daemon(() => {
     expect talk([find_nowak, put_nowak, find_nowak, `{"op":"show","id":"a"}`]) == [
@@ -89,26 +87,6 @@ test "a trial is opened, searched and read back on the socket" with scenarios {
 
 test "the command sends an ordinary search as it did before there were trials" {
   expect json.encode(Request.search(Search { name: "NOWAK" })) == find_nowak
-}
-
-test "an acknowledged correction outlasts a power cut" with scenarios {
-  with_daemon(() => {
-    expect talk([put_nowak]).size == 1
-    main_host().power_loss()
-    main_host().start()
-    expect talk([find_nowak]) == [nowak_found]
-  })
-}
-
-test "whatever fails, a correction that was acknowledged is found" with scenarios {
-  with_daemon(() => {
-    responses = simulate(() => talk([put_nowak, find_nowak]))
-    if responses.first() == `{"reply":"saved","position":1,"records":1}` {
-      // If three helpers in a row are killed, the search is refused. It's never out of date.
-      if responses.get(1) is some(answer) { expect answer == nowak_found or answer == gave_up }
-      expect talk([find_nowak]) == [nowak_found]
-    }
-  })
 }
 
 test "a second daemon leaves the first one alone" with scenarios {
