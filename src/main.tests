@@ -1,3 +1,5 @@
+// The commands for graves and saved searches. Others are in loading, rules_files and
+// switching.tests.
 import system
 import tasks
 import server/scenarios { CommandResult, main_host, run_command }
@@ -12,6 +14,35 @@ test "a grave is added, corrected and removed" with scenarios {
     expect output("remove A-1") == "saved: position 3, records 0\n"
     expect run_command("show A-1")
       == CommandResult { exit_code: 1, stderr: "reindex: there's no grave A-1\n" }
+  })
+}
+
+test "a put is an edit only if it differs from its grave, even just in case or spacing"
+    with scenarios {
+  with_sample(() => {
+    expect output("put A-1 Kowalski 'Jan, 1851-1919'")
+      == "saved: position 6, records 6, unchanged 1\n"
+    expect output("put A-1 KOWALSKI 'Jan, 1851-1919'") == "saved: position 7, records 6\n"
+    expect output("put A-1 KOWALSKI 'Jan, 1851-1919 '") == "saved: position 8, records 6\n"
+  })
+}
+
+test "an accent that's encoded another way is an edit" with scenarios {
+  with_daemon(() => {
+    _ = output("put a Szyma\u{144}ski \u{f3}")
+    command: Str = each("put a Szyman\u{301}ski \u{f3}", "put a Szyma\u{144}ski o\u{301}")
+    expect output(command) == "saved: position 2, records 1\n"
+  })
+}
+
+test "of volunteers who make the same put at once, just one makes an edit" with scenarios {
+  with_daemon(() => {
+    replies = simulate(only: [], () => tasks.map_index(3, _ => output("put a Nowak ''")))
+    expect replies.sorted() == [
+      "saved: position 1, records 1\n",
+      "saved: position 1, records 1, unchanged 1\n",
+      "saved: position 1, records 1, unchanged 1\n",
+    ]
   })
 }
 
@@ -54,59 +85,6 @@ test "saved searches are listed, replaced and forgotten, and outlast a power cut
   })
 }
 
-test "a put is an edit only if it differs from its grave, even just in case or spacing"
-    with scenarios {
-  with_sample(() => {
-    expect output("put A-1 Kowalski 'Jan, 1851-1919'")
-      == "saved: position 6, records 6, unchanged 1\n"
-    expect output("put A-1 KOWALSKI 'Jan, 1851-1919'") == "saved: position 7, records 6\n"
-    expect output("put A-1 KOWALSKI 'Jan, 1851-1919 '") == "saved: position 8, records 6\n"
-  })
-}
-
-test "an accent that's encoded another way is an edit" with scenarios {
-  with_daemon(() => {
-    _ = output("put a Szyma\u{144}ski \u{f3}")
-    command: Str = each("put a Szyman\u{301}ski \u{f3}", "put a Szyma\u{144}ski o\u{301}")
-    expect output(command) == "saved: position 2, records 1\n"
-  })
-}
-
 test "a command fails if there's no daemon" with scenarios {
   scenarios.run(main, autostart: false, () => { expect run_command("status").exit_code == 1 })
-}
-
-test "a helper replies to each order, with how far it has come" with scenarios {
-  scenarios.run(main, autostart: false, () => {
-    orders = [
-      `{"begin":["w -> v",5]}`,
-      `{"load":[{"id":"a","surname":"Nowak","details":"1901"}]}`,
-      `{"search":"Novak"}`,
-      `{"apply":[{"remove":"a"}]}`,
-    ]
-    expect run_command("helper", input: orders.join("\n")).stdout.lines() == [
-      `{"mark":{"position":5,"records":0},"answer":"done"}`,
-      `{"mark":{"position":5,"records":1},"answer":"done"}`,
-      `{"mark":{"position":5,"records":1},"answer":{"found":[{"id":"a","surname":"Nowak","details":"1901"}]}}`,
-      `{"mark":{"position":6,"records":0},"answer":"done"}`,
-    ]
-  })
-}
-
-test "a helper stops at an order that was cut short" with scenarios {
-  scenarios.run(main, autostart: false, () => {
-    ran = run_command("helper", input: `{"apply":[{"remove":"a"}`)
-    expect ran.exit_code == 1 and ran.stdout == " "  // It waited for the rest, and gave no reply.
-  })
-}
-
-test "of volunteers who make the same put at once, just one makes an edit" with scenarios {
-  with_daemon(() => {
-    replies = simulate(only: [], () => tasks.map_index(3, _ => output("put a Nowak ''")))
-    expect replies.sorted() == [
-      "saved: position 1, records 1\n",
-      "saved: position 1, records 1, unchanged 1\n",
-      "saved: position 1, records 1, unchanged 1\n",
-    ]
-  })
 }
