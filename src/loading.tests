@@ -1,6 +1,6 @@
 // The `load` command: what it takes, what it refuses, and which rows count as edits.
 import server/scenarios { main_host, run_command, write_file }
-import ./machine { correction, load, output, refusal, talk, with_daemon, with_sample }
+import ./machine { correction, found, load, output, refusal, talk, with_daemon, with_sample }
 import ./samples { put, sample_graves }
 
 test "a CSV file is loaded, unless any row is wrong" with scenarios {
@@ -81,6 +81,16 @@ test "loading a file again makes no edit" with scenarios {
     main_host().kill()
     main_host().start()
     expect output("status") == "position 6, records 6\n"
+  })
+}
+
+test "a load puts its rows back over later corrections, and a bare header changes nothing"
+    with scenarios {
+  with_sample(() => {
+    for command in ["put D-9 Szymańska ''", "remove B-7"] { _ = output(command) }
+    expect load("id,surname,details\n") == "saved: position 8, records 5\n"
+    expect load(sample_graves) == "saved: position 10, records 6, unchanged 4\n"
+    expect found("search Kovalsky") == "B-7" and found("search Szymańska") == ""
   })
 }
 

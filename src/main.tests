@@ -3,7 +3,7 @@
 import system
 import tasks
 import server/scenarios { CommandResult, main_host, run_command }
-import ./machine { output, with_daemon, with_sample }
+import ./machine { found, output, put_nowak, refusal, talk, with_daemon, with_sample }
 
 test "a grave is added, corrected and removed" with scenarios {
   with_daemon(() => {
@@ -14,6 +14,21 @@ test "a grave is added, corrected and removed" with scenarios {
     expect output("remove A-1") == "saved: position 3, records 0\n"
     expect run_command("show A-1")
       == CommandResult { exit_code: 1, stderr: "reindex: there's no grave A-1\n" }
+  })
+}
+
+test "a search lists graves by their ids, compared byte by byte" with scenarios {
+  with_sample(() => {
+    for id in ["A-10", "a-1", "A-9"] { _ = output("put {id} Kowalski ''") }
+    expect found("search Kowalski") == "A-1 A-10 A-9 a-1"
+  })
+}
+
+test "a soft hyphen counts as a letter, and I isn't the capital of ı" with scenarios {
+  with_sample(() => {
+    for command in ["put E-1 No\u{ad}wak ''", "put E-2 IŞIK ''"] { _ = output(command) }
+    expect found("search Nowak") == "C-3"
+    expect found("search Işık") == "" and found("search işik") == "E-2"
   })
 }
 
@@ -66,6 +81,22 @@ test "no text that's saved or searched for may have a stray byte" (byte: HighByt
   })
 }
 
+test "an id or a surname may have 1,000 bytes, and no more" with scenarios {
+  with_sample(() => {
+    longest = "ż".repeat(500)
+    expect output("put {longest} {longest} ''") == "saved: position 7, records 7\n"
+    expect found("search {longest}") == longest
+
+    for (id, surname) in [(longest + "a", longest), (longest, longest + "a")] {
+      expect run_command("put {id} {surname} ''").exit_code == 2
+      expect talk([put_nowak.replace(`"a"`, "\"{id}\"").replace("Nowak", surname)])[0]
+        .starts_with(`{"reply":"error","code":"invalid"`)
+    }
+
+    expect output("status") == "position 7, records 7\n"
+  })
+}
+
 test "saved searches are listed, replaced and forgotten, and outlast a power cut" with scenarios {
   with_daemon(() => {
     expect run_command("save-search Nowak a").stderr == "reindex: there's no grave a\n"
@@ -82,6 +113,19 @@ test "saved searches are listed, replaced and forgotten, and outlast a power cut
       "required search for Nowak (grave a)",
       "optional search for Novak (grave a)",
     ]
+  })
+}
+
+test "a required search whose grave is gone blocks a switch until it's forgotten" with scenarios {
+  with_sample(() => {
+    for command in ["save-search Nowak C-3", "remove C-3"] { _ = output(command) }
+    expect run_command("save-search --optional Nowak C-3") == refusal("there's no grave C-3")
+    expect run_command("forget-search nowak C-3") == refusal("there's no such saved search")
+    refused = run_command("rebuild polish.rules")
+    expect refused.exit_code == 1 and refused.stdout.starts_with("refused")
+
+    _ = output("forget-search Nowak C-3")
+    expect output("rebuild polish.rules").starts_with("switched: position 7, records 5\n")
   })
 }
 

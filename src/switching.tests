@@ -50,6 +50,32 @@ test "a switch reports the names that gained or lost matches, and can be asked a
   })
 }
 
+test "the last report outlasts a try of bad rules, but not a restart" with scenarios {
+  with_sample(() => {
+    _ = output("rebuild polish.rules")
+    report = output("rebuild polish.rules")
+    expect report.lines() == ["switched: position 6, records 6", "no name gained or lost a match"]
+    write_file("bad.rules", "w")
+    expect run_command("try bad.rules").exit_code == 1 and output("report") == report
+
+    main_host().kill()
+    main_host().start()
+    expect run_command("report") == refusal("there's been no rebuild since the daemon started")
+    expect found("search Kowalski") == "A-1 A-2 B-7"
+  })
+}
+
+test "names that the rules drop entirely match each other" with scenarios {
+  with_sample(() => {
+    for command in ["put E-1 Von ''", "put E-2 De ''"] { _ = output(command) }
+    expect found("search Von") == "E-1"
+    write_file("new.rules", "^von$, ^de$ ->")
+    expect output("rebuild new.rules").lines()
+      == ["switched: position 8, records 8", "de gained 1 grave: von", "von gained 1 grave: de"]
+    expect found("search Von") == "E-1 E-2"
+  })
+}
+
 test "a refusal says what became of each grave that was missed" with scenarios {
   with_sample(() => {
     _ = output("rebuild polish.rules")
