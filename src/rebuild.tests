@@ -37,6 +37,17 @@ test "a search that the old helper still owes is answered by the new one" {
   bench.settle()
 }
 
+test "a helper that's restarted after a switch has the new rules" {
+  var bench = Bench.with_nowak()
+  _ = bench.rebuild("w -> v")
+  bench.settle()
+  bench.crash(2)
+  search = bench.search("Novak")
+  bench.wait(1s)
+  bench.settle()
+  expect bench.found(search) == "a"
+}
+
 test "a correction after the first audit can still cost a required search its grave" {
   var bench = Bench.with_nowak()
   _ = bench.save_search("Novak", "a", required: true)
@@ -98,17 +109,6 @@ test "rules with a mistake start no helper" {
   expect_old_helper_stays(edit bench)
 }
 
-test "a helper that's restarted after a switch has the new rules" {
-  var bench = Bench.with_nowak()
-  _ = bench.rebuild("w -> v")
-  bench.settle()
-  bench.crash(2)
-  search = bench.search("Novak")
-  bench.wait(1s)
-  bench.settle()
-  expect bench.found(search) == "a"
-}
-
 test "a steady stream of corrections doesn't put the switch off for ever" {
   var bench = Bench.with_nowak()
   rebuild = bench.rebuild("w -> v")
@@ -141,6 +141,74 @@ test "a new helper that stalls in its last audit holds corrections for a second,
   expect bench.responses[held] == :saved(Saved { position: 3, records: 3 })
   bench.settle()
   expect bench.responses[rebuild] is some(:switched(switched)) and switched.mark.position == 3
+}
+
+// Helper 2 owes its last audit, and writes are waiting for it.
+fn holding(rules: Str) -> Bench {
+  var bench = Bench.with_nowak()
+  _ = bench.save_search("Nowack", "a", required: true)
+  _ = bench.rebuild(rules)
+  _ = bench.correct([put("b", "Nowak")])
+  for _ in 0..4 { expect bench.step(2) }
+  bench
+}
+
+type HoldEnd = switch | refusal | journal_fault | cancel | crash | wrong_reply | time_up
+
+test "a held put is made before a later one, however the hold ends" {
+  end = each(HoldEnd.all)
+  var bench = holding(if end is :refusal { "" } else { "ck -> k" })
+  earlier = bench.correct([put("c", "Lis")])
+  expect bench.responses[earlier] is none
+
+  if each(true, false) { bench.begin_round() }
+  match end {
+    :switch | :refusal => expect bench.step(2)
+    :journal_fault => {
+      Journal.append.answer_next(:failed)
+      expect bench.step(2)
+    }
+    :cancel => _ = bench.ask(:cancel)
+    :crash => bench.crash(2)
+    :wrong_reply => {
+      bench.children[2].input[0] = :apply([:remove("b")])
+      expect bench.step(2)
+    }
+    :time_up => bench.wait(1s)
+  }
+
+  later = bench.correct([put("c", "Sowa")])
+  bench.end_round()
+  expect bench.responses[earlier] == :saved(Saved { position: 3, records: 3 })
+  expect bench.responses[later] == :saved(Saved { position: 4, records: 3 })
+
+  search = bench.search("Sowa")
+  bench.settle()
+  expect bench.found(search) == "c"
+  expect bench.children.keys() == [if end is :switch | :time_up { 2 } else { 1 }]
+}
+
+test "a held put is compared with its grave as the writes ahead of it leave it" {
+  var bench = holding("ck -> k")
+  held = ["Nowak", "Lis", "Lis", "Nowak"].map(surname => bench.correct([put("b", surname)]))
+  expect held.all(request => bench.responses[request] is none)
+  bench.settle()
+  for at, (position, unchanged) in [(2, 1), (3, 0), (3, 1), (4, 0)] {
+    expect bench.responses[held[at]] == :saved(Saved { position, records: 2, unchanged })
+  }
+}
+
+test "a new helper that doesn't answer its audit in full neither takes over nor holds up writes" {
+  var bench = holding("ck -> k")
+  held = bench.correct([put("c", "Lis")])
+  expect bench.step(2, instead: each(:done, :found([]), :audited(Map()), :compared([])))
+  expect bench.responses[held] == :saved(Saved { position: 3, records: 3 })
+  report = bench.ask(:report)
+  expect bench.responses[report] == problem(
+    :unavailable,
+    "the new helper sent an answer that doesn't fit its order, so the old one stays",
+  )
+  expect_old_helper_stays(edit bench)
 }
 
 test "the report is of the moment of the switch, and nobody waits for it" {
@@ -218,74 +286,6 @@ test "a serving helper's deaths don't count against the report" {
   bench.settle()
   expect bench.responses[rebuild] is some(:switched(switched)) and switched.changes?.size == 2
   expect bench.children.keys() == [5]
-}
-
-// Helper 2 owes its last audit, and writes are waiting for it.
-fn holding(rules: Str) -> Bench {
-  var bench = Bench.with_nowak()
-  _ = bench.save_search("Nowack", "a", required: true)
-  _ = bench.rebuild(rules)
-  _ = bench.correct([put("b", "Nowak")])
-  for _ in 0..4 { expect bench.step(2) }
-  bench
-}
-
-type HoldEnd = switch | refusal | journal_fault | cancel | crash | wrong_reply | time_up
-
-test "a held put is made before a later one, however the hold ends" {
-  end = each(HoldEnd.all)
-  var bench = holding(if end is :refusal { "" } else { "ck -> k" })
-  earlier = bench.correct([put("c", "Lis")])
-  expect bench.responses[earlier] is none
-
-  if each(true, false) { bench.begin_round() }
-  match end {
-    :switch | :refusal => expect bench.step(2)
-    :journal_fault => {
-      Journal.append.answer_next(:failed)
-      expect bench.step(2)
-    }
-    :cancel => _ = bench.ask(:cancel)
-    :crash => bench.crash(2)
-    :wrong_reply => {
-      bench.children[2].input[0] = :apply([:remove("b")])
-      expect bench.step(2)
-    }
-    :time_up => bench.wait(1s)
-  }
-
-  later = bench.correct([put("c", "Sowa")])
-  bench.end_round()
-  expect bench.responses[earlier] == :saved(Saved { position: 3, records: 3 })
-  expect bench.responses[later] == :saved(Saved { position: 4, records: 3 })
-
-  search = bench.search("Sowa")
-  bench.settle()
-  expect bench.found(search) == "c"
-  expect bench.children.keys() == [if end is :switch | :time_up { 2 } else { 1 }]
-}
-
-test "a held put is compared with its grave as the writes ahead of it leave it" {
-  var bench = holding("ck -> k")
-  held = ["Nowak", "Lis", "Lis", "Nowak"].map(surname => bench.correct([put("b", surname)]))
-  expect held.all(request => bench.responses[request] is none)
-  bench.settle()
-  for at, (position, unchanged) in [(2, 1), (3, 0), (3, 1), (4, 0)] {
-    expect bench.responses[held[at]] == :saved(Saved { position, records: 2, unchanged })
-  }
-}
-
-test "a new helper that doesn't answer its audit in full neither takes over nor holds up writes" {
-  var bench = holding("ck -> k")
-  held = bench.correct([put("c", "Lis")])
-  expect bench.step(2, instead: each(:done, :found([]), :audited(Map()), :compared([])))
-  expect bench.responses[held] == :saved(Saved { position: 3, records: 3 })
-  report = bench.ask(:report)
-  expect bench.responses[report] == problem(
-    :unavailable,
-    "the new helper sent an answer that doesn't fit its order, so the old one stays",
-  )
-  expect_old_helper_stays(edit bench)
 }
 
 test "an old helper that answers with an audit in place of its report can't switch back" {

@@ -28,48 +28,6 @@ test "a mark ties a pattern to the start or the end of each word" {
   expect key_by("ska$ -> ski\n^von$ ->", "von Skalska - Vonska") == "skalski vonski"
 }
 
-test "comments, blank lines and a Windows editor's marks are skipped" {
-  expect key_by("\u{feff}w -> v # German\r\n\r\n# x -> y\r\n", "wx") == "vx"
-}
-
-test "a mistake is reported with its line" {
-  expect parse("a -> b\n\nsz s") fails BadRule { line_number: 3, mistake: :no_arrow }
-  expect parse(each("-> a", "a, -> b", "^$ -> a")) fails BadRule { mistake: :empty_pattern, .. }
-  expect parse(each("a b -> c", "a -> b$", "a -> b -> c")) fails BadRule {
-    mistake: :stray_mark,
-    ..,
-  }
-
-  expect parse("a -> {"b".repeat(101)}") fails BadRule { mistake: :too_long, .. }
-}
-
-test "the sample rules match a family, and not its neighbors" {
-  rules = parse(polish_rules.utf8_lossy())
-  expect rules.key(each("Kowalska", "Kovalsky", "Kowalscy")) == rules.key("Kowalski")
-  expect rules.key(each("Schymanski", "Szymańska")) == rules.key("Szymański")
-  expect rules.key("Nowakówna") == rules.key("Novak")
-  expect rules.key("Kowalczyk") != rules.key("Kowalski")
-}
-
-test "any rules that parse give any name a key" (source: Text, name: Text) {
-  rules = parse(source) catch _ { return }
-  expect rules.key(name) == rules.key(" {name} ")
-}
-
-test "a rule that's repeated is kept once" {
-  expect parse("a$ -> b\n".repeat(1000) + "a -> c").by_pattern["a".bytes].size == 2
-}
-
-test "a key is what rewriting each word the plain way gives" (
-  sample: SampleRules,
-  names: List<SampleName>,
-) {
-  rules = parse(sample.source())
-  for name in names {
-    expect rules.key(name.text()) == sample.key(name.text()).bytes
-  }
-}
-
 test "every word of a name has to match" {
   expect key_by("", "Curie") != key_by("", "Skłodowska-Curie")
   expect key_by("", "Nowak Lis") == key_by("", "Nowak-Lis")
@@ -102,7 +60,49 @@ test "which gap is typed between two words never matters" (
   }
 }
 
+test "comments, blank lines and a Windows editor's marks are skipped" {
+  expect key_by("\u{feff}w -> v # German\r\n\r\n# x -> y\r\n", "wx") == "vx"
+}
+
+test "a mistake is reported with its line" {
+  expect parse("a -> b\n\nsz s") fails BadRule { line_number: 3, mistake: :no_arrow }
+  expect parse(each("-> a", "a, -> b", "^$ -> a")) fails BadRule { mistake: :empty_pattern, .. }
+  expect parse(each("a b -> c", "a -> b$", "a -> b -> c")) fails BadRule {
+    mistake: :stray_mark,
+    ..,
+  }
+
+  expect parse("a -> {"b".repeat(101)}") fails BadRule { mistake: :too_long, .. }
+}
+
+test "a rule that's repeated is kept once" {
+  expect parse("a$ -> b\n".repeat(1000) + "a -> c").by_pattern["a".bytes].size == 2
+}
+
 test "the longest spellings work" {
   (pattern, replacement) = ("ś".repeat(50), "ż".repeat(50))
   expect key_by("{pattern} -> {replacement}", "a{pattern}ś") == "a{replacement}ś"
+}
+
+test "the sample rules match a family, and not its neighbors" {
+  rules = parse(polish_rules.utf8_lossy())
+  expect rules.key(each("Kowalska", "Kovalsky", "Kowalscy")) == rules.key("Kowalski")
+  expect rules.key(each("Schymanski", "Szymańska")) == rules.key("Szymański")
+  expect rules.key("Nowakówna") == rules.key("Novak")
+  expect rules.key("Kowalczyk") != rules.key("Kowalski")
+}
+
+test "any rules that parse give any name a key" (source: Text, name: Text) {
+  rules = parse(source) catch _ { return }
+  expect rules.key(name) == rules.key(" {name} ")
+}
+
+test "a key is what rewriting each word the plain way gives" (
+  sample: SampleRules,
+  names: List<SampleName>,
+) {
+  rules = parse(sample.source())
+  for name in names {
+    expect rules.key(name.text()) == sample.key(name.text()).bytes
+  }
 }
