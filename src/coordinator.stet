@@ -1,6 +1,6 @@
 // Every decision that the daemon makes. It's told of requests and of what helpers do, writes the
 // journal, and lists the actions to take. It knows nothing of sockets or processes.
-part rebuild, trial, freshness
+part attempt, rebuild, trial, freshness
 
 import system
 import ./changes { Change }
@@ -34,7 +34,7 @@ pub type Coordinator {
   // The helper that searches go to. It's sent every edit, so it answers each search after the edits
   // that came before it.
   serving: Link,
-  rebuild: Rebuild? = none,
+  attempt: Attempt? = none,
   last_outcome: Response? = none,
   // Writes that wait for an audit. They haven't been journaled or acknowledged.
   held: List<(ClientId, Entry)> = [],
@@ -44,39 +44,39 @@ pub type Coordinator {
   // The serving helper has been given the rules in force, and every edit in the journal.
   claim @serving.rules == @register.rules and @serving.edits == @register.edits
   // So has a new helper, with its own rules.
-  claim if @rebuild is some(rebuild) and rebuild.stage is not :reporting(_) {
-    rebuild.link.rules == rebuild.rules and rebuild.link.edits == @register.edits
+  claim if @attempt is some(attempt) and attempt.stage is not :reporting(_) {
+    attempt.link.rules == attempt.rules and attempt.link.edits == @register.edits
   }
   // After a switch, whichever helper owes the report has the rules from before it, and the
   // journal's edits up to some point. Its last order is to compare those rules with the ones in
   // force.
-  claim if @rebuild is some(rebuild) and rebuild.stage is :reporting(reporting) {
-    rebuild.link.rules == reporting.old_rules
-      and rebuild.link.edits.is_prefix_of(@register.edits)
-      and rebuild.link.orders.last() is some(:compare(new_rules, _))
+  claim if @attempt is some(attempt) and attempt.stage is :reporting(reporting) {
+    attempt.link.rules == reporting.old_rules
+      and attempt.link.edits.is_prefix_of(@register.edits)
+      and attempt.link.orders.last() is some(:compare(new_rules, _))
       and new_rules == @register.rules
-      and rebuild.rules == @register.rules
+      and attempt.rules == @register.rules
   }
   // A trial is over by its switch. Only an open one has nobody waiting for its outcome.
-  claim if @rebuild is some(rebuild) {
-    (rebuild.client is none) == (rebuild.stage is :open)
-      and if rebuild.is_trial { rebuild.stage is not :reporting(_) } else { @is_rebuilding() }
+  claim if @attempt is some(attempt) {
+    (attempt.client is none) == (attempt.stage is :open)
+      and if attempt.is_trial { attempt.stage is not :reporting(_) } else { @is_rebuilding() }
   }
   // Only the serving helper has ordinary searches to answer, and only a trial's has any others.
-  claim if @rebuild is some(rebuild) {
-    rebuild.link.ordinary_searches == 0 and (rebuild.is_trial or rebuild.link.askers().is_empty())
+  claim if @attempt is some(attempt) {
+    attempt.link.ordinary_searches == 0 and (attempt.is_trial or attempt.link.askers().is_empty())
   }
   // Ordinary searches never take the last 64 connections, and trial searches take 16 at most.
   claim @serving.ordinary_searches <= protocol.max_connections - 64
   claim @waiting_trial_searches() <= 16
   // So all the searches together leave 48.
   claim @serving.askers().size
-      + (if @rebuild is some(trial) { trial.link.askers().size } else { 0 })
+      + (if @attempt is some(trial) { trial.link.askers().size } else { 0 })
     <= protocol.max_connections - 48
   // A reply can't be taken for another helper's.
   claim Int(@serving.id) <= @helper_count
-  claim if @rebuild is some(rebuild) {
-    rebuild.link.id != @serving.id and Int(rebuild.link.id) <= @helper_count
+  claim if @attempt is some(attempt) {
+    attempt.link.id != @serving.id and Int(attempt.link.id) <= @helper_count
   }
   claim every write in @held { write.1 is not :adopt_rules(_) }
   claim @last_outcome is not some(:found(_) | :saved(_))
@@ -86,7 +86,7 @@ pub type Coordinator {
   }
   // Nor is a trial search, however its trial ends.
   claim every method except [link, take_actions] {
-    keeps_trial_searches(old @rebuild, @rebuild, @serving, @actions)
+    keeps_trial_searches(old @attempt, @attempt, @serving, @actions)
   }
   // A trial never goes live unasked.
   claim every method except [link, on_request, begin_rebuild] {
@@ -151,18 +151,18 @@ pub fn Coordinator.on_request(edit self, client: ClientId, request: Request) {
   // A trial search waits for the trial's helper in the same way, if and only if the trial has
   // opened and fewer than 16 are waiting.
   claim if request is :search(search) and search.trial {
-    if (old @rebuild) is some(before)
+    if (old @attempt) is some(before)
         and before.is_trial
         and before.stage is not :previewing(_)
         and (old self).waiting_trial_searches() < 16 {
-      @rebuild is some(trial)
+      @attempt is some(trial)
         and before.link.askers().is_prefix_of(trial.link.askers())
         and trial.link.askers().last() is some(asker)
         and asker.client == client
         and asker.name == search.name
         and asker.began_at == old @register.position
     } else {
-      identical(@rebuild, old @rebuild)
+      identical(@attempt, old @attempt)
         and @actions.last() is some(:respond(told, :error(refusal)))
         and told == client
         and refusal.code == if (old self).is_trying() { :busy } else { :not_found }
@@ -179,8 +179,8 @@ pub fn Coordinator.on_request(edit self, client: ClientId, request: Request) {
   // Only a rebuild of the very same text takes a trial live.
   claim if @is_rebuilding() and not (old self).is_rebuilding() {
     request is :rebuild(new)
-      and @rebuild?.rules == new.rules
-      and if (old @rebuild) is some(trial) { trial.stage is :open and trial.rules == new.rules }
+      and @attempt?.rules == new.rules
+      and if (old @attempt) is some(trial) { trial.stage is :open and trial.rules == new.rules }
   }
 
   claim request is :show(_) or answers_in(@actions) == answers_in(old @actions)
@@ -209,7 +209,7 @@ pub fn Coordinator.on_request(edit self, client: ClientId, request: Request) {
     :forget_search(search) => @write(client, :forget_search(search))
     :rebuild(new) => @begin_rebuild(client, new.rules)
     :try_rules(new) => @begin_trial(client, new.rules)
-    :cancel => @cancel_rebuild(client)
+    :cancel => @cancel_attempt(client)
     :report => @respond(client, @report())
     :rules(asked) => @respond(client, @read_rules(asked.trial))
     :status => @respond(client, :status(@status()))
@@ -227,7 +227,7 @@ fn Coordinator.show(self, id: Str) -> Response {
 
 fn Coordinator.read_rules(self, of_trial: Bool) -> Response {
   if not of_trial { return :rules(RulesText { rules: @register.rules }) }
-  if @rebuild is some(trial) and trial.is_trial { return :rules(RulesText { rules: trial.rules }) }
+  if @attempt is some(trial) and trial.is_trial { return :rules(RulesText { rules: trial.rules }) }
   no_trial()
 }
 
@@ -319,8 +319,8 @@ fn Coordinator.commit(edit self, entry: Entry) -> Response {
   response = record(edit @register, needed, unchanged)
   if response is :saved(_) and needed is :correct(edits) and not edits.is_empty() {
     @serving.order(:apply(edits), @register)
-    if edit @rebuild is some(rebuild) and rebuild.stage is not :reporting(_) {
-      rebuild.link.order(:apply(edits), @register)
+    if edit @attempt is some(attempt) and attempt.stage is not :reporting(_) {
+      attempt.link.order(:apply(edits), @register)
     }
   }
 
@@ -359,7 +359,7 @@ fn record(edit register: Register, entry: Entry, unchanged: Int = 0) -> Response
 pub fn Coordinator.on_orders_written(edit self) {
   now = Clock.monotonic()
   @serving.start_clock(now)
-  if edit @rebuild is some(rebuild) { rebuild.link.start_clock(now) }
+  if edit @attempt is some(attempt) { attempt.link.start_clock(now) }
 }
 
 // A long order or reply takes many rounds, and the helper isn't to blame if those are slow.
@@ -405,25 +405,25 @@ pub fn Coordinator.on_reply(edit self, helper: HelperId, take reply: Reply) {
   }
 
   // One that has tried every saved search takes over, unless the journal can't be written.
-  claim if (old @rebuild) is some(rebuild)
-      and (old self).is_passing_audit(helper, reply, rebuild.rules)
+  claim if (old @attempt) is some(attempt)
+      and (old self).is_passing_audit(helper, reply, attempt.rules)
       and reply.answer is :audited(found)
       and every search, _ in old @register.searches { found.has(search) } {
-    Journal.append(:adopt_rules(rebuild.rules)) called
+    Journal.append(:adopt_rules(attempt.rules)) called
       and (Journal.append returned :saved) == (@serving.id == helper)
   }
 
   // A report is passed on with the position of the helper that made it.
-  claim if (old @rebuild) is some(rebuild)
-      and helper == rebuild.link.id
-      and rebuild.link.accepts(reply)
+  claim if (old @attempt) is some(attempt)
+      and helper == attempt.link.id
+      and attempt.link.accepts(reply)
       and reply.answer is :compared(changes) {
-    if rebuild.is_trial {
-      @last_outcome is some(:tried(tried)) and tried.mark == rebuild.link.jobs[0].mark
+    if attempt.is_trial {
+      @last_outcome is some(:tried(tried)) and tried.mark == attempt.link.jobs[0].mark
     } else {
       @last_outcome is some(:switched(switched))
         and switched.changes == changes
-        and switched.changes_position == rebuild.link.jobs[0].mark.position
+        and switched.changes_position == attempt.link.jobs[0].mark.position
     }
   }
 
@@ -444,7 +444,7 @@ pub fn Coordinator.on_reply(edit self, helper: HelperId, take reply: Reply) {
 
 fn Coordinator.link(self, helper: HelperId) -> edit Link? {
   if helper == @serving.id { return @serving }
-  if edit @rebuild is some(rebuild) and helper == rebuild.link.id { rebuild.link } else { none }
+  if edit @attempt is some(attempt) and helper == attempt.link.id { attempt.link } else { none }
 }
 
 // The helper has exited, hung or said something wrong. `what` says which, as in "hung".
@@ -456,7 +456,7 @@ pub fn Coordinator.on_failure(edit self, helper: HelperId, what: Str) {
 
   // Only its own failure touches the serving helper, and that leaves a trial or a rebuild alone.
   claim if helper == old @serving.id {
-    identical(@rebuild, old @rebuild)
+    identical(@attempt, old @attempt)
   } else {
     identical(@serving, old @serving)
   }
@@ -492,7 +492,7 @@ fn Coordinator.new_link(edit self, source: Str, delay: Duration) -> Link {
 }
 
 fn Coordinator.helpers(self) -> List<HelperId> {
-  if @rebuild is some(rebuild) { [@serving.id, rebuild.link.id] } else { [@serving.id] }
+  if @attempt is some(attempt) { [@serving.id, attempt.link.id] } else { [@serving.id] }
 }
 
 // Does whatever has come due, and returns all the actions since the last call, in order. What the
@@ -501,7 +501,7 @@ pub fn Coordinator.take_actions(edit self, listened_at: MonotonicTime) -> List<A
   claim (old @actions).is_prefix_of(result) and @actions.is_empty()
   claim answers_in(result) == answers_in(old @actions)
   claim keeps_searches(old @serving, @serving, result)
-  claim keeps_trial_searches(old @rebuild, @rebuild, @serving, result)
+  claim keeps_trial_searches(old @attempt, @attempt, @serving, result)
 
   // Nobody is told that a write is saved unless it was theirs, and has just been committed.
   claim every action in result[old @actions.size..] {
@@ -535,7 +535,7 @@ fn Coordinator.fail_hung_helpers(edit self, listened_at: MonotonicTime) {
 
   for helper in @helpers() {
     invariant keeps_searches(old @serving, @serving, @actions)
-    invariant keeps_trial_searches(old @rebuild, @rebuild, @serving, @actions)
+    invariant keeps_trial_searches(old @attempt, @attempt, @serving, @actions)
 
     if @is_overdue(helper, listened_at) { @on_failure(helper, "didn't reply for {@patience}") }
   }
@@ -554,7 +554,7 @@ fn Coordinator.take_orders(edit self, now: MonotonicTime) -> List<Action> {
   claim @actions == old @actions and @held == old @held and @held_until() == (old self).held_until()
 
   var actions = orders_for(edit @serving, now)
-  if edit @rebuild is some(rebuild) { actions.append(orders_for(edit rebuild.link, now)) }
+  if edit @attempt is some(attempt) { actions.append(orders_for(edit attempt.link, now)) }
   actions
 }
 

@@ -36,8 +36,8 @@ spec fn keeps_searches(before: Link, after: Link, actions: [Action]) -> Bool {
 // Each search that was waiting for a trial's helper still is, or has gone live with it, or has a
 // response.
 spec fn keeps_trial_searches(
-  before: Rebuild?,
-  after: Rebuild?,
+  before: Attempt?,
+  after: Attempt?,
   serving: Link,
   actions: [Action],
 ) -> Bool {
@@ -61,7 +61,7 @@ spec fn is_kept(asker: Asker, link: Link, actions: [Action]) -> Bool {
 // now.
 pub proof fn search_is_fresh(coordinator: Coordinator, link: Link, helper: Helper, asker: Asker) {
   require identical(link, coordinator.serving)
-    or coordinator.rebuild is some(trial) and trial.is_trial and identical(link, trial.link)
+    or coordinator.attempt is some(trial) and trial.is_trial and identical(link, trial.link)
   require link.jobs.first()?.asker == asker
   require helper.orders == link.answered()
 

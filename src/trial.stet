@@ -7,7 +7,7 @@ part of coordinator
 fn Coordinator.begin_trial(edit self, client: ClientId, source: Str) {
   // Its helper has the new rules, and is asked to compare them with those in force, on the graves
   // as they are now.
-  claim if (old @rebuild) is none and @rebuild is some(trial) {
+  claim if (old @attempt) is none and @attempt is some(trial) {
     trial.rules == source
       and trial.link.jobs.last() is some(job)
       and job.order is :compare(other_rules, _)
@@ -21,7 +21,7 @@ fn Coordinator.begin_trial(edit self, client: ClientId, source: Str) {
   link.order(:audit(@register.searches.keys()), @register)
   ask_for_report(edit link, @register.rules, @register)
   stage = Stage.previewing(gate.possible_misses(@register))
-  @rebuild = Rebuild { client, rules: source, link, stage, is_trial: true }
+  @attempt = Attempt { client, rules: source, link, stage, is_trial: true }
 }
 
 // The trial's helper has compared its own rules with those in force. A switch goes the other way.
@@ -36,14 +36,14 @@ fn Coordinator.leave_trial_open(edit self, take outcome: Response) {
   proved require outcome is not :found(_) | :saved(_)
   proved require @is_trying()
 
-  edit trial = @rebuild else panic("only a trial that has begun can open")
+  edit trial = @attempt else panic("only a trial that has begun can open")
   trial.stage = :open
   @conclude(trial.client.take(), outcome)
 }
 
 fn Coordinator.search_trial(edit self, client: ClientId, name: Name) {
   is_full = @waiting_trial_searches() >= max_waiting_trial_searches
-  edit trial = @rebuild else return @respond(client, no_trial())
+  edit trial = @attempt else return @respond(client, no_trial())
   if not trial.is_trial { return @respond(client, no_trial()) }
   if trial.stage is :previewing(_) {
     return @respond(client, problem(:busy, "the trial is still being built"))
@@ -61,9 +61,7 @@ fn Coordinator.search_trial(edit self, client: ClientId, name: Name) {
 
 // The serving helper may still owe some from when it was a trial's.
 fn Coordinator.waiting_trial_searches(self) -> Int {
-  @serving.trial_searches + if @rebuild is some(trial) { trial.link.trial_searches } else { 0 }
+  @serving.trial_searches + if @attempt is some(trial) { trial.link.trial_searches } else { 0 }
 }
-
-fn Coordinator.is_trying(self) -> Bool { @rebuild is some(rebuild) and rebuild.is_trial }
 
 fn no_trial() -> Response { problem(:not_found, "no trial is under way") }
