@@ -2,33 +2,55 @@
 // There's one at a time. This has its stages, and what trials and rebuilds have in common.
 part of coordinator
 
-// Only a trial has the first two. `previewing` has the saved searches that aren't known to find
-// their graves, as they stood at the `try`.
+// `link` is the helper that isn't serving: the new one before the switch, and the one that's to
+// make the report after it.
+type Attempt { rules: Text, link: Link, stage: Stage }
+
+// A `try` goes from `previewing` to `open`. A rebuild of the same text takes that trial to
+// `going_live`, and back to `open` if it can't switch. Any other rebuild begins at `catching_up`.
+// Either kind of rebuild is `reporting` once it has switched.
 type Stage =
-  | previewing(List<Miss>)
+  | previewing(Preview)
   | open
-  | catching_up
-  | holding_until(MonotonicTime)
+  | going_live(Auditing)
+  | catching_up(Auditing)
   | reporting(Reporting)
 
-// `switched` is the response, but for its changes.
-type Reporting { switched: Switched, old_rules: Text, failures: Int = 0 }
+// `missed` has the saved searches that aren't known to find their graves, as they stood at the
+// `try`.
+type Preview { client: ClientId, missed: List<Miss> }
 
-// `link` is the helper that isn't serving: the new one before the switch, and the one that's to
-// make the report after it. `client` is waiting for the outcome, so an open trial has none.
-type Attempt {
-  client: ClientId?,
-  rules: Text,
-  link: Link,
-  stage: Stage = :catching_up,
-  is_trial: Bool = false,
+// Writes wait for the audit that's under way until `held_until`, if there is one.
+type Auditing { client: ClientId, held_until: MonotonicTime? = none }
+
+// `switched` is the response, but for its changes.
+type Reporting { client: ClientId, switched: Switched, old_rules: Text, failures: Int = 0 }
+
+fn Stage.is_trial(self) -> Bool { self is :previewing(_) | :open | :going_live(_) }
+
+fn Stage.is_rebuild(self) -> Bool { self is :going_live(_) | :catching_up(_) | :reporting(_) }
+
+// Returns the client who's waiting for the outcome.
+fn Stage.client(self) -> ClientId? {
+  match self {
+    :previewing(preview) => preview.client
+    :open => none
+    :going_live(auditing) | :catching_up(auditing) => auditing.client
+    :reporting(reporting) => reporting.client
+  }
+}
+
+// A trial is over by its switch. Only an open one has nobody waiting for its outcome.
+claim every stage: Stage {
+  (stage.client() is none) == (stage is :open)
+    and if stage.is_trial() { stage is not :reporting(_) } else { stage.is_rebuild() }
 }
 
 fn Coordinator.is_rebuilding(self) -> Bool {
-  @attempt?.stage is some(:catching_up | :holding_until(_) | :reporting(_))
+  @attempt is some(attempt) and attempt.stage.is_rebuild()
 }
 
-fn Coordinator.is_trying(self) -> Bool { @attempt is some(attempt) and attempt.is_trial }
+fn Coordinator.is_trying(self) -> Bool { @attempt is some(attempt) and attempt.stage.is_trial() }
 
 fn Coordinator.busy(self) -> Response {
   problem(:busy, if @is_rebuilding() { "a rebuild is under way" } else { "a trial is under way" })
@@ -51,7 +73,7 @@ fn Coordinator.cancel_attempt(edit self, client: ClientId) {
   match @attempt?.stage {
     none => @respond(client, problem(:not_found, "no rebuild is under way"))
     some(:reporting(_)) => @respond(client, problem(:busy, "the new helper has already taken over"))
-    some(:previewing(_) | :open | :catching_up | :holding_until(_)) => {
+    some(:previewing(_) | :open | :going_live(_) | :catching_up(_)) => {
       what = if @is_trying() { "trial" } else { "rebuild" }
       @end_attempt(problem(:canceled, "the {what} was canceled, so the old helper stays"))
       @respond(client, :canceled)
@@ -64,7 +86,8 @@ fn Coordinator.end_attempt(edit self, take outcome: Response) {
   proved require outcome is not :found(_) | :saved(_)
   claim @attempt is none
   claim identical(@serving, old @serving) and identical(@register, old @register)
-  claim @last_outcome == if (old @attempt)?.client is none { old @last_outcome } else { outcome }
+  claim @last_outcome
+    == if (old @attempt)?.stage is some(:open) { old @last_outcome } else { outcome }
 
   var attempt = @attempt.take() else panic("only an attempt that has begun can end")
   @actions.push(:kill(attempt.link.id))
@@ -75,7 +98,7 @@ fn Coordinator.end_attempt(edit self, take outcome: Response) {
     @actions.push(:respond(asker.client, outcome))
   }
 
-  @conclude(attempt.client, outcome)
+  @conclude(attempt.stage.client(), outcome)
 }
 
 // Answers a `try` or a rebuild, if one is waiting.
@@ -89,6 +112,6 @@ fn Coordinator.conclude(edit self, waiting: ClientId?, take outcome: Response) {
 
 // This is for a client that didn't stay for the answer to its `try` or its rebuild.
 fn Coordinator.report(self) -> Response {
-  if @attempt is some(attempt) and attempt.client is not none { return @busy() }
+  if @attempt is some(attempt) and attempt.stage.client() is not none { return @busy() }
   @last_outcome else problem(:not_found, "there's been no rebuild since the daemon started")
 }

@@ -57,14 +57,10 @@ pub type Coordinator {
       and new_rules == @register.rules
       and attempt.rules == @register.rules
   }
-  // A trial is over by its switch. Only an open one has nobody waiting for its outcome.
-  claim if @attempt is some(attempt) {
-    (attempt.client is none) == (attempt.stage is :open)
-      and if attempt.is_trial { attempt.stage is not :reporting(_) } else { @is_rebuilding() }
-  }
   // Only the serving helper has ordinary searches to answer, and only a trial's has any others.
   claim if @attempt is some(attempt) {
-    attempt.link.ordinary_searches == 0 and (attempt.is_trial or attempt.link.askers().is_empty())
+    attempt.link.ordinary_searches == 0
+      and (attempt.stage.is_trial() or attempt.link.askers().is_empty())
   }
   // Ordinary searches never take the last 64 connections, and trial searches take 16 at most.
   claim @serving.ordinary_searches <= protocol.max_connections - 64
@@ -152,7 +148,7 @@ pub fn Coordinator.on_request(edit self, client: ClientId, request: Request) {
   // opened and fewer than 16 are waiting.
   claim if request is :search(search) and search.trial {
     if (old @attempt) is some(before)
-        and before.is_trial
+        and before.stage.is_trial()
         and before.stage is not :previewing(_)
         and (old self).waiting_trial_searches() < 16 {
       @attempt is some(trial)
@@ -227,7 +223,10 @@ fn Coordinator.show(self, id: Str) -> Response {
 
 fn Coordinator.read_rules(self, of_trial: Bool) -> Response {
   if not of_trial { return :rules(RulesText { rules: @register.rules }) }
-  if @attempt is some(trial) and trial.is_trial { return :rules(RulesText { rules: trial.rules }) }
+  if @attempt is some(trial) and trial.stage.is_trial() {
+    return :rules(RulesText { rules: trial.rules })
+  }
+
   no_trial()
 }
 
@@ -418,7 +417,7 @@ pub fn Coordinator.on_reply(edit self, helper: HelperId, take reply: Reply) {
       and helper == attempt.link.id
       and attempt.link.accepts(reply)
       and reply.answer is :compared(changes) {
-    if attempt.is_trial {
+    if attempt.stage.is_trial() {
       @last_outcome is some(:tried(tried)) and tried.mark == attempt.link.jobs[0].mark
     } else {
       @last_outcome is some(:switched(switched))
@@ -434,7 +433,10 @@ pub fn Coordinator.on_reply(edit self, helper: HelperId, take reply: Reply) {
 
   match take reply.answer {
     :done => {}
-    :audited(found) => if helper != @serving.id { @on_audit(Audit { mark: reply.mark, found }) }
+    :audited(found) => if helper != @serving.id {
+      audit = Audit { mark: reply.mark, found }
+      if @is_rebuilding() { @on_audit(audit) } else { @note_trial_misses(audit) }
+    }
     :compared(changes) => if helper != @serving.id { @on_compared(changes, reply.mark) }
     :found(graves) => if job.asker is some(asker) {
       @respond(asker.client, :found(Found { position: reply.mark.position, graves }))

@@ -61,7 +61,7 @@ spec fn is_kept(asker: Asker, link: Link, actions: [Action]) -> Bool {
 // now.
 pub proof fn search_is_fresh(coordinator: Coordinator, link: Link, helper: Helper, asker: Asker) {
   require identical(link, coordinator.serving)
-    or coordinator.attempt is some(trial) and trial.is_trial and identical(link, trial.link)
+    or coordinator.attempt is some(trial) and trial.stage.is_trial() and identical(link, trial.link)
   require link.jobs.first()?.asker == asker
   require helper.orders == link.answered()
 

@@ -15,8 +15,7 @@ const max_report_failures = 3
 fn Coordinator.begin_rebuild(edit self, client: ClientId, source: Str) {
   if edit @attempt is some(trial) and trial.stage is :open and trial.rules == source {
     trial.link.order(:audit(@register.searches.keys()), @register)
-    trial.client = client
-    trial.stage = :catching_up
+    trial.stage = :going_live(Auditing { client })
     return
   }
 
@@ -24,13 +23,13 @@ fn Coordinator.begin_rebuild(edit self, client: ClientId, source: Str) {
 
   var link = @new_link(source, 0s)
   link.order(:audit(@register.searches.keys()), @register)
-  @attempt = Attempt { client, rules: source, link }
+  @attempt = Attempt { rules: source, link, stage: :catching_up(Auditing { client }) }
 }
 
 // The reply is from the new helper for these rules, and is an audit that shows it to be fit.
 spec fn Coordinator.is_passing_audit(self, helper: HelperId, reply: Reply, source: Str) -> Bool {
   @attempt is some(attempt)
-    and attempt.stage is :catching_up | :holding_until(_)
+    and attempt.stage is :going_live(_) | :catching_up(_)
     and attempt.link.id == helper
     and attempt.rules == source
     and attempt.link.accepts(reply)
@@ -64,6 +63,8 @@ pub proof fn switch_is_safe(coordinator: Coordinator, attempt: Attempt, new: Hel
 }
 
 fn Coordinator.on_audit(edit self, audit: Audit) {
+  proved require @is_rebuilding()
+
   // An unfit helper changes neither who answers searches nor the rules that a restart would use.
   claim if not gate.is_fit(old @register, audit) {
     @serving.id == old @serving.id and Journal.append never called
@@ -71,7 +72,7 @@ fn Coordinator.on_audit(edit self, audit: Audit) {
 
   claim if @serving.id != old @serving.id {
     (old @attempt) is some(attempt)
-      and attempt.stage is :catching_up | :holding_until(_)
+      and attempt.stage is :going_live(_) | :catching_up(_)
       and @register.rules == attempt.rules
   }
 
@@ -81,42 +82,32 @@ fn Coordinator.on_audit(edit self, audit: Audit) {
       and Journal.append(:adopt_rules(@register.rules)) returned :saved
   }
 
-  // The audit that follows a `try` changes neither, however fit the helper is.
-  claim if not (old self).is_rebuilding() {
-    Journal.append never called
-      and identical(@register, old @register)
-      and identical(@serving, old @serving)
-  }
-
   // A fit one that has tried every saved search takes over, unless the journal can't be written.
-  claim if (old self).is_rebuilding() and gate.judge(old @register, audit) is :take_over {
+  claim if gate.judge(old @register, audit) is :take_over {
     (old @attempt) is some(attempt)
       and Journal.append(:adopt_rules(attempt.rules)) called
       and (Journal.append returned :saved) == (@serving.id == attempt.link.id)
   }
 
-  edit attempt = @attempt else panic("only a rebuild has a second helper")
-  match edit attempt.stage {
-    :previewing(missed) => return missed.retain(miss => audit.found.get(miss.search) == false)
-    :open | :reporting(_) => panic("only a new helper is audited, and only when it's asked")
-    :catching_up | :holding_until(_) => {}
-  }
+  edit attempt = @attempt else panic("only an attempt has a second helper")
+  :going_live(auditing) | :catching_up(auditing) =
+    edit attempt.stage else panic("a helper isn't audited after the switch")
 
   match gate.judge(@register, audit) {
     :outdated => {
       attempt.link.order(:audit(@register.searches.keys()), @register)
-      attempt.stage = :holding_until(Clock.monotonic() + max_hold)
+      auditing.held_until = Clock.monotonic() + max_hold
     }
     :refuse => @decline_switch(:refused(Refused { missed: gate.misses(@register, audit) }))
-    :take_over => @switch_over(audit)
+    :take_over => @switch_over(auditing.client, audit)
   }
 }
 
 // The rules are journaled first, so that a restart never goes back on a switch that anyone has
 // seen.
-fn Coordinator.switch_over(edit self, audit: Audit) {
+fn Coordinator.switch_over(edit self, client: ClientId, audit: Audit) {
   proved require gate.is_fit(@register, audit)
-  proved require @attempt?.stage is some(:catching_up | :holding_until(_))
+  proved require @attempt?.stage is some(:going_live(_) | :catching_up(_))
   claim if @serving.id != old @serving.id {
     Journal.append(:adopt_rules(@register.rules)) returned :saved
       and @attempt?.stage is some(:reporting(reporting))
@@ -124,26 +115,24 @@ fn Coordinator.switch_over(edit self, audit: Audit) {
       and reporting.failures == 0
   }
 
-  source = @attempt?.rules else panic("only a rebuild switches")
+  edit attempt = @attempt else panic("only a rebuild switches")
   old_rules = @register.rules
-  response = record(edit @register, :adopt_rules(source))
+  response = record(edit @register, :adopt_rules(attempt.rules))
   if response is not :saved(_) { return @decline_switch(response) }
 
-  edit attempt = @attempt else panic("only a rebuild switches")
   swap(edit @serving, edit attempt.link)
   @serving.take_over_searches(edit attempt.link, @register)
   Log.line("helper {Int(@serving.id)} took over at position {audit.mark.position}")
 
   ask_for_report(edit attempt.link, attempt.rules, @register)
   switched = Switched { mark: audit.mark, missed: gate.misses(@register, audit) }
-  attempt.stage = :reporting(Reporting { switched, old_rules })
-  attempt.is_trial = false
+  attempt.stage = :reporting(Reporting { client, switched, old_rules })
 }
 
 // There's nothing wrong with the new helper, so a trial keeps it.
 fn Coordinator.decline_switch(edit self, take outcome: Response) {
   proved require outcome is not :found(_) | :saved(_)
-  claim if (old @attempt) is some(before) and before.is_trial {
+  claim if (old @attempt) is some(before) and before.stage.is_trial() {
     @attempt is some(trial) and trial.stage is :open and identical(trial.link, before.link)
   }
 
@@ -174,7 +163,7 @@ fn Coordinator.on_compared(edit self, take changes: List<Change>, mark: Mark) {
   }
 
   match @attempt?.stage {
-    some(:previewing(missed)) => @open_trial(mark, missed, changes)
+    some(:previewing(preview)) => @open_trial(mark, preview.missed, changes)
     some(:reporting(reporting)) => @end_attempt(:switched(Switched {
       ..reporting.switched,
       changes,
@@ -205,14 +194,15 @@ fn Coordinator.on_second_helper_failed(edit self, what: Str) {
   if failures >= max_report_failures { return @end_attempt(:switched(reporting.switched)) }
 
   var link = @new_link(reporting.old_rules, restart_delay)
-  edit attempt = @attempt else panic("only a rebuild has a second helper")
+  edit attempt = @attempt else panic("only an attempt has a second helper")
   @actions.push(:kill(attempt.link.id))
   ask_for_report(edit link, attempt.rules, @register)
   attempt = Attempt { ..attempt, link, stage: :reporting(Reporting { ..reporting, failures }) }
 }
 
 fn Coordinator.held_until(self) -> MonotonicTime? {
-  if @attempt?.stage is some(:holding_until(time)) { time } else { none }
+  some(:going_live(auditing) | :catching_up(auditing)) = @attempt?.stage else return none
+  auditing.held_until
 }
 
 // Makes the writes that were held, in order, once the audit is over or has had its time.
@@ -233,9 +223,10 @@ fn Coordinator.release_writes(edit self, now: MonotonicTime) {
     }
   }
 
-  if edit @attempt is some(attempt) and attempt.stage is :holding_until(time) {
-    if now < time { return }
-    attempt.stage = :catching_up
+  if edit @attempt is some(attempt)
+      and edit attempt.stage is :going_live(auditing) | :catching_up(auditing) {
+    if auditing.held_until is some(time) and now < time { return }
+    auditing.held_until = none
   }
 
   for (client, entry) in replace(edit @held, []) {

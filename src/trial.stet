@@ -1,7 +1,6 @@
-// A trial is a rebuild that stops short of the switch. Its helper is sent the snapshot, and then at
+// A trial, from its `try` until a rebuild takes it up. Its helper is sent the snapshot, and then at
 // once an audit and a comparison, so both are of the moment of the `try`, and neither needs the
-// serving helper. From then on it's sent each edit, like any new helper, and a rebuild may take it
-// up.
+// serving helper. From then on it's sent each edit, like any new helper.
 part of coordinator
 
 fn Coordinator.begin_trial(edit self, client: ClientId, source: Str) {
@@ -20,8 +19,20 @@ fn Coordinator.begin_trial(edit self, client: ClientId, source: Str) {
   var link = @new_link(source, 0s)
   link.order(:audit(@register.searches.keys()), @register)
   ask_for_report(edit link, @register.rules, @register)
-  stage = Stage.previewing(gate.possible_misses(@register))
-  @attempt = Attempt { client, rules: source, link, stage, is_trial: true }
+  preview = Preview { client, missed: gate.possible_misses(@register) }
+  @attempt = Attempt { rules: source, link, stage: :previewing(preview) }
+}
+
+fn Coordinator.note_trial_misses(edit self, audit: Audit) {
+  // The audit that follows a `try` changes neither who answers searches nor what's saved, however
+  // fit the helper is.
+  claim Journal.append never called
+    and identical(@register, old @register)
+    and identical(@serving, old @serving)
+
+  edit trial = @attempt else panic("only an attempt has a second helper")
+  :previewing(preview) = edit trial.stage else panic("an open trial isn't audited")
+  preview.missed.retain(miss => audit.found.get(miss.search) == false)
 }
 
 // The trial's helper has compared its own rules with those in force. A switch goes the other way.
@@ -37,14 +48,15 @@ fn Coordinator.leave_trial_open(edit self, take outcome: Response) {
   proved require @is_trying()
 
   edit trial = @attempt else panic("only a trial that has begun can open")
+  client = trial.stage.client()
   trial.stage = :open
-  @conclude(trial.client.take(), outcome)
+  @conclude(client, outcome)
 }
 
 fn Coordinator.search_trial(edit self, client: ClientId, name: Name) {
   is_full = @waiting_trial_searches() >= max_waiting_trial_searches
   edit trial = @attempt else return @respond(client, no_trial())
-  if not trial.is_trial { return @respond(client, no_trial()) }
+  if not trial.stage.is_trial() { return @respond(client, no_trial()) }
   if trial.stage is :previewing(_) {
     return @respond(client, problem(:busy, "the trial is still being built"))
   }
