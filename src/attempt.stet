@@ -63,6 +63,12 @@ fn Coordinator.objection_to(self, source: Str) -> Response? {
   none
 }
 
+fn ask_for_audit(edit link: Link, register: Register) {
+  proved require link.edits == register.edits
+
+  link.order(:audit(register.searches.keys()), register)
+}
+
 fn ask_for_report(edit link: Link, other_rules: Str, register: Register) {
   proved require link.edits == register.edits
 

@@ -56,7 +56,7 @@ pub fn misses(register: Register, audit: Audit) -> List<Miss> {
 
   register.searches.filter_map((search, required) => {
     if audit.found.get(search) != false { return none }
-    Miss { search, required, surname: register.graves.get(search.grave)?.surname }
+    as_miss(register, search, required)
   })
 }
 
@@ -69,7 +69,9 @@ pub fn possible_misses(register: Register) -> List<Miss> {
       and miss.surname == register.graves.get(miss.search.grave)?.surname
   }
 
-  register.searches.map((search, required) => {
-    Miss { search, required, surname: register.graves.get(search.grave)?.surname }
-  })
+  register.searches.map((search, required) => as_miss(register, search, required))
+}
+
+fn as_miss(register: Register, search: SavedSearch, required: Bool) -> Miss {
+  Miss { search, required, surname: register.graves.get(search.grave)?.surname }
 }

@@ -14,7 +14,7 @@ const max_report_failures = 3
 // An open trial of the very same text goes live. It's still a trial until it has switched.
 fn Coordinator.begin_rebuild(edit self, client: ClientId, source: Str) {
   if edit @attempt is some(trial) and trial.stage is :open and trial.rules == source {
-    trial.link.order(:audit(@register.searches.keys()), @register)
+    ask_for_audit(edit trial.link, @register)
     trial.stage = :going_live(Auditing { client })
     return
   }
@@ -22,7 +22,7 @@ fn Coordinator.begin_rebuild(edit self, client: ClientId, source: Str) {
   if @objection_to(source) is some(refusal) { return @respond(client, refusal) }
 
   var link = @new_link(source, 0s)
-  link.order(:audit(@register.searches.keys()), @register)
+  ask_for_audit(edit link, @register)
   @attempt = Attempt { rules: source, link, stage: :catching_up(Auditing { client }) }
 }
 
@@ -95,7 +95,7 @@ fn Coordinator.on_audit(edit self, audit: Audit) {
 
   match gate.judge(@register, audit) {
     :outdated => {
-      attempt.link.order(:audit(@register.searches.keys()), @register)
+      ask_for_audit(edit attempt.link, @register)
       auditing.held_until = Clock.monotonic() + max_hold
     }
     :refuse => @decline_switch(:refused(Refused { missed: gate.misses(@register, audit) }))

@@ -17,7 +17,7 @@ fn Coordinator.begin_trial(edit self, client: ClientId, source: Str) {
   if @objection_to(source) is some(refusal) { return @respond(client, refusal) }
 
   var link = @new_link(source, 0s)
-  link.order(:audit(@register.searches.keys()), @register)
+  ask_for_audit(edit link, @register)
   ask_for_report(edit link, @register.rules, @register)
   preview = Preview { client, missed: gate.possible_misses(@register) }
   @attempt = Attempt { rules: source, link, stage: :previewing(preview) }
