@@ -69,10 +69,10 @@ fn ask_for_audit(edit link: Link, register: Register) {
   link.order(:audit(register.searches.keys()), register)
 }
 
-fn ask_for_report(edit link: Link, other_rules: Str, register: Register) {
+fn ask_for_report(edit link: Link, take other: OtherRules, register: Register) {
   proved require link.edits == register.edits
 
-  link.order(:compare(other_rules, register.searches.map((search, _) => search.name)), register)
+  link.order(:compare(other, register.searches.map((search, _) => search.name)), register)
 }
 
 fn Coordinator.cancel_attempt(edit self, client: ClientId) {

@@ -4,8 +4,7 @@
 // are a group. A name gains the rest of its new family, and loses the rest of its old one. Counting
 // by family and by group keeps the work linear, even under rules that make every name match.
 import json { Json }
-import ./graves { Name }
-import ./index { Index }
+import ./graves { Grave, Id, Name }
 import ./rules { Key, Rules }
 
 const max_examples = 5
@@ -24,9 +23,14 @@ type Group { graves: Int = 0, names: Int = 0 }
 // `examples` has the first few names of each group, so it's quick to skip any one group's.
 type Family { graves: Int = 0, examples: List<Size> = [] }
 
-// Covers each surname in the index, and `other_names`. Returns them in plain form, sorted.
-pub fn compare(index: Index, new_rules: Rules, other_names: [Name]) -> List<Change> {
-  spellings = list_spellings(index, new_rules, other_names)
+// Covers the surname of each grave, and `other_names`. Returns them in plain form, sorted.
+pub fn compare(
+  graves: Map<Id, Grave>,
+  old_rules: Rules,
+  new_rules: Rules,
+  other_names: [Name],
+) -> List<Change> {
+  spellings = list_spellings(graves, old_rules, new_rules, other_names)
   var groups = Map<(Key, Key), Group>(), before = Map<Key, Family>(), after = Map<Key, Family>()
   for at, spelling in spellings {
     edit group = groups.get_or_insert(spelling.keys, Group {})
@@ -51,13 +55,18 @@ pub fn compare(index: Index, new_rules: Rules, other_names: [Name]) -> List<Chan
   })
 }
 
-fn list_spellings(index: Index, new_rules: Rules, other_names: [Name]) -> List<Spelling> {
+fn list_spellings(
+  graves: Map<Id, Grave>,
+  old_rules: Rules,
+  new_rules: Rules,
+  other_names: [Name],
+) -> List<Spelling> {
   var counts = Map<Text, Int>()
   for name in other_names { counts[rules.plain_form(name)] = 0 }
-  for _, grave in index.graves { counts.increment(rules.plain_form(grave.surname)) }
+  for _, grave in graves { counts.increment(rules.plain_form(grave.surname)) }
 
-  var spellings = counts.map((name, graves) => {
-    Spelling { name, graves, keys: (index.rules.key(name), new_rules.key(name)) }
+  var spellings = counts.map((name, count) => {
+    Spelling { name, graves: count, keys: (old_rules.key(name), new_rules.key(name)) }
   })
 
   spellings.sort_by(spelling => spelling.name[..])

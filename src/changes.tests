@@ -1,3 +1,4 @@
+import ./index { Index }
 import ./rules
 import ./samples { Cemetery, RuleSet, SampleEdit, Surname, grave }
 import ./spellings { SampleName, SampleRules }
@@ -6,16 +7,16 @@ type FewNames = List<SampleName> where it.size <= 4
 
 const nothing = Matches { graves: 0, examples: [] }
 
-fn index_of(source: Str, names: [Name]) -> Index {
-  var index = Index.new(rules.parse(source), 0)
-  for at, name in names { index.load(grave("{at}", name)) }
-  index
+fn compare_names(surnames: [Name], before: Str, after: Str, saved: [Name] = []) -> List<Change> {
+  var graves = Map<Id, Grave>()
+  for at, name in surnames { graves["{at}"] = grave("{at}", name) }
+  compare(graves, rules.parse(before), rules.parse(after), saved)
 }
 
 test "one name can both gain and lose, and a name that's untouched is left out" {
-  index = index_of("w -> v", ["Kowalski", "Kovalski", "KOVALSKI", "Kowalska", "Lis"])
+  names: List<Name> = ["Kowalski", "Kovalski", "KOVALSKI", "Kowalska", "Lis"]
   kowalski = Matches { graves: 1, examples: ["kowalski"] }
-  expect compare(index, rules.parse("ska$ -> ski"), []) == [
+  expect compare_names(names, "w -> v", "ska$ -> ski") == [
     Change { name: "kovalski", gained: nothing, lost: kowalski },
     Change { name: "kowalska", gained: kowalski, lost: nothing },
     Change {
@@ -29,7 +30,7 @@ test "one name can both gain and lose, and a name that's untouched is left out" 
 test "every grave is counted, but only five names are given" {
   names = List.filled_by(20, n => Name("{if n < 10 { "a" } else { "b" }}{n % 10}"))
   no_digits = "0, 1, 2, 3, 4, 5, 6, 7, 8, 9 ->"
-  changes = compare(index_of(no_digits, names), rules.parse("{no_digits}\nb -> a"), [])
+  changes = compare_names(names, no_digits, "{no_digits}\nb -> a")
   expect changes.size == 20
   expect changes[7].gained == Matches { graves: 10, examples: ["b0", "b1", "b2", "b3", "b4"] }
 }
@@ -47,7 +48,7 @@ test "the report is what searching for each name under both rules shows" (
   }
 
   expected = model.report(before, after, [saved.text])
-  expect compare(index, rules.parse(after.source), [saved.text]) == expected
+  expect compare(index.graves, index.rules, rules.parse(after.source), [saved.text]) == expected
 }
 
 // With this many short names, rules often give one of them more than five to gain or lose.
@@ -66,7 +67,7 @@ test "the same, with accents, several words, competing rules and more than five 
   for at, name in names { model.apply(:put(grave("{at}", name))) }
 
   saved_names = saved.map(name => name.text())
-  expect compare(index_of(before.source(), names), rules.parse(after.source()), saved_names)
+  expect compare_names(names, before.source(), after.source(), saved_names)
     == model.report(before, after, saved_names)
 }
 

@@ -6,7 +6,7 @@ import system
 import ./changes { Change }
 import ./gate { Audit }
 import ./graves { Expectation, Id, Mark, Miss, Name, after_edits, counted_edits }
-import ./helper { Helper, Order, Reply }
+import ./helper { Helper, Order, OtherRules, Reply }
 import ./journal { Journal }
 import ./link { Asker, ClientId, HelperId, Link }
 import ./protocol {
@@ -53,7 +53,7 @@ pub type Coordinator {
   claim if @attempt is some(attempt) and attempt.stage is :reporting(reporting) {
     attempt.link.rules == reporting.old_rules
       and attempt.link.edits.is_prefix_of(@register.edits)
-      and attempt.link.orders.last() is some(:compare(new_rules, _))
+      and attempt.link.orders.last() is some(:compare(:new_rules(new_rules), _))
       and new_rules == @register.rules
       and attempt.rules == @register.rules
   }
@@ -418,7 +418,9 @@ pub fn Coordinator.on_reply(edit self, helper: HelperId, take reply: Reply) {
       and attempt.link.accepts(reply)
       and reply.answer is :compared(changes) {
     if attempt.stage.is_trial() {
-      @last_outcome is some(:tried(tried)) and tried.mark == attempt.link.jobs[0].mark
+      @last_outcome is some(:tried(tried))
+        and tried.changes == changes
+        and tried.mark == attempt.link.jobs[0].mark
     } else {
       @last_outcome is some(:switched(switched))
         and switched.changes == changes

@@ -15,7 +15,11 @@ pub type Order =
   | apply(List<Edit>)
   | search(Name)
   | audit(List<SavedSearch>)
-  | compare(new_rules: Text, other_names: List<Name>)
+  | compare(OtherRules, other_names: List<Name>)
+
+// A report compares the helper's own rules with others. A trial's helper has the new ones, so it's
+// sent the old. After a switch it's the other way round.
+pub type OtherRules = old_rules(Text) | new_rules(Text)
 
 pub type Answer =
   | done
@@ -114,12 +118,18 @@ pub fn Helper.obey(edit self, order: Order) -> Reply {
     :audit(searches) => {
       answer = :audited(Map.of(searches, each => (each, @index.finds(each.name, each.grave))))
     }
-    :compare(source, names) =>
-      answer = :compared(changes.compare(@index, rules.parse(source), names))
+    :compare(other, names) => answer = :compared(compare(@index, other, names))
   }
 
   @orders = proof_only(@orders + [order])
   Reply { mark: @index.mark(), answer }
+}
+
+fn compare(index: Index, other: OtherRules, names: [Name]) -> List<Change> {
+  match other {
+    :old_rules(source) => changes.compare(index.graves, rules.parse(source), index.rules, names)
+    :new_rules(source) => changes.compare(index.graves, index.rules, rules.parse(source), names)
+  }
 }
 
 // Returns when the daemon closes the input.

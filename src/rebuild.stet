@@ -124,7 +124,7 @@ fn Coordinator.switch_over(edit self, client: ClientId, audit: Audit) {
   @serving.take_over_searches(edit attempt.link, @register)
   Log.line("helper {Int(@serving.id)} took over at position {audit.mark.position}")
 
-  ask_for_report(edit attempt.link, attempt.rules, @register)
+  ask_for_report(edit attempt.link, :new_rules(attempt.rules), @register)
   switched = Switched { mark: audit.mark, missed: gate.misses(@register, audit) }
   attempt.stage = :reporting(Reporting { client, switched, old_rules })
 }
@@ -155,7 +155,7 @@ pub proof fn report_has_its_graves(coordinator: Coordinator, attempt: Attempt, r
 fn Coordinator.on_compared(edit self, take changes: List<Change>, mark: Mark) {
   claim identical(@register, old @register) and identical(@serving, old @serving)
   claim if (old self).is_trying() {
-    @last_outcome is some(:tried(tried)) and tried.mark == mark
+    @last_outcome is some(:tried(tried)) and tried.mark == mark and tried.changes == changes
   } else {
     @last_outcome is some(:switched(switched))
       and switched.changes == changes
@@ -163,7 +163,8 @@ fn Coordinator.on_compared(edit self, take changes: List<Change>, mark: Mark) {
   }
 
   match @attempt?.stage {
-    some(:previewing(preview)) => @open_trial(mark, preview.missed, changes)
+    some(:previewing(preview)) =>
+      @leave_trial_open(:tried(Tried { mark, missed: preview.missed, changes }))
     some(:reporting(reporting)) => @end_attempt(:switched(Switched {
       ..reporting.switched,
       changes,
@@ -196,7 +197,7 @@ fn Coordinator.on_second_helper_failed(edit self, what: Str) {
   var link = @new_link(reporting.old_rules, restart_delay)
   edit attempt = @attempt else panic("only an attempt has a second helper")
   @actions.push(:kill(attempt.link.id))
-  ask_for_report(edit link, attempt.rules, @register)
+  ask_for_report(edit link, :new_rules(attempt.rules), @register)
   attempt = Attempt { ..attempt, link, stage: :reporting(Reporting { ..reporting, failures }) }
 }
 

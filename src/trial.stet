@@ -9,8 +9,8 @@ fn Coordinator.begin_trial(edit self, client: ClientId, source: Str) {
   claim if (old @attempt) is none and @attempt is some(trial) {
     trial.rules == source
       and trial.link.jobs.last() is some(job)
-      and job.order is :compare(other_rules, _)
-      and other_rules == @register.rules
+      and job.order is :compare(:old_rules(old_rules), _)
+      and old_rules == @register.rules
       and job.mark == @register.mark()
   }
 
@@ -18,7 +18,7 @@ fn Coordinator.begin_trial(edit self, client: ClientId, source: Str) {
 
   var link = @new_link(source, 0s)
   ask_for_audit(edit link, @register)
-  ask_for_report(edit link, @register.rules, @register)
+  ask_for_report(edit link, :old_rules(@register.rules), @register)
   preview = Preview { client, missed: gate.possible_misses(@register) }
   @attempt = Attempt { rules: source, link, stage: :previewing(preview) }
 }
@@ -33,14 +33,6 @@ fn Coordinator.note_trial_misses(edit self, audit: Audit) {
   edit trial = @attempt else panic("only an attempt has a second helper")
   :previewing(preview) = edit trial.stage else panic("an open trial isn't audited")
   preview.missed.retain(miss => audit.found.get(miss.search) == false)
-}
-
-// The trial's helper has compared its own rules with those in force. A switch goes the other way.
-fn Coordinator.open_trial(edit self, mark: Mark, take missed: List<Miss>, take back: List<Change>) {
-  proved require @is_trying()
-
-  for edit change in back { swap(edit change.gained, edit change.lost) }
-  @leave_trial_open(:tried(Tried { mark, missed, changes: back }))
 }
 
 fn Coordinator.leave_trial_open(edit self, take outcome: Response) {
