@@ -1,6 +1,6 @@
 // Every decision that the daemon makes. It's told of requests and of what helpers do, writes the
 // journal, and lists the actions to take. It knows nothing of sockets or processes.
-part attempt, rebuild, trial, freshness
+part writes, attempt, rebuild, trial, freshness
 
 import system
 import ./changes { Change }
@@ -238,119 +238,6 @@ fn Coordinator.status(self) -> Status {
     is_trying: @is_trying(),
     saved_searches: @register.searches.map((search, required) => Expectation { search, required }),
   }
-}
-
-fn Coordinator.write(edit self, client: ClientId, entry: Entry) {
-  proved require entry is not :adopt_rules(_)
-  claim if not (old @held).is_empty() { @held == old @held + [(client, entry)] }
-
-  // A write doesn't wait for the serving helper: unless an audit holds it, it's answered at once.
-  claim if (old self).held_until() is none and (old @held).is_empty() {
-    @actions.size == old @actions.size + 1
-      and @actions.last() is some(:respond(told, _))
-      and told == client
-  }
-
-  // A hold can end some time before its writes are released, and no write may overtake them.
-  if @held_until() is not none or not @held.is_empty() { return @held.push((client, entry)) }
-  @write_now(client, entry)
-}
-
-fn Coordinator.write_now(edit self, client: ClientId, entry: Entry) {
-  proved require entry is not :adopt_rules(_)
-  claim if last Coordinator.commit(_, entry) returned response and response is :saved(_) {
-    acknowledgments_in(@actions) == acknowledgments_in(old @actions) + [:respond(client, response)]
-  } else {
-    acknowledgments_in(@actions) == acknowledgments_in(old @actions)
-  }
-
-  response = @commit(entry)
-  @respond(client, response)
-}
-
-// Makes a client's write, and passes its edits on to the helpers.
-fn Coordinator.commit(edit self, entry: Entry) -> Response {
-  proved require entry is not :adopt_rules(_)
-
-  // Nothing is acknowledged unless the journal has it, and what's refused isn't put into effect.
-  claim (result is :saved(_)) == (Journal.append returned :saved)
-  claim result is :saved(_) or identical(self, old self)
-  claim Journal.append.calls.size == if (old @register).objection(entry) is none { 1 } else { 0 }
-  claim @held_until() == (old self).held_until()
-
-  // The journal is given the write just as it was sent, but for its unchanged puts.
-  claim before Journal.append(written) {
-    if entry is :correct(sent) {
-      written is :correct(edits) and edits == counted_edits(old @register.edits, sent)
-    } else {
-      written == entry
-    }
-  }
-
-  // The reply says how things stand, and accounts for each put and removal that was sent.
-  claim if result is :saved(saved) {
-    saved.position == @register.position
-      and saved.records == @register.graves.size
-      and saved.position + saved.unchanged
-        == old @register.position + if entry is :correct(sent) { sent.size } else { 0 }
-  }
-
-  // A correction that's acknowledged leaves each grave as if all of it had been made.
-  claim if result is :saved(_) and entry is :correct(sent) {
-    every id: Id {
-      @register.graves.get(id)?.value == after_edits(none, id, old @register.edits + sent)
-    }
-  }
-
-  // Its edits, if it has any, are queued for the serving helper, behind all it had before.
-  claim if result is :saved(_) and entry is :correct(sent) {
-    edits = counted_edits(old @register.edits, sent)
-    @register.edits == old @register.edits + edits
-      and if not edits.is_empty() {
-        @serving.jobs.size == old @serving.jobs.size + 1
-          and @serving.jobs[old @serving.jobs.size].order is :apply(queued)
-          and queued == edits
-      }
-  }
-
-  if @register.objection(entry) is some(reason) { return problem(:not_found, reason) }
-  (needed, unchanged) = @register.without_unchanged(entry)
-  response = record(edit @register, needed, unchanged)
-  if response is :saved(_) and needed is :correct(edits) and not edits.is_empty() {
-    @serving.order(:apply(edits), @register)
-    if edit @attempt is some(attempt) and attempt.stage is not :reporting(_) {
-      attempt.link.order(:apply(edits), @register)
-    }
-  }
-
-  response
-}
-
-// The one way that the register changes: first the journal, and then memory.
-fn record(edit register: Register, entry: Entry, unchanged: Int = 0) -> Response {
-  claim (result is :saved(_)) == (Journal.append(entry) returned :saved)
-  claim result is :saved(_) or identical(register, old register)
-  claim Journal.append.calls.size == 1
-  claim register.rules == match (result, entry) {
-    (:saved(_), :adopt_rules(source)) => source
-    else => old register.rules
-  }
-
-  claim if result is :saved(saved) {
-    saved == Saved { position: register.position, records: register.graves.size, unchanged }
-      and register.edits == old register.edits + if entry is :correct(edits) { edits } else { [] }
-  }
-
-  match Journal.append(entry) {
-    :saved => {}
-    :failed => return problem(:unavailable, "the journal can't be written")
-    :unknown | :timed_out | :canceled | :malformed => {
-      return problem(:outcome_unknown, "the journal may or may not have been written")
-    }
-  }
-
-  register.apply(entry)
-  :saved(Saved { position: register.position, records: register.graves.size, unchanged })
 }
 
 // The orders that were taken have been written, as far as the pipes had room. A helper's silence

@@ -200,39 +200,3 @@ fn Coordinator.on_second_helper_failed(edit self, what: Str) {
   ask_for_report(edit link, :new_rules(attempt.rules), @register)
   attempt = Attempt { ..attempt, link, stage: :reporting(Reporting { ..reporting, failures }) }
 }
-
-fn Coordinator.held_until(self) -> MonotonicTime? {
-  some(:going_live(auditing) | :catching_up(auditing)) = @attempt?.stage else return none
-  auditing.held_until
-}
-
-// Makes the writes that were held, in order, once the audit is over or has had its time.
-fn Coordinator.release_writes(edit self, now: MonotonicTime) {
-  claim if (old self).held_until() is some(time) and now < time {
-    Coordinator.write_now never called and identical(self, old self)
-  } else {
-    Coordinator.write_now.calls.size == old @held.size
-      and @held.is_empty()
-      and @held_until() is none
-  }
-
-  claim every action in @actions[old @actions.size..] {
-    if action is :respond(client, :saved(_)) {
-      any write in old @held {
-        write.0 == client and Coordinator.commit(_, write.1) returned :saved(_)
-      }
-    }
-  }
-
-  if edit @attempt is some(attempt)
-      and edit attempt.stage is :going_live(auditing) | :catching_up(auditing) {
-    if auditing.held_until is some(time) and now < time { return }
-    auditing.held_until = none
-  }
-
-  for (client, entry) in replace(edit @held, []) {
-    invariant @held_until() is none
-
-    @write_now(client, entry)
-  }
-}
