@@ -10,7 +10,7 @@ import ./helper { Helper, Order, OtherRules, Reply }
 import ./journal { Journal }
 import ./link { Asker, ClientId, HelperId, Link }
 import ./protocol {
-  Found, Refused, Request, Response, RulesText, Saved, Status, Switched, Tried,
+  Found, Problem, Refused, Request, Response, RulesText, Saved, Status, Switched, Tried,
   max_waiting_searches, max_waiting_trial_searches, problem,
 }
 import ./register { Entry, Register }

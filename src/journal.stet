@@ -13,6 +13,9 @@ const max_skipped_repairs = 32
 const copy_interval = 1s
 
 pub port Journal {
+  // A correction with no edits isn't written, and only has the journal's files checked. It's
+  // `:saved` if a restart would bring back just what's in force.
+  //
   // After `:unknown` the entry isn't in force, but a restart before the next append may replay it.
   append(entry: Entry) keeps within forever -> saved | failed | unknown
 }

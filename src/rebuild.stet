@@ -117,8 +117,9 @@ fn Coordinator.switch_over(edit self, client: ClientId, audit: Audit) {
 
   edit attempt = @attempt else panic("only a rebuild switches")
   old_rules = @register.rules
-  response = record(edit @register, :adopt_rules(attempt.rules))
-  if response is not :saved(_) { return @decline_switch(response) }
+  record(edit @register, :adopt_rules(attempt.rules)) catch refusal {
+    return @decline_switch(:error(refusal))
+  }
 
   swap(edit @serving, edit attempt.link)
   @serving.take_over_searches(edit attempt.link, @register)

@@ -113,40 +113,40 @@ fn Coordinator.commit(edit self, entry: Entry) -> Response {
 
   if @register.objection(entry) is some(reason) { return problem(:not_found, reason) }
   (needed, unchanged) = @register.without_unchanged(entry)
-  response = record(edit @register, needed, unchanged)
-  if response is :saved(_) and needed is :correct(edits) and not edits.is_empty() {
+
+  // A correction with no edits left still goes to the journal, which writes nothing but checks its
+  // files. Its `saved` promises that the graves will outlast a restart, like any other.
+  record(edit @register, needed) catch refusal { return :error(refusal) }
+  if needed is :correct(edits) and not edits.is_empty() {
     @serving.order(:apply(edits), @register)
     if edit @attempt is some(attempt) and attempt.stage is not :reporting(_) {
       attempt.link.order(:apply(edits), @register)
     }
   }
 
-  response
+  :saved(Saved { position: @register.position, records: @register.graves.size, unchanged })
 }
 
 // The one way that the register changes: first the journal, and then memory.
-fn record(edit register: Register, entry: Entry, unchanged: Int = 0) -> Response {
-  claim (result is :saved(_)) == (Journal.append(entry) returned :saved)
-  claim result is :saved(_) or identical(register, old register)
+fn record(edit register: Register, entry: Entry) {
+  claim succeeds == (Journal.append(entry) returned :saved)
+  claim succeeds or identical(register, old register)
   claim Journal.append.calls.size == 1
-  claim register.rules == match (result, entry) {
-    (:saved(_), :adopt_rules(source)) => source
-    else => old register.rules
-  }
+  claim register.rules
+    == if succeeds and entry is :adopt_rules(source) { source } else { old register.rules }
 
-  claim if result is :saved(saved) {
-    saved == Saved { position: register.position, records: register.graves.size, unchanged }
-      and register.edits == old register.edits + if entry is :correct(edits) { edits } else { [] }
+  claim if succeeds {
+    register.edits == old register.edits + if entry is :correct(edits) { edits } else { [] }
   }
 
   match Journal.append(entry) {
-    :saved => {}
-    :failed => return problem(:unavailable, "the journal can't be written")
+    :saved => register.apply(entry)
+    :failed => fail Problem { code: :unavailable, message: "the journal can't be written" }
     :unknown | :timed_out | :canceled | :malformed => {
-      return problem(:outcome_unknown, "the journal may or may not have been written")
+      fail Problem {
+        code: :outcome_unknown,
+        message: "the journal may or may not have been written",
+      }
     }
   }
-
-  register.apply(entry)
-  :saved(Saved { position: register.position, records: register.graves.size, unchanged })
 }
