@@ -115,9 +115,3 @@ fn Coordinator.conclude(edit self, waiting: ClientId?, take outcome: Response) {
   @last_outcome = outcome
   @respond(client, outcome)
 }
-
-// This is for a client that didn't stay for the answer to its `try` or its rebuild.
-fn Coordinator.report(self) -> Response {
-  if @attempt is some(attempt) and attempt.stage.client() is not none { return @busy() }
-  @last_outcome else problem(:not_found, "there's been no rebuild since the daemon started")
-}

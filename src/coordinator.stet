@@ -1,6 +1,6 @@
 // Every decision that the daemon makes. It's told of requests and of what helpers do, writes the
 // journal, and lists the actions to take. It knows nothing of sockets or processes.
-part writes, attempt, rebuild, trial, freshness
+part requests, writes, replies, attempt, rebuild, trial, freshness
 
 import system
 import ./changes { Change }
@@ -124,120 +124,8 @@ pub fn Coordinator.new(take register: Register, patience: Duration) -> Coordinat
   Coordinator { register, patience, serving }
 }
 
-// Each request gets one `:respond`, now or later.
-pub fn Coordinator.on_request(edit self, client: ClientId, request: Request) {
-  // A search waits behind the others for the serving helper, and notes the position at which it
-  // began. If 448 are waiting, it's turned away at once, and they keep their turns.
-  claim if request is :search(search) and not search.trial {
-    if old @serving.ordinary_searches < 448 {
-      (old @serving).askers().is_prefix_of(@serving.askers())
-        and @serving.askers().last() is some(asker)
-        and asker.client == client
-        and asker.name == search.name
-        and not asker.is_trial
-        and asker.began_at == old @register.position
-    } else {
-      identical(@serving, old @serving)
-        and @actions.last() is some(:respond(told, :error(refusal)))
-        and told == client
-        and refusal.code == :busy
-    }
-  }
-
-  // A trial search waits for the trial's helper in the same way, if and only if the trial has
-  // opened and fewer than 16 are waiting.
-  claim if request is :search(search) and search.trial {
-    if (old @attempt) is some(before)
-        and before.stage.is_trial()
-        and before.stage is not :previewing(_)
-        and (old self).waiting_trial_searches() < 16 {
-      @attempt is some(trial)
-        and before.link.askers().is_prefix_of(trial.link.askers())
-        and trial.link.askers().last() is some(asker)
-        and asker.client == client
-        and asker.name == search.name
-        and asker.began_at == old @register.position
-    } else {
-      identical(@attempt, old @attempt)
-        and @actions.last() is some(:respond(told, :error(refusal)))
-        and told == client
-        and refusal.code == if (old self).is_trying() { :busy } else { :not_found }
-    }
-  }
-
-  // Opening a trial or searching it touches neither what's saved nor the serving helper.
-  claim if request is :try_rules(_) or request is :search(search) and search.trial {
-    Journal.append never called
-      and identical(@register, old @register)
-      and identical(@serving, old @serving)
-  }
-
-  // Only a rebuild of the very same text takes a trial live.
-  claim if @is_rebuilding() and not (old self).is_rebuilding() {
-    request is :rebuild(new)
-      and @attempt?.rules == new.rules
-      and if (old @attempt) is some(trial) { trial.stage is :open and trial.rules == new.rules }
-  }
-
-  claim request is :show(_) or answers_in(@actions) == answers_in(old @actions)
-
-  // A write is acknowledged only if it's been committed just as it was sent. One that's held isn't.
-  claim if entry_for(request) is some(entry)
-      and last Coordinator.commit(_, entry) returned response
-      and response is :saved(_) {
-    acknowledgments_in(@actions) == acknowledgments_in(old @actions) + [:respond(client, response)]
-  } else {
-    acknowledgments_in(@actions) == acknowledgments_in(old @actions)
-  }
-
-  claim @held == old @held
-    or entry_for(request) is some(entry) and @held == old @held + [(client, entry)]
-
-  match request {
-    :correct(correct) => @write(client, :correct(correct.edits))
-    :search(search) if search.trial => @search_trial(client, search.name)
-    :search(_) if @serving.ordinary_searches >= max_waiting_searches => {
-      @respond(client, problem(:busy, "too many searches are waiting, so try again soon"))
-    }
-    :search(search) => @serving.search(client, search.name, is_trial: false, register: @register)
-    :show(show) => @respond(client, @show(show.id))
-    :save_search(saved) => @write(client, :save_search(saved.search, saved.required))
-    :forget_search(search) => @write(client, :forget_search(search))
-    :rebuild(new) => @begin_rebuild(client, new.rules)
-    :try_rules(new) => @begin_trial(client, new.rules)
-    :cancel => @cancel_attempt(client)
-    :report => @respond(client, @report())
-    :rules(asked) => @respond(client, @read_rules(asked.trial))
-    :status => @respond(client, :status(@status()))
-  }
-}
-
 fn Coordinator.respond(edit self, client: ClientId, take response: Response) {
   @actions.push(:respond(client, response))
-}
-
-fn Coordinator.show(self, id: Str) -> Response {
-  grave = @register.graves.get(id) else return problem(:not_found, "there's no grave {id}")
-  :found(Found { position: @register.position, graves: [grave.value] })
-}
-
-fn Coordinator.read_rules(self, of_trial: Bool) -> Response {
-  if not of_trial { return :rules(RulesText { rules: @register.rules }) }
-  if @attempt is some(trial) and trial.stage.is_trial() {
-    return :rules(RulesText { rules: trial.rules })
-  }
-
-  no_trial()
-}
-
-fn Coordinator.status(self) -> Status {
-  Status {
-    position: @register.position,
-    records: @register.graves.size,
-    is_rebuilding: @is_rebuilding(),
-    is_trying: @is_trying(),
-    saved_searches: @register.searches.map((search, required) => Expectation { search, required }),
-  }
 }
 
 // The orders that were taken have been written, as far as the pipes had room. A helper's silence
@@ -251,86 +139,6 @@ pub fn Coordinator.on_orders_written(edit self) {
 // A long order or reply takes many rounds, and the helper isn't to blame if those are slow.
 pub fn Coordinator.on_output(edit self, helper: HelperId) {
   if edit @link(helper) is some(link) { link.hear(Clock.monotonic()) }
-}
-
-// A helper that has been killed may still be heard from, and is ignored.
-pub fn Coordinator.on_reply(edit self, helper: HelperId, take reply: Reply) {
-  // If a helper answers the search that's next in its queue, the client gets that answer. No other
-  // reply gives anyone graves.
-  claim if (old self).link(helper) is some(link)
-      and link.accepts(reply)
-      and link.jobs[0].asker is some(asker) {
-    reply.answer is :found(graves)
-      and reply.mark.position >= asker.began_at
-      and @actions
-        == old @actions
-          + [:respond(asker.client, :found(Found { position: reply.mark.position, graves }))]
-  } else {
-    answers_in(@actions) == answers_in(old @actions)
-  }
-
-  // Until a rebuild is asked for, nothing that a trial's helper says reaches what's saved or the
-  // serving helper.
-  claim if helper != old @serving.id and not (old self).is_rebuilding() {
-    Journal.append never called
-      and identical(@register, old @register)
-      and identical(@serving, old @serving)
-  }
-
-  // Nothing but a new helper's passing audit changes the rules, and then that helper is serving.
-  claim before Journal.append(entry) {
-    entry is :adopt_rules(source) and (old self).is_passing_audit(helper, reply, source)
-  }
-
-  claim if @register.rules != old @register.rules {
-    @serving.id == helper and Journal.append(:adopt_rules(@register.rules)) returned :saved
-  }
-
-  claim if @serving.id == helper and helper != old @serving.id {
-    (old self).is_passing_audit(helper, reply, @register.rules)
-  }
-
-  // One that has tried every saved search takes over, unless the journal can't be written.
-  claim if (old @attempt) is some(attempt)
-      and (old self).is_passing_audit(helper, reply, attempt.rules)
-      and reply.answer is :audited(found)
-      and every search, _ in old @register.searches { found.has(search) } {
-    Journal.append(:adopt_rules(attempt.rules)) called
-      and (Journal.append returned :saved) == (@serving.id == helper)
-  }
-
-  // A report is passed on with the position of the helper that made it.
-  claim if (old @attempt) is some(attempt)
-      and helper == attempt.link.id
-      and attempt.link.accepts(reply)
-      and reply.answer is :compared(changes) {
-    if attempt.stage.is_trial() {
-      @last_outcome is some(:tried(tried))
-        and tried.changes == changes
-        and tried.mark == attempt.link.jobs[0].mark
-    } else {
-      @last_outcome is some(:switched(switched))
-        and switched.changes == changes
-        and switched.changes_position == attempt.link.jobs[0].mark.position
-    }
-  }
-
-  edit link = @link(helper) else return
-  job = link.receive(reply, Clock.monotonic()) catch fault {
-    return @on_failure(helper, fault.message)
-  }
-
-  match take reply.answer {
-    :done => {}
-    :audited(found) => if helper != @serving.id {
-      audit = Audit { mark: reply.mark, found }
-      if @is_rebuilding() { @on_audit(audit) } else { @note_trial_misses(audit) }
-    }
-    :compared(changes) => if helper != @serving.id { @on_compared(changes, reply.mark) }
-    :found(graves) => if job.asker is some(asker) {
-      @respond(asker.client, :found(Found { position: reply.mark.position, graves }))
-    }
-  }
 }
 
 fn Coordinator.link(self, helper: HelperId) -> edit Link? {

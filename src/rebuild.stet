@@ -153,28 +153,6 @@ pub proof fn report_has_its_graves(coordinator: Coordinator, attempt: Attempt, r
   }
 }
 
-fn Coordinator.on_compared(edit self, take changes: List<Change>, mark: Mark) {
-  claim identical(@register, old @register) and identical(@serving, old @serving)
-  claim if (old self).is_trying() {
-    @last_outcome is some(:tried(tried)) and tried.mark == mark and tried.changes == changes
-  } else {
-    @last_outcome is some(:switched(switched))
-      and switched.changes == changes
-      and switched.changes_position == mark.position
-  }
-
-  match @attempt?.stage {
-    some(:previewing(preview)) =>
-      @leave_trial_open(:tried(Tried { mark, missed: preview.missed, changes }))
-    some(:reporting(reporting)) => @end_attempt(:switched(Switched {
-      ..reporting.switched,
-      changes,
-      changes_position: mark.position,
-    }))
-    else => panic("a report is asked for at a `try`, or after a switch")
-  }
-}
-
 fn Coordinator.on_second_helper_failed(edit self, what: Str) {
   // The report outlasts two failures, with the same old rules and the same account of the switch.
   claim if (old @attempt)?.stage is some(:reporting(before)) {
