@@ -1,6 +1,8 @@
 // Every decision that the daemon makes. It's told of requests and of what helpers do, writes the
 // journal, and lists the actions to take. It knows nothing of sockets or processes.
-part requests, writes, replies, attempt, rebuild, trial, freshness
+//
+// This file has its state, and the claims that hold of all its parts.
+part requests, writes, replies, restarts, timers, attempt, rebuild, trial, freshness
 
 import system
 import ./changes { Change }
@@ -15,11 +17,6 @@ import ./protocol {
 }
 import ./register { Entry, Register }
 import ./rules
-
-const restart_delay = 1s
-
-// A search is given up on once this many helpers have died while it waited.
-const max_search_failures = 3
 
 pub type Action =
   | respond(ClientId, Response)
@@ -128,61 +125,9 @@ fn Coordinator.respond(edit self, client: ClientId, take response: Response) {
   @actions.push(:respond(client, response))
 }
 
-// The orders that were taken have been written, as far as the pipes had room. A helper's silence
-// only counts from here, since the daemon may have been suspended at any moment before.
-pub fn Coordinator.on_orders_written(edit self) {
-  now = Clock.monotonic()
-  @serving.start_clock(now)
-  if edit @attempt is some(attempt) { attempt.link.start_clock(now) }
-}
-
-// A long order or reply takes many rounds, and the helper isn't to blame if those are slow.
-pub fn Coordinator.on_output(edit self, helper: HelperId) {
-  if edit @link(helper) is some(link) { link.hear(Clock.monotonic()) }
-}
-
 fn Coordinator.link(self, helper: HelperId) -> edit Link? {
   if helper == @serving.id { return @serving }
   if edit @attempt is some(attempt) and helper == attempt.link.id { attempt.link } else { none }
-}
-
-// The helper has exited, hung or said something wrong. `what` says which, as in "hung".
-pub fn Coordinator.on_failure(edit self, helper: HelperId, what: Str) {
-  claim Journal.append never called and identical(@register, old @register)
-
-  // A new helper is never promoted to fill a gap.
-  claim @serving.id == old @serving.id or Int(@serving.id) > old @helper_count
-
-  // Only its own failure touches the serving helper, and that leaves a trial or a rebuild alone.
-  claim if helper == old @serving.id {
-    identical(@attempt, old @attempt)
-  } else {
-    identical(@serving, old @serving)
-  }
-
-  if @link(helper) is none { return }
-  Log.line("helper {Int(helper)} {system.unquoted_line(what)}")
-  if helper == @serving.id { @restart_serving() } else { @on_second_helper_failed(what) }
-}
-
-fn Coordinator.restart_serving(edit self) {
-  @actions.push(:kill(@serving.id))
-  askers = @serving.take_askers()
-  @serving = @new_link(@register.rules, restart_delay)
-  for at, asker in askers {
-    invariant every earlier in askers[..at] { is_kept(earlier, @serving, @actions) }
-    invariant @serving.trial_searches <= askers[..at].count(each => each.is_trial)
-    invariant @serving.ordinary_searches <= at - askers[..at].count(each => each.is_trial)
-
-    failures = asker.failures + 1
-    if failures < max_search_failures {
-      @serving.order(:search(asker.name), @register, Asker { ..asker, failures })
-    } else {
-      @actions.push(
-        :respond(asker.client, problem(:unavailable, "the search helper keeps failing"))
-      )
-    }
-  }
 }
 
 fn Coordinator.new_link(edit self, source: Str, delay: Duration) -> Link {
@@ -228,26 +173,6 @@ pub fn Coordinator.take_actions(edit self, listened_at: MonotonicTime) -> List<A
   replace(edit @actions, []) + orders
 }
 
-fn Coordinator.fail_hung_helpers(edit self, listened_at: MonotonicTime) {
-  claim @held == old @held
-  claim every action in @actions[old @actions.size..] { action is not :respond(_, :saved(_)) }
-
-  for helper in @helpers() {
-    invariant keeps_searches(old @serving, @serving, @actions)
-    invariant keeps_trial_searches(old @attempt, @attempt, @serving, @actions)
-
-    if @is_overdue(helper, listened_at) { @on_failure(helper, "didn't reply for {@patience}") }
-  }
-}
-
-fn Coordinator.is_overdue(self, helper: HelperId, now: MonotonicTime) -> Bool {
-  @link(helper)?.hung_at(@patience) is some(time) and now >= time
-}
-
-pub fn Coordinator.has_overdue_helper(self, now: MonotonicTime) -> Bool {
-  @helpers().any(helper => @is_overdue(helper, now))
-}
-
 fn Coordinator.take_orders(edit self, now: MonotonicTime) -> List<Action> {
   claim every action in result { action is :start(_) | :send(_, _) }
   claim @actions == old @actions and @held == old @held and @held_until() == (old self).held_until()
@@ -265,11 +190,4 @@ fn orders_for(edit link: Link, now: MonotonicTime) -> List<Action> {
   if link.start_if_due(now) { actions.push(:start(link.id)) }
   while link.next_order(now) is some(order) { actions.push(:send(link.id, order)) }
   actions
-}
-
-// Returns when to call `take_actions` again, if nothing happens before then.
-pub fn Coordinator.deadline(self) -> MonotonicTime? {
-  var times = @helpers().filter_map(helper => @link(helper)?.deadline(@patience))
-  if @held_until() is some(time) { times.push(time) }
-  times.min()
 }

@@ -8,9 +8,6 @@ part of coordinator
 // wait for each audit after the first, but only this long, in case the new helper is slow or stuck.
 const max_hold = 1s
 
-// A report is given up on once this many helpers have failed at it, counting the old one.
-const max_report_failures = 3
-
 // An open trial of the very same text goes live. It's still a trial until it has switched.
 fn Coordinator.begin_rebuild(edit self, client: ClientId, source: Str) {
   if edit @attempt is some(trial) and trial.stage is :open and trial.rules == source {
@@ -151,31 +148,4 @@ pub proof fn report_has_its_graves(coordinator: Coordinator, attempt: Attempt, r
   claim every id: Id {
     reporter.index.graves.get(id) == after_edits(none, id, edits)
   }
-}
-
-fn Coordinator.on_second_helper_failed(edit self, what: Str) {
-  // The report outlasts two failures, with the same old rules and the same account of the switch.
-  claim if (old @attempt)?.stage is some(:reporting(before)) {
-    if before.failures < 2 {
-      @attempt?.stage == :reporting(Reporting { ..before, failures: before.failures + 1 })
-    } else {
-      @attempt is none and @last_outcome == :switched(before.switched)
-    }
-  }
-
-  if @is_trying() {
-    return @end_attempt(problem(:unavailable, "the trial's helper {what}, so the trial is over"))
-  }
-
-  some(:reporting(reporting)) = @attempt?.stage
-    else return @end_attempt(problem(:unavailable, "the new helper {what}, so the old one stays"))
-
-  failures = reporting.failures + 1
-  if failures >= max_report_failures { return @end_attempt(:switched(reporting.switched)) }
-
-  var link = @new_link(reporting.old_rules, restart_delay)
-  edit attempt = @attempt else panic("only an attempt has a second helper")
-  @actions.push(:kill(attempt.link.id))
-  ask_for_report(edit link, :new_rules(attempt.rules), @register)
-  attempt = Attempt { ..attempt, link, stage: :reporting(Reporting { ..reporting, failures }) }
 }
