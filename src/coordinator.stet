@@ -1,7 +1,9 @@
 // Every decision that the daemon makes. It's told of requests and of what helpers do, writes the
 // journal, and lists the actions to take. It knows nothing of sockets or processes.
 //
-// This file has its state, and the claims that hold of all its parts.
+// This file has its state, and the claims that hold of all its parts. Here and in the parts, claims
+// give a limit such as 448 or 16 as a bare number, and the code uses a named constant. That's on
+// purpose: the numbers are promised to users, so a changed constant has to fail a proof.
 part requests, writes, replies, restarts, timers, attempt, rebuild, trial, freshness
 
 import system

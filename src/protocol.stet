@@ -7,7 +7,8 @@ import ./graves { Edit, Expectation, Grave, Id, Mark, Miss, Name, SavedSearch }
 pub const max_request_bytes = 4 << 20
 
 // A search keeps its connection while it waits, even if its client has left. So searches may have
-// only some of the connections, and the rest stay free for work that needs no helper.
+// only some of the connections, and the rest stay free for work that needs no helper. The
+// coordinator's claims repeat these limits as numbers, to catch a change here.
 pub const max_connections = 512
 pub const max_waiting_searches = 448
 pub const max_waiting_trial_searches = 16

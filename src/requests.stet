@@ -1,4 +1,5 @@
-// What becomes of each kind of request, and the answers to those that need no helper.
+// What becomes of each kind of request, and the answers to those that need no helper. The claims
+// give the limits as bare numbers, so that a changed constant fails a proof.
 part of coordinator
 
 // Each request gets one `:respond`, now or later.
