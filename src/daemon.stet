@@ -36,7 +36,8 @@ pub fn run(socket: Path, folder: Path, patience: Duration) {
   var daemon = Daemon {
     clients: Clients.listen(socket),
     coordinator: Coordinator.new(take register, patience),
-    // The coordinator only has a few orders out at a time, which bounds what's queued here.
+    // A helper is sent at most 256 orders ahead of its replies, and just a few bulky ones (see
+    // link.stet). That bounds what's queued here.
     helpers: children.Children<HelperId>.new(system.no_limit),
     listened_at: Clock.monotonic(),
   }
@@ -51,15 +52,9 @@ pub fn run(socket: Path, folder: Path, patience: Duration) {
 
 fn Daemon.run_round(edit self) {
   for action in take @coordinator.take_actions(@listened_at) { @perform(action) }
-
-  @listened_at = Clock.monotonic()
-  time_left = @coordinator.deadline().map(time => max(time - @listened_at, 0s)) else forever
-  is_due = time_left == 0s
-  if is_due { @look_afresh() }
-  tasks.cancel_when_with(edit @helpers, () => @clients.wait(time_left), (edit all) => all.wait())
+  @listen()
   if tasks.is_canceled() { return }
 
-  if is_due { @coordinator.on_orders_written() }
   while @helpers.next() is some(event) { @on_helper_event(event) }
 
   // Only so much passes to and from a helper in a round. With more requests than one, a crowd of
@@ -67,8 +62,29 @@ fn Daemon.run_round(edit self) {
   if @clients.take_request() is some((client, request)) { @coordinator.on_request(client, request) }
 }
 
+// Waits for a client, a helper or the coordinator's deadline. Orders are only written to the
+// helpers, and their output is only read, during such a wait.
+fn Daemon.listen(edit self) {
+  // This is read before the wait, so that time which the daemon loses afterward counts against no
+  // helper.
+  @listened_at = Clock.monotonic()
+  time_left = @coordinator.deadline().map(time => max(time - @listened_at, 0s)) else forever
+  if time_left > 0s { return @wait(time_left) }
+
+  // A helper's clock may be due to start or to run out (see silence.stet). Only a wait that follows
+  // a fresh look is sure to write the orders, and the clock mustn't start until they're written. It
+  // has to start before the helpers' output is handled, since that stops it again.
+  @look_afresh()
+  @wait(0s)
+  @coordinator.on_orders_written()
+}
+
+fn Daemon.wait(edit self, time: Duration) {
+  tasks.cancel_when_with(edit @helpers, () => @clients.wait(time), (edit all) => all.wait())
+}
+
 // A wait that ends at once may go by what the runtime last learned of the pipes, and miss a reply,
-// or room for an order. So this comes before a helper's time starts or runs out.
+// or room for an order.
 fn Daemon.look_afresh(edit self) {
   _ = tasks.sleep(1ms)  // The runtime asks the system again whenever it has nothing to run.
   if @coordinator.has_overdue_helper(@listened_at) {

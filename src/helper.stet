@@ -143,7 +143,7 @@ pub fn run() {
 }
 
 // `reads` counts the calls since the last order. While a long one comes in pieces, a space ahead of
-// its reply shows the daemon that the helper is alive, and waiting for the rest.
+// its reply shows the daemon that the helper is alive, and waiting for the rest (see silence.stet).
 fn read_more(edit reads: Int) -> List<u8>? {
   if reads > 0 { io.write_stdout(" ") }
   reads += 1

@@ -3,6 +3,7 @@
 import ./graves { Edit, Grave, Id, Mark, Name, after_edits }
 import ./helper { Order, Reply, after_load, after_orders }
 import ./register { Register }
+import ./silence { Silence }
 
 // These keep the daemon from encoding much at once, so that it stays free to answer searches. But a
 // helper may only get to run every few milliseconds, and needs enough orders then to keep up.
@@ -10,9 +11,6 @@ const max_unanswered = 256
 const max_unanswered_bulky = 4
 const max_load_bytes = 32 << 10
 const max_light_edits = 100
-
-// Starting a helper's clock takes the daemon a millisecond, so it waits until most have replied.
-const clock_delay = 50ms
 
 pub type HelperId = distinct Int
 pub type ClientId = distinct Int
@@ -35,10 +33,6 @@ pub table Fault | message: Str {
   wrong_answer  | "sent an answer that doesn't fit its order"
 }
 
-// A helper that has just been given work, or heard from, may be waiting for the daemon to write its
-// orders. It only counts as quiet once the daemon has been through its pipes.
-type Process = starts_at(MonotonicTime) | waiting_since(MonotonicTime) | quiet_since(MonotonicTime)
-
 // A helper that has obeyed these orders holds exactly the graves that these edits leave.
 pub spec fn agree(orders: [Order], edits: [Edit]) -> Bool {
   opaque
@@ -51,13 +45,17 @@ pub type Link {
   pub readonly ordinary_searches: Size = 0,
   pub readonly trial_searches: Size = 0,
   sent: Size = 0,
-  process: Process,
+  // This is none once the helper's process has been started.
+  starts_at: MonotonicTime?,
+  pub readonly silence: Silence = :idle,
   // Every order that has been queued, and the rules and the register's edits that they stand for.
   pub readonly orders: ProofOnly<List<Order>>,
   pub readonly rules: ProofOnly<Text>,
   pub readonly edits: ProofOnly<List<Edit>>,
 }
   claim @sent <= @jobs.size <= @orders.size
+  // A helper is timed exactly when it owes a reply.
+  claim (@silence is :idle) == (@sent == 0)
   claim @trial_searches == @askers().count(asker => asker.is_trial)
   claim @ordinary_searches + @trial_searches == @askers().size
   claim every at, job in @jobs { job.order == @orders[@orders.size - @jobs.size + at] }
@@ -94,7 +92,7 @@ pub fn Link.new(id: HelperId, register: Register, rules: Str, starts_at: Monoton
   jobs = snapshot(register, rules)
   Link {
     id,
-    process: :starts_at(starts_at),
+    starts_at,
     orders: proof_only(orders_of(jobs)),
     rules: proof_only(rules),
     edits: register.edits,
@@ -172,9 +170,9 @@ pub fn Link.search(edit self, client: ClientId, name: Name, is_trial: Bool, regi
 
 // Returns true once, when it's time to start the helper's process.
 pub fn Link.start_if_due(edit self, now: MonotonicTime) -> Bool {
-  :starts_at(time) = @process else return false
+  time = @starts_at else return false
   if now < time { return false }
-  @process = :waiting_since(now)
+  @starts_at = none
   true
 }
 
@@ -187,9 +185,9 @@ pub fn Link.next_order(edit self, now: MonotonicTime) -> Order? {
     @sent == old @sent
   }
 
-  if @process is :starts_at(_) or @sent == min(max_unanswered, @jobs.size) { return none }
+  if @starts_at is not none or @sent == min(max_unanswered, @jobs.size) { return none }
   if @sent >= max_unanswered_bulky and is_bulky(@jobs[@sent].order) { return none }
-  if @sent == 0 { @process = :waiting_since(now) }
+  @silence.on_order(now)
   @sent += 1
   @jobs[@sent - 1].order
 }
@@ -223,7 +221,7 @@ pub fn Link.receive(edit self, reply: Reply, now: MonotonicTime) -> Job {
     if answered.is_trial { @trial_searches -= 1 } else { @ordinary_searches -= 1 }
   }
 
-  @process = :waiting_since(now)
+  @silence.on_reply(now, owes_more: @sent > 0)
   @jobs.pop_front() else panic("a job that was sent is in the queue")
 }
 
@@ -252,26 +250,11 @@ pub fn Link.take_over_searches(edit self, edit other: Link, register: Register) 
   for asker in askers { @order(:search(asker.name), register, asker) }
 }
 
-// The helper has written something, if only a part of a reply.
-pub fn Link.hear(edit self, now: MonotonicTime) {
-  if @process is :quiet_since(_) { @process = :waiting_since(now) }
-}
+pub fn Link.on_orders_written(edit self, now: MonotonicTime) { @silence.on_orders_written(now) }
 
-// The daemon has written all of the helper's orders that fit in its pipe.
-pub fn Link.start_clock(edit self, now: MonotonicTime) {
-  if @process is :waiting_since(_) { @process = :quiet_since(now) }
-}
-
-// Returns when the helper will count as hung, if it owes a reply.
-pub fn Link.hung_at(self, patience: Duration) -> MonotonicTime? {
-  if @sent > 0 and @process is :quiet_since(time) { time + patience } else { none }
-}
+pub fn Link.on_output(edit self, now: MonotonicTime) { @silence.on_output(now) }
 
 // Returns when this link next needs attention, even if nothing arrives.
 pub fn Link.deadline(self, patience: Duration) -> MonotonicTime? {
-  match @process {
-    :starts_at(time) => time
-    :waiting_since(time) if @sent > 0 => time + clock_delay
-    else => @hung_at(patience)
-  }
+  @starts_at else @silence.deadline(patience)
 }

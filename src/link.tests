@@ -91,7 +91,7 @@ test "a helper's time only runs while it owes a reply to an order that's been wr
   later = Clock.monotonic() + 1h
   link.order(:search("Nowak"), register)
   _ = link.next_order(later)
-  expect link.hung_at(1m) is none and link.deadline(1m) == later + 50ms
-  for time in [later + 1h, later + 2h] { link.start_clock(time) }
-  expect link.hung_at(1m) == later + 1h + 1m
+  expect link.silence.hung_at(1m) is none and link.deadline(1m) == later + 50ms
+  for time in [later + 1h, later + 2h] { link.on_orders_written(time) }
+  expect link.silence.hung_at(1m) == later + 1h + 1m
 }

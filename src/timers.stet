@@ -1,4 +1,5 @@
 // When the coordinator next needs a turn, and which helpers have been silent for too long.
+// silence.stet says how that's timed.
 part of coordinator
 
 // Returns when to call `take_actions` again, if nothing happens before then.
@@ -8,17 +9,16 @@ pub fn Coordinator.deadline(self) -> MonotonicTime? {
   times.min()
 }
 
-// The orders that were taken have been written, as far as the pipes had room. A helper's silence
-// only counts from here, since the daemon may have been suspended at any moment before.
+// The orders that were taken have been written, as far as the pipes had room.
 pub fn Coordinator.on_orders_written(edit self) {
   now = Clock.monotonic()
-  @serving.start_clock(now)
-  if edit @attempt is some(attempt) { attempt.link.start_clock(now) }
+  @serving.on_orders_written(now)
+  if edit @attempt is some(attempt) { attempt.link.on_orders_written(now) }
 }
 
-// A long order or reply takes many rounds, and the helper isn't to blame if those are slow.
+// The helper has written something, if only a part of a reply.
 pub fn Coordinator.on_output(edit self, helper: HelperId) {
-  if edit @link(helper) is some(link) { link.hear(Clock.monotonic()) }
+  if edit @link(helper) is some(link) { link.on_output(Clock.monotonic()) }
 }
 
 pub fn Coordinator.has_overdue_helper(self, now: MonotonicTime) -> Bool {
@@ -26,7 +26,7 @@ pub fn Coordinator.has_overdue_helper(self, now: MonotonicTime) -> Bool {
 }
 
 fn Coordinator.is_overdue(self, helper: HelperId, now: MonotonicTime) -> Bool {
-  @link(helper)?.hung_at(@patience) is some(time) and now >= time
+  @link(helper)?.silence.hung_at(@patience) is some(time) and now >= time
 }
 
 fn Coordinator.fail_hung_helpers(edit self, listened_at: MonotonicTime) {
