@@ -1,21 +1,20 @@
 #!/usr/bin/env python3
 """Suspends a busy daemon again and again, for longer than its patience. That takes six minutes.
 
-Run it in an empty folder, with the built program's whole path in PROGRAM.
+Run it with the built program's path in PROGRAM. README.md says when it's needed.
 """
-import concurrent.futures
 import os
 import pathlib
 import random
 import signal
 import sys
-import tempfile
 import time
+from concurrent.futures import ThreadPoolExecutor
 
 sys.dont_write_bytecode = True
 sys.path.insert(0, str(pathlib.Path(__file__).resolve().parent.parent / "test"))
 from harness import (
-    SAMPLE, Client, daemon, error_of, helper_pid, is_running, lines_of, start, wait_for,
+    POLISH, Client, error_of, helper_pid, is_running, isolated, run, sample_daemon, start, wait_for,
 )
 
 
@@ -26,14 +25,10 @@ def keep_putting(length):
         client.put("E-1", "Lis", str(time.monotonic()) + "x" * random.choice([0, length]))
 
 
+@isolated
 def check(patience_ms, suspensions, length):
-    with (
-        tempfile.TemporaryDirectory(dir=".") as folder,
-        concurrent.futures.ThreadPoolExecutor() as threads,
-        daemon("--dir", folder, "--patience", f"{patience_ms}ms") as process,
-    ):
-        lines_of(start("load", SAMPLE / "graves.csv"))
-        lines_of(start("try", SAMPLE / "polish.rules"))
+    with ThreadPoolExecutor() as threads, sample_daemon(f"{patience_ms}ms") as process:
+        run("try", POLISH)
         serving, trial = helper_pid(1), helper_pid(2)
         putting = threads.submit(keep_putting, length)
 
@@ -43,7 +38,7 @@ def check(patience_ms, suspensions, length):
             process.send_signal(signal.SIGCONT)
             time.sleep(random.uniform(0.002, 0.006))
             assert is_running(serving) and is_running(trial), f"killed at suspension {number + 1}"
-            assert len(lines_of(start("search", "--trial", "Kowalski"))) == 3
+            assert len(run("search", "--trial", "Kowalski")) == 3
 
         os.kill(trial, signal.SIGSTOP)
         wait_for(lambda: not is_running(trial))

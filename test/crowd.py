@@ -2,13 +2,12 @@
 """Searches while volunteers do nothing but correct, as fast as the daemon takes their edits."""
 import contextlib
 import sys
-import tempfile
 import threading
 import time
 from concurrent.futures import ThreadPoolExecutor
 
 sys.dont_write_bytecode = True
-from harness import Client, daemon
+from harness import Client, daemon, isolated
 
 
 def keep_correcting(number, details, stop):
@@ -35,7 +34,7 @@ def crowd(volunteers, details):
             each.result()
 
 
-def check_search(client, volunteers):
+def time_search(client, volunteers):
     """A search's wait mustn't grow with the time that the crowd has been at work.
 
     The wait is counted in corrections, so that the machine's speed doesn't matter.
@@ -49,11 +48,16 @@ def check_search(client, volunteers):
     assert meanwhile <= before // 3 + 5 * volunteers
 
 
-# From a few volunteers to nearly all the connections, with short records and long ones.
-for volunteers, details_bytes in [(4, 20), (16, 20), (16, 4000), (200, 4000), (500, 20)]:
-    with tempfile.TemporaryDirectory(dir=".") as folder, daemon("--dir", folder):
+@isolated
+def check_searches_keep_up(volunteers, details_bytes):
+    with daemon():
         client = Client()
         with crowd(volunteers, "x" * details_bytes):
-            check_search(client, volunteers)
+            time_search(client, volunteers)
             assert client.ask("rebuild", rules="w -> v")["reply"] == "switched"
-            check_search(client, volunteers)
+            time_search(client, volunteers)
+
+
+# From a few volunteers to nearly all the connections, with short records and long ones.
+for volunteers, details_bytes in [(4, 20), (16, 20), (16, 4000), (200, 4000), (500, 20)]:
+    check_searches_keep_up(volunteers, details_bytes)

@@ -4,51 +4,45 @@ import contextlib
 import os
 import signal
 import sys
-import tempfile
 import time
 
 sys.dont_write_bytecode = True
-from harness import SAMPLE, Client, daemon, helper_pid, lines_of, read_log, start, wait_for
+from harness import (
+    POLISH, POLISH_CHANGES, Client, helper_pid, isolated, lines_of, read_log, run, sample_daemon,
+    start, wait_for, waiting_searches,
+)
 
 
 @contextlib.contextmanager
 def stuck_helper():
-    """The helper stays stuck for as long as the check needs."""
-    with tempfile.TemporaryDirectory(dir=".") as folder:
-        with daemon("--dir", folder, "--patience", "10m"):
-            lines_of(start("load", SAMPLE / "graves.csv"))
-            assert lines_of(start("search", "Lis")) == []
-            os.kill(helper_pid(1), signal.SIGSTOP)
-            yield helper_pid(1)
+    with sample_daemon():
+        assert run("search", "Lis") == []  # It has caught up with the load.
+        os.kill(helper_pid(1), signal.SIGSTOP)
+        yield helper_pid(1)
 
 
 def switch_from_stuck_helper():
-    rebuild = start("rebuild", SAMPLE / "polish.rules")
+    rebuild = start("rebuild", POLISH)
     wait_for(lambda: "helper 2 took over" in read_log())
     return rebuild
 
 
+@isolated
 def check_report_is_made_again():
     with stuck_helper() as helper:
         rebuild = switch_from_stuck_helper()
         os.kill(helper, signal.SIGKILL)
         lines = lines_of(rebuild)
-        assert lines == [
-            "switched: position 6, records 6",
-            "kovalsky gained 2 graves: kowalska, kowalski",
-            "kowalska gained 2 graves: kovalsky, kowalski",
-            "kowalski gained 2 graves: kovalsky, kowalska",
-            "nowak gained 1 grave: nowakówna",
-            "nowakówna gained 1 grave: nowak",
-        ], lines
-        assert lines_of(start("report")) == lines
+        assert lines == ["switched: position 6, records 6", *POLISH_CHANGES], lines
+        assert run("report") == lines
         assert Client().ask("report")["changes_position"] == 6
 
 
+@isolated
 def check_later_report_gives_its_position():
     with stuck_helper() as helper:
         rebuild = switch_from_stuck_helper()
-        assert lines_of(start("put", "E-1", "Kowalsky", "")) == ["saved: position 7, records 7"]
+        assert run("put", "E-1", "Kowalsky", "") == ["saved: position 7, records 7"]
         os.kill(helper, signal.SIGKILL)
         lines = lines_of(rebuild)
         assert lines == [
@@ -64,6 +58,7 @@ def check_later_report_gives_its_position():
         assert Client().ask("report")["changes_position"] == 7
 
 
+@isolated
 def check_searches_that_left():
     with stuck_helper():
         for _ in range(600):
@@ -71,22 +66,17 @@ def check_searches_that_left():
             client.send("search", name="Nowak")
             client.close()
         began = time.monotonic()
-        assert lines_of(start("put", "E-1", "Lis", "")) == ["saved: position 7, records 7"]
+        assert run("put", "E-1", "Lis", "") == ["saved: position 7, records 7"]
         assert time.monotonic() - began < 1
-        assert lines_of(start("status")) == ["position 7, records 7"]
-        assert lines_of(start("show", "E-1")) == ["E-1\tLis\t"]
+        assert run("status") == ["position 7, records 7"]
+        assert run("show", "E-1") == ["E-1\tLis\t"]
 
 
+@isolated
 def check_searches_that_stay():
     with stuck_helper() as helper:
-        # Asking for the status first makes sure that the daemon takes these searches in order.
-        waiting = []
-        for _ in range(448):
-            waiting.append(client := Client())
-            client.ask("status")
-            client.send("search", name="Nowak")
+        waiting = waiting_searches(448, name="Nowak")
         late = Client()
-        late.ask("status")
         refusal = late.ask("search", name="Nowak")
         assert refusal["code"] == "busy" and "try again" in refusal["message"], refusal
 

@@ -1,15 +1,43 @@
-"""Starts the built daemon, $PROGRAM, and talks to it. Scripts run in an empty folder."""
+"""Starts the built daemon, $PROGRAM, and talks to it."""
 import contextlib
+import functools
 import json
 import os
 import pathlib
 import re
 import socket
 import subprocess
+import tempfile
 import time
 
-PROGRAM = os.environ["PROGRAM"]
+PROGRAM = os.path.abspath(os.environ["PROGRAM"])
 SAMPLE = pathlib.Path(__file__).resolve().parent.parent / "sample"
+POLISH = SAMPLE / "polish.rules"
+
+# What those rules change among the sample's graves.
+POLISH_CHANGES = [
+    "kovalsky gained 2 graves: kowalska, kowalski",
+    "kowalska gained 2 graves: kovalsky, kowalski",
+    "kowalski gained 2 graves: kovalsky, kowalska",
+    "nowak gained 1 grave: nowakówna",
+    "nowakówna gained 1 grave: nowak",
+]
+
+
+def isolated(check):
+    """Runs a check in an empty folder, which then has its daemon's journal, socket and log."""
+
+    @functools.wraps(check)
+    def in_own_folder(*arguments, **options):
+        home = os.getcwd()
+        with tempfile.TemporaryDirectory(dir=home) as folder:
+            os.chdir(folder)
+            try:
+                check(*arguments, **options)
+            finally:
+                os.chdir(home)
+
+    return in_own_folder
 
 
 def wait_for(condition):
@@ -40,6 +68,18 @@ def daemon(*options):
         process.wait()
 
 
+@contextlib.contextmanager
+def sample_daemon(patience="10m"):
+    """It has loaded the sample. By default, a stopped helper stays for as long as a check needs."""
+    with daemon("--patience", patience) as process:
+        load_sample()
+        yield process
+
+
+def load_sample():
+    return run("load", SAMPLE / "graves.csv")
+
+
 def start(*arguments):
     pipe = subprocess.PIPE
     return subprocess.Popen([PROGRAM, *arguments], stdout=pipe, stderr=pipe, text=True)
@@ -50,6 +90,10 @@ def lines_of(command):
     stdout, stderr = command.communicate(timeout=30)
     assert (command.returncode, stderr) == (0, ""), stderr
     return stdout.splitlines()
+
+
+def run(*arguments):
+    return lines_of(start(*arguments))
 
 
 def error_of(command):
@@ -69,6 +113,11 @@ def is_running(pid):
             return stat.read().rpartition(")")[2].split()[0] != "Z"
     except (FileNotFoundError, ProcessLookupError):
         return False
+
+
+def is_gone(pid):
+    """The process has ended, and has been reaped too."""
+    return not os.path.exists(f"/proc/{pid}")
 
 
 class Client:
@@ -100,3 +149,13 @@ class Client:
     def close(self):
         self.lines.close()
         self.socket.close()
+
+
+def waiting_searches(count, **fields):
+    """Requests are taken in turn, so these are all waiting once a later one has been answered."""
+    clients = [Client() for _ in range(count)]
+    for client in clients:
+        client.ask("status")
+        client.send("search", **fields)
+    Client().ask("status")
+    return clients

@@ -1,12 +1,13 @@
 #!/usr/bin/env python3
 """Meddles with a running daemon's journal. Each check begins with the sample."""
-import contextlib
 import os
 import subprocess
 import sys
 
 sys.dont_write_bytecode = True
-from harness import SAMPLE, Client, daemon, error_of, lines_of, start
+from harness import (
+    SAMPLE, Client, daemon, error_of, isolated, load_sample, run, sample_daemon, start,
+)
 
 LOAD = ("load", SAMPLE / "graves.csv")
 RELOADED = ["saved: position 6, records 6, unchanged 6"]
@@ -17,17 +18,11 @@ def shell(command):
     subprocess.run(command, shell=True, check=True)
 
 
-@contextlib.contextmanager
-def loaded_daemon():
-    shell("rm -rf graves older backup elsewhere")
+@isolated
+def check_nothing_is_saved_after(mishap):
     with daemon():
         shell("cp -a graves older")
-        lines_of(start(*LOAD))
-        yield
-
-
-def check_nothing_is_saved_after(mishap):
-    with loaded_daemon():
+        load_sample()
         shell(mishap)
         assert error_of(start(*LOAD)) == f"after loading 0 rows: {REFUSAL}"
         assert error_of(start("put", "A-1", "Kowalski", "Jan, 1851-1919")) == REFUSAL
@@ -36,17 +31,18 @@ def check_nothing_is_saved_after(mishap):
         assert Client().search("Nowak") == ["C-3"]
 
 
+@isolated
 def check_backup_and_move(backup):
-    with loaded_daemon():
+    with sample_daemon():
         shell(backup)
-        assert lines_of(start(*LOAD)) == RELOADED
+        assert run(*LOAD) == RELOADED
         os.rename("graves", "elsewhere")
         assert error_of(start("put", "E-2", "Lis", "")) == REFUSAL
         assert error_of(start(*LOAD)) == f"after loading 0 rows: {REFUSAL}"
         os.rename("elsewhere", "graves")
-        assert lines_of(start(*LOAD)) == RELOADED
+        assert run(*LOAD) == RELOADED
     with daemon():
-        assert lines_of(start("status")) == ["position 6, records 6"]
+        assert run("status") == ["position 6, records 6"]
 
 
 for mishap in ["rm -r graves", "truncate -s 0 graves/*", "cp older/* graves"]:

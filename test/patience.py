@@ -6,11 +6,10 @@ The daemon is held up by a signal here. A disk that's slow to sync does the same
 import os
 import signal
 import sys
-import tempfile
 import time
 
 sys.dont_write_bytecode = True
-from harness import Client, daemon, helper_pid, is_running, wait_for
+from harness import Client, daemon, helper_pid, is_running, isolated, wait_for
 
 PATIENCE = 2
 LONG = "x" * (3 << 20)
@@ -30,23 +29,24 @@ def hold_up(daemon_pid, helper, stalls):
     os.kill(helper, signal.SIGCONT)
 
 
-def check(order, reply, stalls):
-    with tempfile.TemporaryDirectory(dir=".") as folder:
-        with daemon("--dir", folder, "--patience", f"{PATIENCE}s") as process:
-            client, helper = Client(), helper_pid(1)
-            for id in "abc":
-                client.put(id, "Nowak", reply)
-            assert client.search("Lis") == []
+@isolated
+def check_stalls(order, reply, stalls):
+    with daemon("--patience", f"{PATIENCE}s") as process:
+        client, helper = Client(), helper_pid(1)
+        for id in "abc":
+            client.put(id, "Nowak", reply)
+        assert client.search("Lis") == []
 
-            os.kill(helper, signal.SIGSTOP)
-            if order:
-                client.put("d", "Lis", order)
-            client.send("search", name="Nowak")
-            hold_up(process.pid, helper, stalls)
-            assert [grave["details"] for grave in client.receive()["graves"]] == [reply] * 3
-            assert is_running(helper)
+        os.kill(helper, signal.SIGSTOP)
+        if order:
+            client.put("d", "Lis", order)
+        client.send("search", name="Nowak")
+        hold_up(process.pid, helper, stalls)
+        assert [grave["details"] for grave in client.receive()["graves"]] == [reply] * 3
+        assert is_running(helper)
 
 
+@isolated
 def check_hung_helper():
     """However busy the daemon is, a helper that's really stuck is replaced."""
     with daemon("--patience", f"{PATIENCE}s"):
@@ -61,6 +61,6 @@ def check_hung_helper():
 for order, reply in [("", ""), (LONG, ""), ("", LONG)]:
     for stalls in [[PATIENCE / 5] * 6, [PATIENCE * 1.1]]:
         print(f"an order of {len(order)} bytes, a reply of {3 * len(reply)}, stalls of {stalls}")
-        check(order, reply, stalls)
+        check_stalls(order, reply, stalls)
 
 check_hung_helper()

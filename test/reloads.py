@@ -6,14 +6,14 @@ import shutil
 import sys
 
 sys.dont_write_bytecode = True
-from harness import SAMPLE, Client, daemon, error_of, lines_of, start
+from harness import SAMPLE, Client, daemon, error_of, isolated, run, sample_daemon, start
 
 # The sample was loaded into this twice, when every put was an edit. Its unused end is cut off.
 OLD_JOURNAL = pathlib.Path(__file__).resolve().parent / "loaded-twice"
 
 
 def load(file):
-    [line] = lines_of(start("load", file))
+    [line] = run("load", file)
     return line
 
 
@@ -22,48 +22,50 @@ def contents(folder):
     return {name: pathlib.Path(folder, name).read_bytes() for name in os.listdir(folder)}
 
 
+@isolated
 def check_journal_stays_as_it_is():
     with open("many.csv", "w") as rows:
         rows.write("id,surname,details\n")
         rows.writelines(f"grave-{n},Nowak{n},Jan 1850-1901\n" for n in range(100_000))
-    with daemon("--dir", "many"):
-        load(SAMPLE / "graves.csv")
+    with sample_daemon():
         assert load("many.csv") == "saved: position 100006, records 100006"
-        first = contents("many")
+        first = contents("graves")
         for _ in range(9):
             assert load("many.csv") == "saved: position 100006, records 100006, unchanged 100000"
-        assert contents("many") == first
+        assert contents("graves") == first
 
 
+@isolated
 def check_old_journal_keeps_its_position():
     shutil.copytree(OLD_JOURNAL, "old")
     for _ in range(2):
         with daemon("--dir", "old"):
-            assert lines_of(start("status")) == ["position 12, records 6"]
+            assert run("status") == ["position 12, records 6"]
             assert load(SAMPLE / "graves.csv") == "saved: position 12, records 6, unchanged 6"
             assert Client().ask("search", name="Nowak")["position"] == 12
 
 
+@isolated
 def check_longest_correction():
     """Its puts are all of one grave, and every other one is unchanged."""
     edits = [{"put": {"id": "a", "surname": "AABB"[n % 4], "details": ""}} for n in range(76_000)]
-    with daemon("--dir", "longest"):
+    with daemon():
         client = Client()
         saved = client.ask("correct", edits=edits)
         assert saved == {"reply": "saved", "position": 38_000, "records": 1, "unchanged": 38_000}
         assert client.search("B") == ["a"]
 
 
+@isolated
 def check_rows_that_clash_far_apart():
     with open("clash.csv", "w") as rows:
         rows.write("id,surname,details\nE-1,Sowa,\nX-1,Lis,first\n")
         rows.writelines(f"grave-{n},Nowak,\n" for n in range(100_000))
         rows.write("X-1,Wilk,second\nE-1,Sowa,third\n")
-    with daemon("--dir", "clash"):
-        load(SAMPLE / "graves.csv")
+    with sample_daemon():
         error = error_of(start("load", "clash.csv"))
         assert error == "two rows for grave X-1 differ, so nothing was loaded"
-        assert lines_of(start("status")) == ["position 6, records 6"]
+        assert run("status") == ["position 6, records 6"]
 
 
 check_journal_stays_as_it_is()

@@ -1,56 +1,22 @@
 #!/usr/bin/env python3
 """Trials with real helpers that are stuck or killed. Each check begins with the sample."""
-import contextlib
 import os
 import signal
 import subprocess
 import sys
-import tempfile
 import time
 
 sys.dont_write_bytecode = True
-from harness import PROGRAM, SAMPLE, Client, daemon, helper_pid, lines_of, read_log, start, wait_for
+from harness import (
+    POLISH, POLISH_CHANGES, PROGRAM, Client, daemon, helper_pid, is_gone, isolated, read_log, run,
+    sample_daemon, wait_for, waiting_searches,
+)
 
-POLISH = SAMPLE / "polish.rules"
-TRIED = [
-    "tried: position 6, records 6",
-    "kovalsky gained 2 graves: kowalska, kowalski",
-    "kowalska gained 2 graves: kovalsky, kowalski",
-    "kowalski gained 2 graves: kovalsky, kowalska",
-    "nowak gained 1 grave: nowakówna",
-    "nowakówna gained 1 grave: nowak",
-]
-
-
-def run(*arguments):
-    return lines_of(start(*arguments))
+TRIED = ["tried: position 6, records 6", *POLISH_CHANGES]
 
 
 def ids(*arguments):
     return [line.split("\t")[0] for line in run("search", *arguments)]
-
-
-def is_gone(pid):
-    return not os.path.exists(f"/proc/{pid}")
-
-
-@contextlib.contextmanager
-def sample():
-    """A helper that's stopped stays for as long as the check needs."""
-    with tempfile.TemporaryDirectory(dir=".") as folder:
-        with daemon("--dir", folder, "--patience", "10m"):
-            run("load", SAMPLE / "graves.csv")
-            yield
-
-
-def waiting_searches(count, **fields):
-    """Requests are taken in turn, so these are all waiting once a later one has been answered."""
-    clients = [Client() for _ in range(count)]
-    for client in clients:
-        client.ask("status")
-        client.send("search", **fields)
-    Client().ask("status")
-    return clients
 
 
 def within_a_second(*arguments):
@@ -60,8 +26,9 @@ def within_a_second(*arguments):
     return lines
 
 
+@isolated
 def check_trials_process_goes_live():
-    with sample():
+    with sample_daemon():
         run("try", POLISH)
         run("put", "E-1", "Kowalsky", "")
         run("remove", "A-2")
@@ -75,8 +42,9 @@ def check_trials_process_goes_live():
         assert not is_gone(helper_pid(2)) and "helper 3" not in read_log()
 
 
+@isolated
 def check_trial_outlasts_its_client():
-    with sample():
+    with sample_daemon():
         leaver, client = Client(), Client()
         leaver.send("try", rules=POLISH.read_text(encoding="utf-8"))
         leaver.close()
@@ -84,8 +52,9 @@ def check_trial_outlasts_its_client():
         assert run("report") == TRIED
 
 
+@isolated
 def check_stuck_trial_is_killed():
-    with sample():
+    with sample_daemon():
         run("try", POLISH)
         os.kill(helper_pid(2), signal.SIGSTOP)
         waiting = waiting_searches(16, name="Nowak", trial=True)
@@ -99,8 +68,9 @@ def check_stuck_trial_is_killed():
         assert run("try", POLISH)[0] == "tried: position 7, records 7"
 
 
+@isolated
 def check_stuck_trial_is_canceled():
-    with sample():
+    with sample_daemon():
         run("try", POLISH)
         os.kill(helper_pid(2), signal.SIGSTOP)
         [waiting] = waiting_searches(1, name="Nowak", trial=True)
@@ -111,24 +81,24 @@ def check_stuck_trial_is_canceled():
         assert Client().ask("rebuild", rules="w -> v")["reply"] == "switched"
 
 
+@isolated
 def check_trial_outlasts_all_but_the_daemon():
-    with tempfile.TemporaryDirectory(dir=".") as folder:
-        with daemon("--dir", folder, "--patience", "1s"):
-            run("load", SAMPLE / "graves.csv")
-            run("try", POLISH)
-            time.sleep(3)
-            os.kill(helper_pid(1), signal.SIGKILL)
-            assert ids("--trial", "Kowalski") == ["A-1", "A-2", "B-7"]
-            assert ids("Kowalski") == ["A-1"]
+    with sample_daemon(patience="1s"):
+        run("try", POLISH)
+        time.sleep(3)
+        os.kill(helper_pid(1), signal.SIGKILL)
+        assert ids("--trial", "Kowalski") == ["A-1", "A-2", "B-7"]
+        assert ids("Kowalski") == ["A-1"]
 
-        with daemon("--dir", folder, "--patience", "1s"):
-            assert Client().ask("search", name="Kowalski", trial=True)["code"] == "not_found"
-            assert Client().ask("rules", trial=True)["code"] == "not_found"
-            assert ids("Kowalski") == ["A-1"]
+    with daemon("--patience", "1s"):
+        assert Client().ask("search", name="Kowalski", trial=True)["code"] == "not_found"
+        assert Client().ask("rules", trial=True)["code"] == "not_found"
+        assert ids("Kowalski") == ["A-1"]
 
 
+@isolated
 def check_trial_beside_stuck_serving_helper():
-    with sample():
+    with sample_daemon():
         os.kill(helper_pid(1), signal.SIGSTOP)
         assert run("try", POLISH) == TRIED
         ordinary = waiting_searches(448, name="Nowak")
@@ -150,13 +120,14 @@ def check_trial_beside_stuck_serving_helper():
             assert [grave["id"] for grave in client.receive()["graves"]] == ["C-3", "C-4"]
 
 
+@isolated
 def check_longest_rules_are_read_back():
     """They fill a rebuild's request, and are printed to a pipe, and to a disk that's full."""
     room = (4 << 20) - len('{"op":"rebuild","rules":""}\n')
     text = "w -> v # ó".encode().ljust(room, b"x")
     with open("long.rules", "wb") as file:
         file.write(text)
-    with sample():
+    with sample_daemon():
         for command, reading in [("try", ["rules", "--trial"]), ("rebuild", ["rules"])]:
             run(command, "long.rules")
             assert subprocess.check_output([PROGRAM, *reading]) == text
