@@ -23,6 +23,10 @@ POLISH_CHANGES = [
     "nowakówna gained 1 grave: nowak",
 ]
 
+# A request for one put, and the most details that it has room for.
+BIG_PUT = '{"op":"correct","edits":[{"put":{"id":"big","surname":"Lis","details":"%s"}}]}\n'
+MAX_DETAILS = (4 << 20) - len(BIG_PUT % "")
+
 
 def isolated(check):
     """Runs a check in an empty folder, which then has its daemon's journal, socket and log."""

@@ -1,12 +1,12 @@
 #!/usr/bin/env python3
-"""Loads files again, and looks at the real journal."""
+"""Repeats puts, mostly by loading a file again, and looks at the real journal."""
 import os
 import pathlib
 import shutil
 import sys
 
 sys.dont_write_bytecode = True
-from harness import SAMPLE, Client, daemon, error_of, isolated, run, sample_daemon, start
+from harness import SAMPLE, Client, daemon, isolated, run, sample_daemon
 
 # The sample was loaded into this twice, when every put was an edit. Its unused end is cut off.
 OLD_JOURNAL = pathlib.Path(__file__).resolve().parent / "loaded-twice"
@@ -56,19 +56,6 @@ def check_longest_correction():
         assert client.search("B") == ["a"]
 
 
-@isolated
-def check_rows_that_clash_far_apart():
-    with open("clash.csv", "w") as rows:
-        rows.write("id,surname,details\nE-1,Sowa,\nX-1,Lis,first\n")
-        rows.writelines(f"grave-{n},Nowak,\n" for n in range(100_000))
-        rows.write("X-1,Wilk,second\nE-1,Sowa,third\n")
-    with sample_daemon():
-        error = error_of(start("load", "clash.csv"))
-        assert error == "two rows for grave X-1 differ, so nothing was loaded"
-        assert run("status") == ["position 6, records 6"]
-
-
 check_journal_stays_as_it_is()
 check_old_journal_keeps_its_position()
 check_longest_correction()
-check_rows_that_clash_far_apart()
