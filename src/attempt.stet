@@ -20,7 +20,8 @@ type Stage =
 // `try`.
 type Preview { client: ClientId, missed: List<Miss> }
 
-// Writes wait for the audit that's under way until `held_until`, if there is one.
+// `held_until` is when writes stop waiting for the latest audit, and is none if they aren't
+// waiting.
 type Auditing { client: ClientId, held_until: MonotonicTime? = none }
 
 // `switched` is the response, but for its changes.
